@@ -1,0 +1,67 @@
+// The layout of a MARC record, and the test of whether one is sound.
+//
+// A record is a 24-byte leader, a directory of 12-byte entries, a field terminator, the fields with
+// a field terminator after each, and a record terminator. The leader gives the record's length, and
+// the base address, which is where the fields begin. An entry gives a field's tag, its length with
+// its terminator, and its position from the base address.
+
+pub const record_terminator: u8 = 0x1d
+pub const field_terminator: u8 = 0x1e
+
+pub const leader_size = 24
+pub const entry_size = 12
+
+// The most that a record's five digits can say.
+pub const max_record_size = 99_999
+
+pub fn is_terminator(byte: u8) -> Bool { byte == record_terminator or byte == field_terminator }
+
+// Each of these is none if its digits can't be read.
+pub fn record_length(record: [u8]) -> Int? { number_at(record, 0, 5) }
+pub fn base_address(record: [u8]) -> Int? { number_at(record, 12, 5) }
+pub fn field_length(record: [u8], index: Int) -> Int? { number_at(record, entry_at(index) + 3, 4) }
+
+pub fn field_position(record: [u8], index: Int) -> Int? {
+  number_at(record, entry_at(index) + 7, 5)
+}
+
+// Returns where a directory entry begins.
+pub fn entry_at(index: Int) -> Int { leader_size + entry_size * index }
+
+fn number_at(bytes: [u8], at: Int, width: Int) -> Int? {
+  (try bytes.slice(at, at + width)).parse_digits_max(10, max_record_size)
+}
+
+// Returns the size of the sound record that the bytes begin with, if they begin with one.
+pub fn sound_size(bytes: [u8]) -> Int? {
+  size = try record_length(bytes)
+  if is_sound(try bytes.slice(0, size)) { size } else { none }
+}
+
+// A record is sound if its lengths, its directory and its terminators all agree. The fields may be
+// stored in any order, but each byte of them has to belong to exactly one entry.
+pub fn is_sound(record: [u8]) -> Bool {
+  if record_length(record) != record.size or record.last() != record_terminator { return false }
+  base = base_address(record) else return false
+  if base <= leader_size or base >= record.size { return false }
+  count = (base - 1 - leader_size) / entry_size
+  if base != entry_at(count) + 1 or not is_closed(record[..base]) { return false }
+
+  var positions = Set<Int>(), total = 0
+  for index in 0..count {
+    length = field_length(record, index) else return false
+    position = field_position(record, index) else return false
+    field = record.slice(base + position, base + position + length) else return false
+    if record[base + position - 1] != field_terminator or not is_closed(field) { return false }
+    if positions.has(position) { return false }
+    positions.add(position)
+    total += length
+  }
+
+  base + total + 1 == record.size
+}
+
+// Says whether the bytes end with a field terminator, and have no other terminator.
+fn is_closed(bytes: [u8]) -> Bool {
+  bytes.last() == field_terminator and not bytes[..bytes.size - 1].any(is_terminator)
+}

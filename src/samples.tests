@@ -1,0 +1,53 @@
+// Records for the tests. They're written here without any of the library's code.
+
+// Turns a record that a person can read into bytes. `^` is a field terminator, `]` is a record
+// terminator, and `$` begins a subfield.
+pub fn raw(text: Str) -> List<u8> {
+  text.bytes.map(byte => match byte {
+    ']' => u8(0x1d)
+    '^' => 0x1e
+    '$' => 0x1f
+    else => byte
+  })
+}
+
+// Returns a sound record. Each field is written as its tag and then its text.
+pub fn record_of(fields: [Str]) -> List<u8> {
+  stored_in(fields, List.filled_by(fields.size, i => i))
+}
+
+// Returns a sound record whose directory lists the fields as given, but whose texts are in `order`.
+pub fn stored_in(fields: [Str], order: [Int]) -> List<u8> {
+  var entries = List.filled(fields.size, Text()), body = ""
+  for index in order {
+    field = fields[index]
+    entries[index] = "{field[..3]}{(field.size - 2).zero_pad(4)}{body.size.zero_pad(5)}"
+    body.add("{field[3..]}^")
+  }
+
+  base = 25 + 12 * fields.size
+  leader = "{(base + body.size + 1).zero_pad(5)}nam a22{base.zero_pad(5)} a 4500"
+  raw("{leader}{entries.join("")}^{body}]")
+}
+
+pub const book_fields: List<Str> = [
+  "001ocm0123",
+  "008850101s1851    nyu",
+  "1001 $aMelville, Herman.",
+  "24510$aMoby Dick ;$bor, The whale.",
+  "650 0$aWhaling$vFiction.",
+]
+
+pub fn book() -> List<u8> { record_of(book_fields) }
+
+// Returns the bytes with `before`, which has to occur just once, changed to `after`.
+pub fn swapped(bytes: [u8], before: Str, after: Str) -> List<u8> {
+  require bytes.find_all_bytes(raw(before)).size == 1
+
+  bytes.replace(raw(before), raw(after))
+}
+
+// Returns the bytes with `count` of them at `at` changed to `text`.
+pub fn spliced(bytes: [u8], at: Int, count: Int, text: Str) -> List<u8> {
+  concat([bytes[..at], raw(text), bytes[at + count..]])
+}
