@@ -1,6 +1,88 @@
 // Pulls catalog records out of a damaged MARC export.
+//
+// Make a Salvager for each export. Push its bytes in pieces of any size, and after each push call
+// `next` until it gives none. At the end of the export call `finish`, and then do that once more.
 
+import ./src/framing
 import ./src/marc
+import ./src/reason { Reason }
+
+// One stretch of the export, and what became of it.
+pub data Finding {
+  // Where the stretch begins in the export.
+  offset: Size,
+  // The stretch as it was pushed. If it's sound, this is the record.
+  original: List<u8>,
+  verdict: Verdict,
+}
+
+pub type Verdict = sound | quarantined(Reason)
+
+pub type PushError = already_finished
+
+// A stretch is judged once this many bytes are there, counting from its start, or the export has
+// ended. That's enough to see the whole of a record that begins at the stretch's end, so a later
+// push can't change the verdict.
+export const lookahead = framing.max_stretch_size + marc.max_record_size
+
+// Reads one export.
+pub type Salvager {
+  buffer: List<u8> = [],
+  // How much of the buffer has been handed back.
+  used: Size = 0,
+  // How much of the export has.
+  offset: Size = 0,
+  is_finished: Bool = false,
+} where used <= buffer.size
+
+export fn Salvager.new() -> Salvager { Salvager {} }
+
+// Takes a copy of the export's next bytes. After `finish`, it fails and changes nothing.
+export fn Salvager.push(edit self, bytes: [u8]) fails PushError {
+  if @is_finished { fail :already_finished }
+
+  // Waiting for half of the buffer to be used keeps small pushes from moving it again and again.
+  if @used > @buffer.size / 2 {
+    used = replace(edit @used, 0)
+    @buffer.remove_range(0, used)
+  }
+
+  @buffer.extend(bytes)
+}
+
+// Says that the export has ended, so that `next` hands back all that's left.
+export fn Salvager.finish(edit self) { @is_finished = true }
+
+// Returns the next finding. It's none if fewer than `lookahead` bytes are waiting and more may
+// come, or if the export is finished and all of it has been handed back.
+export fn Salvager.next(edit self) -> Finding? {
+  waiting = @buffer[@used..]
+  if waiting.is_empty() or (waiting.size < lookahead and not @is_finished) { return none }
+
+  (size, verdict) = judge(waiting.first_items(lookahead))
+  finding = Finding { offset: @offset, original: waiting[..size], verdict }
+  @used += size
+  @offset += size
+  finding
+}
+
+// Says what a reason means, in words for the person who reviews the stretch.
+export fn explain(reason: Reason) -> Str { reason.explanation }
 
 // Says whether the bytes are one record whose lengths, directory and terminators all agree.
 export fn is_sound(record: [u8]) -> Bool { marc.is_sound(record) }
+
+// Returns the size of the stretch that the bytes begin with, and its verdict.
+fn judge(bytes: [u8]) -> (Int, Verdict) {
+  if marc.sound_size(bytes) is some(size) { return (size, :sound) }
+
+  stretch = bytes[..framing.stretch_size(bytes)]
+  if stretch.all(byte => framing.is_padding(byte) or marc.is_terminator(byte)) {
+    return (stretch.size, :quarantined(:padding))
+  }
+
+  (
+    stretch.size,
+    :quarantined(if framing.looks_like_record(stretch) { :no_fit } else { :no_leader }),
+  )
+}

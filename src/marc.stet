@@ -65,3 +65,12 @@ pub fn is_sound(record: [u8]) -> Bool {
 fn is_closed(bytes: [u8]) -> Bool {
   bytes.last() == field_terminator and not bytes[..bytes.size - 1].any(is_terminator)
 }
+
+pub fn is_tag(bytes: [u8]) -> Bool { bytes.all(byte => byte.is_digit() or byte.is_letter()) }
+
+// Says whether twelve bytes could be a directory entry, whose numbers may be wrong or blank.
+pub fn looks_like_entry(entry: [u8]) -> Bool {
+  require entry.size == entry_size
+
+  is_tag(entry[..3]) and entry[3..].all(byte => byte.is_digit() or byte == ' ')
+}

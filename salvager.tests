@@ -1,0 +1,67 @@
+import ./src/samples { book, book_fields, raw, record_of, spliced, stored_in }
+
+// Pushes an export in pieces of the given size, as a loader would, and returns all the findings.
+fn salvage(bytes: [u8], piece_size: Int = 4096) -> List<Finding> {
+  var salvager = Salvager.new(), findings = List<Finding>()
+  for piece in bytes.chunks(piece_size) {
+    salvager.push(piece) catch _ { panic("the export isn't finished") }
+    while salvager.next() is some(finding) { findings.push(finding) }
+  }
+
+  salvager.finish()
+  while salvager.next() is some(finding) { findings.push(finding) }
+  findings
+}
+
+fn verdicts(bytes: [u8]) -> List<Verdict> { salvage(bytes).map(finding => finding.verdict) }
+
+test "an empty export has no findings" { expect salvage([]).is_empty() }
+
+test "sound records come out byte for byte" {
+  shuffled = stored_in(book_fields, [4, 0, 2, 1, 3])
+  expect salvage(book() + shuffled) == [
+    Finding { offset: 0, original: book(), verdict: :sound },
+    Finding { offset: book().size, original: shuffled, verdict: :sound },
+  ]
+}
+
+test "what lies between records is quarantined with its reason" {
+  expect verdicts(concat(["TAPE 7", book(), "\r\n", book(), raw("]"), [0x1a]]))
+    == [:quarantined(:no_leader), :sound, :quarantined(:padding), :sound, :quarantined(:padding)]
+}
+
+test "a sound record is found after one that's cut off anywhere, even with an odd leader" {
+  odd = spliced(spliced(book(), 5, 7, "0000000"), 20, 4, "    ")
+  for size in 1..book().size {
+    findings = salvage(book()[..size] + odd)
+    expect findings.last() == Finding { offset: size, original: odd, verdict: :sound }
+  }
+}
+
+test "any bytes are handed back once and in order" (before: List<u8>, after: List<u8>) {
+  bytes = concat([before, book(), after])
+  var seen = List<u8>()
+  for finding in salvage(bytes) {
+    expect finding.offset == seen.size
+    seen.extend(finding.original)
+  }
+
+  expect seen == bytes
+}
+
+test "long damage comes back in pieces, however it's pushed" {
+  bytes = concat([book(), "x".repeat(2 * framing.max_stretch_size - 10), book()])
+  findings = salvage(bytes, each(7, 100_000, 1_000_000))
+  expect findings.map(finding => finding.original.size)
+    == [book().size, framing.max_stretch_size, framing.max_stretch_size - 10, book().size]
+}
+
+test "findings wait for the lookahead or the end, and nothing can be pushed after that" {
+  var salvager = Salvager.new()
+  salvager.push(record_of(["001a"]))
+  expect salvager.next() is none
+  salvager.finish()
+  expect salvager.push(book()) fails :already_finished
+  expect salvager.next()?.original == record_of(["001a"])
+  expect salvager.next() is none
+}

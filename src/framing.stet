@@ -1,0 +1,39 @@
+// Finds where records begin, without relying on the record before having ended properly.
+
+import ./marc { leader_size }
+
+// The most bytes that one finding covers. It's room for the longest record and its stray
+// terminators. Longer damage is handed back in pieces, so that it needn't be held in memory.
+pub const max_stretch_size = 131_072
+
+// Returns how many of the bytes come before the next record, sound or not.
+pub fn stretch_size(bytes: [u8]) -> Int {
+  limit = min(bytes.size, max_stretch_size)
+  for at in 1..limit {
+    if looks_like_record(bytes[at..]) or marc.sound_size(bytes[at..]) is not none { return at }
+  }
+
+  limit
+}
+
+// Says whether the bytes begin like a record. It goes by the leader's fixed codes and the first
+// tag, since the leader's numbers are what conversions spoil.
+pub fn looks_like_record(bytes: [u8]) -> Bool {
+  head = bytes.slice(0, marc.entry_at(1)) else return false
+  has_counts = head[10..12] == "22"
+  has_entry_map = head[20..23] == "450"
+
+  // A directory's digits often spell those codes, but it has no letter for the type of record.
+  is_leader = if has_counts and has_entry_map {
+    not head[6].is_digit() and marc.is_tag(head[leader_size..leader_size + 3])
+  } else {
+    (has_counts or has_entry_map)
+      and head[5..7].all(byte => byte is 'a'..='z')
+      and marc.looks_like_entry(head[leader_size..])
+  }
+
+  is_leader and not head.any(marc.is_terminator)
+}
+
+// Says whether a byte is one that tapes, transfers and editors leave between records.
+pub fn is_padding(byte: u8) -> Bool { byte is 0 | '\t' | '\n' | '\r' | 0x1a | ' ' }

@@ -1,0 +1,16 @@
+import ./samples { book, record_of, spliced }
+
+test "a leader is recognized whatever its numbers say" {
+  expect looks_like_record(spliced(spliced(book(), 0, 5, "?????"), 12, 5, "     "))
+}
+
+test "a leader may have lost any one of its fixed codes" {
+  expect looks_like_record(spliced(book(), each(5, 10, 20), 2, "  "))
+  expect not looks_like_record(spliced(spliced(book(), 10, 2, "  "), 20, 2, "  "))
+}
+
+test "nothing inside a record is taken for a leader" {
+  quoting =
+    record_of(["LDR00000nam a2200000 a 4500", "CAT  $a0123456789220123456745001234567890123456"])
+  expect stretch_size(quoting + book()) == quoting.size
+}

@@ -1,0 +1,7 @@
+// Why a stretch of an export was quarantined.
+
+pub table Reason | explanation: Str {
+  padding        | "only line breaks, blanks or spare terminators"
+  no_leader      | "no record begins here"
+  no_fit         | "no repair fits the lengths, the directory and the terminators"
+}
