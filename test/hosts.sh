@@ -1,0 +1,12 @@
+#!/bin/sh
+# Builds the library and its C callers, and runs their tests. It runs in the package's folder.
+set -eu
+
+stet build --lib c salvager.stet -o dist/c
+for program in api_test loader; do
+  cc -O2 -Wall -Wextra -Werror -iquote dist/c "hosts/c/$program.c" dist/c/libsalvager.a -pthread \
+    -o "dist/$program"
+done
+
+dist/api_test
+LOADER="$PWD/dist/loader" python3 -B hosts/c/loader_test.py
