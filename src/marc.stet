@@ -7,6 +7,10 @@
 
 pub const record_terminator: u8 = 0x1d
 pub const field_terminator: u8 = 0x1e
+pub const subfield_delimiter: u8 = 0x1f
+
+// It begins a change of character set in MARC-8.
+const escape: u8 = 0x1b
 
 pub const leader_size = 24
 pub const entry_size = 12
@@ -15,6 +19,9 @@ pub const entry_size = 12
 pub const max_record_size = 99_999
 
 pub fn is_terminator(byte: u8) -> Bool { byte == record_terminator or byte == field_terminator }
+
+// Says whether a byte can be catalog text. MARC allows no other control characters in a field.
+pub fn is_text(byte: u8) -> Bool { byte >= ' ' or byte == subfield_delimiter or byte == escape }
 
 // Each of these is none if its digits can't be read.
 pub fn record_length(record: [u8]) -> Int? { number_at(record, 0, 5) }

@@ -1,7 +1,9 @@
 // Why a stretch of an export was quarantined.
 
-pub table Reason | explanation: Str {
-  padding        | "only line breaks, blanks or spare terminators"
-  no_leader      | "no record begins here"
-  no_fit         | "no repair fits the lengths, the directory and the terminators"
+pub table Reason     | explanation: Str {
+  padding            | "only line breaks, blanks or spare terminators"
+  no_leader          | "no record begins here"
+  no_fit             | "no repair fits the lengths, the directory and the terminators"
+  terminator_or_text | "a byte stands where a terminator belongs, and it may be catalog text"
+  too_long           | "a field or the record is longer than MARC's digits can say"
 }

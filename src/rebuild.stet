@@ -1,0 +1,75 @@
+// Writes a repaired record. Other modules propose where the fields lie, and this one sees to it
+// that no catalog text changes, whatever they propose.
+
+import ./marc { entry_at, field_terminator, is_terminator, record_terminator }
+import ./reason { Reason }
+
+// Where the text of a directory entry lies in a stretch. It may have stray terminators in it.
+pub data Field { entry: Size, start: Size, end: Size }
+
+// One way to read a damaged record. It has a field for each entry, in the order that they're
+// stored, and covers the first `size` bytes of its stretch.
+pub data Reading { fields: List<Field>, size: Size }
+
+// Returns the record with its lengths, positions and terminators set to agree with the reading.
+pub fn rebuild(stretch: [u8], reading: Reading) -> List<u8> fails Reason {
+  directory_end = entry_at(reading.fields.size)
+  var head = copy stretch[..directory_end]
+  var body: List<u8> = [field_terminator]
+  var done = directory_end
+  for field in reading.fields {
+    if stretch[done..field.start].any(marc.is_text) { fail :terminator_or_text }
+    position = body.size - 1
+    body.append(stretch[field.start..field.end].filter(byte => not is_terminator(byte)))
+    body.push(field_terminator)
+    write_number(edit head, entry_at(field.entry) + 3, 4, body.size - 1 - position)
+    write_number(edit head, entry_at(field.entry) + 7, 5, position)
+    done = field.end
+  }
+
+  if stretch[done..reading.size].any(marc.is_text) { fail :terminator_or_text }
+  body.push(record_terminator)
+  write_number(edit head, 0, 5, head.size + body.size)
+  write_number(edit head, 12, 5, head.size + 1)
+
+  record = head + body
+  if not marc.is_sound(record) { panic("a reading should give each entry exactly one field") }
+  record
+}
+
+fn write_number(edit head: List<u8>, at: Int, width: Int, number: Size) fails Reason {
+  var rest: Int = number
+  for place in reverse at..at + width {
+    head[place] = '0' + u8(rest % 10)
+    rest /= 10
+  }
+
+  if rest > 0 { fail :too_long }
+}
+
+// What a repair changed.
+pub data Changes {
+  record_length: Bool,
+  base_address: Bool,
+  // How many entries got a new length.
+  field_lengths: Size,
+  // How many entries got a new position.
+  field_positions: Size,
+  // Whether any terminator was added, removed or replaced.
+  terminators: Bool,
+}
+
+pub fn changes(original: [u8], repaired: [u8], entry_count: Size) -> Changes {
+  entries = List.filled_by(entry_count, index => index)
+  Changes {
+    record_length: marc.record_length(original) != marc.record_length(repaired),
+    base_address: marc.base_address(original) != marc.base_address(repaired),
+    field_lengths: entries.count(
+      i => marc.field_length(original, i) != marc.field_length(repaired, i)
+    ),
+    field_positions: entries.count(
+      i => marc.field_position(original, i) != marc.field_position(repaired, i)
+    ),
+    terminators: original[entry_at(entry_count)..] != repaired[entry_at(entry_count)..],
+  }
+}
