@@ -1,0 +1,70 @@
+// Reads what a damaged record's directory has to say about its fields.
+
+import ./marc { entry_at, entry_size, field_terminator, leader_size }
+import ./weights
+
+// Two witnesses to a field's size, with its terminator. Each is none if it can't be read.
+pub data Entry {
+  index: Size,
+  length: Int?,
+  // The distance from its position to the next field's, or to the record's declared end.
+  room: Int?,
+}
+
+// A directory's entries, in an order that their fields may be stored in.
+pub data Layout { entries: List<Entry>, misfit: Int }
+
+// Returns each layout that the record at the start of the stretch may have. There's none if its
+// tags can't be told apart, since nothing else says what the fields are.
+pub fn layouts(stretch: [u8]) -> List<Layout> {
+  entry_counts(stretch).map(count => layout_of(stretch, List.filled_by(count, index => index)))
+}
+
+// The directory ends at the first field terminator, or just before the base address.
+fn entry_counts(stretch: [u8]) -> List<Size> {
+  terminator = stretch.find(field_terminator)
+  base = marc.base_address(stretch)
+  var counts = List<Size>()
+  if terminator is some(end) and end > leader_size and (end - leader_size) % entry_size == 0 {
+    counts.push((end - leader_size) / entry_size)
+  }
+
+  if base is some(end) and end >= entry_at(1) {
+    counts.push_unique((end - leader_size) / entry_size)
+  }
+
+  counts.filter(count => {
+    end = entry_at(count)
+    directory = stretch.slice(leader_size, end) else return false
+    if directory.any(marc.is_terminator) { return false }
+
+    // Unless both clues agree, the entries have to show that they aren't some field's text.
+    is_agreed = terminator == end and base == end + 1
+    directory.chunks(entry_size).all(entry => {
+      if is_agreed { marc.is_tag(entry[..3]) } else { marc.looks_like_entry(entry) }
+    })
+  })
+}
+
+fn layout_of(stretch: [u8], order: [Size]) -> Layout {
+  base = entry_at(order.size) + 1
+  fields_end = marc.record_length(stretch).map(length => length - base - 1)
+  var entries = List<Entry>()
+  for place, index in order {
+    next = if order.get(place + 1) is some(after) {
+      marc.field_position(stretch, after)
+    } else {
+      fields_end
+    }
+
+    room = distance(marc.field_position(stretch, index), next)
+    entries.push(Entry { index, length: marc.field_length(stretch, index), room })
+  }
+
+  Layout {
+    entries,
+    misfit: if marc.base_address(stretch) == base { 0 } else { weights.wrong_number },
+  }
+}
+
+fn distance(from: Int?, to: Int?) -> Int? { (try to) - (try from) }
