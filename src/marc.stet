@@ -15,7 +15,8 @@ const escape: u8 = 0x1b
 pub const leader_size = 24
 pub const entry_size = 12
 
-// The most that a record's five digits can say.
+// The most that a field's four digits and a record's five can say.
+pub const max_field_length = 9_999
 pub const max_record_size = 99_999
 
 pub fn is_terminator(byte: u8) -> Bool { byte == record_terminator or byte == field_terminator }

@@ -1,0 +1,147 @@
+// Proposes where one field may end, and weighs each proposal against the clues.
+//
+// The terminators alone may mark out a field. But a terminator is only supplied or overruled if the
+// directory vouches for the size of each field that it touches.
+
+import ./directory { Entry }
+import ./framing
+import ./marc { field_terminator, is_terminator, record_terminator }
+import ./weights
+
+// A field's text ends at `end`, and whatever follows its terminator begins at `next`.
+pub data Cut { end: Size, next: Size, misfit: Int }
+
+// How well a number from the directory describes some text.
+pub table Fit   | misfit: Int {
+  exact         | 0
+  in_characters | weights.counted_characters
+  wrong         | weights.wrong_number
+}
+
+pub fn fit(declared: Int?, text: [u8]) -> Fit {
+  size = (declared else return :wrong) - 1
+
+  // A stray terminator may have come before or after the field was measured.
+  if size == text.size or size == text.size - text.count(is_terminator) { return :exact }
+  if size == text.count(byte => not is_continuation(byte)) { :in_characters } else { :wrong }
+}
+
+fn is_continuation(byte: u8) -> Bool { byte is 0x80..=0xbf }
+
+// Returns the ways to get from the directory's last entry to the first field.
+pub fn after_directory(stretch: [u8], end: Size) -> List<Cut> {
+  cuts_at(stretch, end, is_closed(stretch, end, is_empty: false))
+}
+
+// Returns the ways to end the field that begins at `start`.
+pub fn after_field(stretch: [u8], start: Size, entry: Entry) -> List<Cut> {
+  is_opened = terminators_around(stretch, start).has(field_terminator)
+  var cuts = List<Cut>()
+  for end in possible_ends(stretch, start, entry) {
+    text = stretch[start..end]
+    length = fit(entry.length, text)
+    room = fit(entry.room, text)
+    strays = text.count(is_terminator)
+    closed = is_closed(stretch, end, text.is_empty())
+    is_vouched_for = length != :wrong or room != :wrong
+    if not (is_vouched_for or (is_opened and closed and strays == 0)) { continue }
+
+    // The room isn't enough to overrule a terminator, since it spans two fields if an entry was
+    // lost.
+    if text.has(field_terminator) and length != :exact { continue }
+
+    misfit = length.misfit + room.misfit + strays * weights.wrong_terminator
+    for cut in cuts_at(stretch, end, closed) {
+      cuts.push(Cut { ..cut, misfit: cut.misfit + misfit })
+    }
+  }
+
+  cuts
+}
+
+// Returns the ways to end the record with the field that begins at `start`. Each `next` is then the
+// record's end.
+pub fn after_last_field(stretch: [u8], start: Size, entry: Entry) -> List<Cut> {
+  after_field(stretch, start, entry).filter_map(cut => {
+    closing = stretch[cut.end..cut.next]
+    if terminators_around(stretch, cut.next).has(record_terminator) { return cut }
+
+    // What follows has to be known not to be more of this record, such as a field without an entry.
+    text = stretch[start..cut.end]
+    is_padded = stretch[cut.next..].all(framing.is_padding)
+    is_over = if closing.has(field_terminator) {
+      is_padded or (fit(entry.length, text) == :exact and fit(entry.room, text) == :exact)
+    } else {
+      // Padding after a record that was cut short mustn't be used to make up its length.
+      is_padded
+        and closing.is_empty()
+        and text.last() is some(last)
+        and not framing.is_padding(last)
+    }
+
+    if is_over { Cut { ..cut, misfit: cut.misfit + weights.wrong_terminator } } else { none }
+  })
+}
+
+// Returns each place where some clue says that the text ends, once.
+fn possible_ends(stretch: [u8], start: Size, entry: Entry) -> List<Size> {
+  // Text that's longer than this can't be made a field, even if every other byte is a stray.
+  rest = stretch[start..].first_items(2 * marc.max_field_length)
+  sizes = [
+    rest.find_where(is_terminator),
+    rest.find(field_terminator),
+    entry.length.map(length => length - 1),
+    entry.room.map(room => room - 1),
+    size_with_strays(rest, entry.length),
+    if is_closed(stretch, start, is_empty: true) { some(0) } else { none },
+  ]
+
+  var ends = List<Size>()
+  for size in sizes {
+    text = rest.slice(0, size else continue) else continue
+    last = text.find_last_where(byte => not is_terminator(byte)) else -1
+    ends.push_unique(start + last + 1)
+  }
+
+  ends
+}
+
+// Returns how many bytes hold the text of a field of that length, if terminators don't count.
+fn size_with_strays(bytes: [u8], length: Int?) -> Int? {
+  var left = (try length) - 1
+  for at, byte in bytes {
+    if left <= 0 { return at }
+    if not is_terminator(byte) { left -= 1 }
+  }
+
+  if left == 0 { bytes.size } else { none }
+}
+
+// Where there's no field terminator, it was either dropped or overwritten by another byte.
+fn cuts_at(stretch: [u8], end: Size, closed: Bool) -> List<Cut> {
+  next = skip_terminators(stretch, end)
+  if closed { return [Cut { end, next, misfit: 0 }] }
+
+  dropped = Cut { end, next, misfit: weights.wrong_terminator }
+  if next > end or end == stretch.size or is_closed(stretch, end + 1, is_empty: false) {
+    return [dropped]
+  }
+
+  [dropped, Cut { ..dropped, next: skip_terminators(stretch, end + 1) }]
+}
+
+// An empty field's terminator follows the one before it, so it takes two.
+fn is_closed(stretch: [u8], end: Size, is_empty: Bool) -> Bool {
+  terminators_around(stretch, end).count(byte => byte == field_terminator)
+    >= if is_empty { 2 } else { 1 }
+}
+
+fn terminators_around(stretch: [u8], at: Size) -> [u8] {
+  before = stretch[..at].find_last_where(byte => not is_terminator(byte)) else -1
+  stretch[before + 1..skip_terminators(stretch, at)]
+}
+
+fn skip_terminators(stretch: [u8], from: Size) -> Size {
+  count = stretch[from..].find_where(byte => not is_terminator(byte)) else return stretch.size
+  from + count
+}
