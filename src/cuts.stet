@@ -50,6 +50,10 @@ pub fn after_field(stretch: [u8], start: Size, entry: Entry) -> List<Cut> {
     // lost.
     if text.has(field_terminator) and length != :exact { continue }
 
+    // Nor may the length, unless it leads to another terminator. A series of such cuts would fit
+    // almost any text.
+    if strays > 0 and skip_terminators(stretch, end) == end { continue }
+
     misfit = length.misfit + room.misfit + strays * weights.wrong_terminator
     for cut in cuts_at(stretch, end, closed) {
       cuts.push(Cut { ..cut, misfit: cut.misfit + misfit })

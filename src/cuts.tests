@@ -19,7 +19,7 @@ test middle {
   "^abc^^def^", 4, 4      => [(4, 6, 0)]
   "^abcdef^", 4, 4        => [(7, 8, 4), (4, 4, 4), (4, 5, 4)]
   "^abc]def^", 4, 4       => [(4, 5, 4)]
-  "^a^bc^def^", 4, 4      => [(2, 3, 4), (4, 4, 8), (5, 6, 4)]
+  "^a^bc^def^", 4, 4      => [(2, 3, 4), (5, 6, 4)]
   "^abc^def^", 4, 8       => [(4, 5, 2)]
   "^é^def^", 2, 2         => [(3, 4, 2), (2, 2, 4)]
   "xabc^def^", 9, 9       => []

@@ -6,4 +6,5 @@ pub table Reason     | explanation: Str {
   no_fit             | "no repair fits the lengths, the directory and the terminators"
   terminator_or_text | "a byte stands where a terminator belongs, and it may be catalog text"
   too_long           | "a field or the record is longer than MARC's digits can say"
+  too_tangled        | "there are too many possible repairs to compare them all"
 }
