@@ -6,6 +6,7 @@
 import ./src/framing
 import ./src/marc
 import ./src/reason { Reason }
+import ./src/repair { Repair }
 
 // One stretch of the export, and what became of it.
 pub data Finding {
@@ -16,7 +17,7 @@ pub data Finding {
   verdict: Verdict,
 }
 
-pub type Verdict = sound | quarantined(Reason)
+pub type Verdict = sound | repaired(Repair) | quarantined(Reason)
 
 pub type PushError = already_finished
 
@@ -81,8 +82,10 @@ fn judge(bytes: [u8]) -> (Int, Verdict) {
     return (stretch.size, :quarantined(:padding))
   }
 
-  (
-    stretch.size,
-    :quarantined(if framing.looks_like_record(stretch) { :no_fit } else { :no_leader }),
-  )
+  if not framing.looks_like_record(stretch) { return (stretch.size, :quarantined(:no_leader)) }
+  (size, repaired) = repair.repair(stretch) catch reason {
+    return (stretch.size, :quarantined(reason))
+  }
+
+  (size, :repaired(repaired))
 }

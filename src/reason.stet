@@ -1,10 +1,13 @@
 // Why a stretch of an export was quarantined.
 
-pub table Reason     | explanation: Str {
-  padding            | "only line breaks, blanks or spare terminators"
-  no_leader          | "no record begins here"
-  no_fit             | "no repair fits the lengths, the directory and the terminators"
-  terminator_or_text | "a byte stands where a terminator belongs, and it may be catalog text"
-  too_long           | "a field or the record is longer than MARC's digits can say"
-  too_tangled        | "there are too many possible repairs to compare them all"
+pub table Reason       | explanation: Str {
+  padding              | "only line breaks, blanks or spare terminators"
+  no_leader            | "no record begins here"
+  cut_short            | "the record stops before its declared end"
+  unreadable_directory | "the directory's tags can't be made out"
+  ambiguous            | "two repairs fit equally well"
+  no_fit               | "no repair fits the lengths, the directory and the terminators"
+  terminator_or_text   | "a byte stands where a terminator belongs, and it may be catalog text"
+  too_long             | "a field or the record is longer than MARC's digits can say"
+  too_tangled          | "there are too many possible repairs to compare them all"
 }

@@ -50,6 +50,21 @@ static void test_findings_outlive_their_salvager(void) {
   salvager_drop_Finding(&record);
 }
 
+static void test_a_repair_comes_with_its_original(void) {
+  const char *stale = "00061nam a2200049 a 4500001000300000245000800003" FIELDS;
+  salvager_Salvager salvager;
+  load(&salvager, stale);
+  salvager_Finding finding = next(&salvager);
+  assert(finding.verdict.kind == salvager_Verdict_repaired);
+  assert(equals(finding.original, stale) && equals(finding.verdict.repaired.record, SOUND));
+
+  salvager_Changes changes = finding.verdict.repaired.changes;
+  assert(changes.record_length && !changes.base_address && !changes.terminators);
+  assert(changes.field_lengths == 1 && changes.field_positions == 1);
+  salvager_drop_Finding(&finding);
+  salvager_drop_Salvager(&salvager);
+}
+
 static void test_empty_and_late_pushes(void) {
   salvager_Salvager salvager;
   salvager_Salvager_new(&salvager);
@@ -63,5 +78,6 @@ static void test_empty_and_late_pushes(void) {
 int main(void) {
   assert(salvager_is_sound(bytes_of(SOUND)) && !salvager_is_sound(bytes_of(SOUND "\n")));
   test_findings_outlive_their_salvager();
+  test_a_repair_comes_with_its_original();
   test_empty_and_late_pushes();
 }

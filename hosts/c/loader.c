@@ -40,12 +40,23 @@ static void close_file(File file) {
   if (fclose(file.stream) != 0 || has_failed) give_up(file.name);
 }
 
+static void print_changes(salvager_Changes changes) {
+  printf("record_length=%d base_address=%d field_lengths=%" PRId64 " field_positions=%" PRId64 " terminators=%d\n",
+         changes.record_length, changes.base_address, changes.field_lengths, changes.field_positions,
+         changes.terminators);
+}
+
 static void keep(Loader *loader, const salvager_Finding *finding) {
   printf("%" PRId64 "\t%zu\t", finding->offset, finding->original.size);
   switch (finding->verdict.kind) {
     case salvager_Verdict_sound:
       write_bytes(loader->records, finding->original);
       puts("sound");
+      break;
+    case salvager_Verdict_repaired:
+      write_bytes(loader->records, finding->verdict.repaired.record);
+      printf("repaired\t");
+      print_changes(finding->verdict.repaired.changes);
       break;
     case salvager_Verdict_quarantined: {
       salvager_Str why = salvager_explain(finding->verdict.quarantined);

@@ -45,6 +45,10 @@ class LoaderTest(unittest.TestCase):
         ledger = ["0\t62\tsound", "62\t4\tquarantined\tno record begins here", "66\t62\tsound"]
         self.assertEqual(self.load(ODE + b"junk" + ODE), (1, ledger, ODE * 2, b"junk"))
 
+    def test_a_repaired_record_is_loaded(self):
+        changes = "record_length=0 base_address=0 field_lengths=0 field_positions=0 terminators=1"
+        self.assertEqual(self.load(ODE[:-1]), (0, [f"0\t61\trepaired\t{changes}"], ODE, b""))
+
     def test_line_breaks_need_no_review(self):
         code, _, records, quarantine = self.load((ODE + b"\r\n") * 3)
         self.assertEqual((code, records, quarantine), (0, ODE * 3, b"\r\n" * 3))

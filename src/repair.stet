@@ -1,0 +1,49 @@
+// Decides whether a damaged record is repaired, and how.
+
+import ./directory
+import ./marc
+import ./reason { Reason }
+import ./rebuild { Changes }
+import ./search { Candidate }
+
+pub data Repair {
+  // The record to load. It's sound.
+  record: List<u8>,
+  changes: Changes,
+}
+
+// Repairs the record that the stretch begins with. It also returns how much of the stretch that
+// record covers.
+pub fn repair(stretch: [u8]) -> (Size, Repair) fails Reason {
+  layouts = directory.layouts(stretch)
+  if layouts.is_empty() { fail why_unreadable(stretch, :unreadable_directory) }
+  candidates = layouts.filter_map(layout => search.best_reading(stretch, layout))
+  if candidates.is_empty() { fail why_unreadable(stretch, :no_fit) }
+
+  reading = candidates[clear_winner(candidates) else fail :ambiguous].reading
+  record = rebuild.rebuild(stretch, reading)
+  changes = rebuild.changes(stretch[..reading.size], record, reading.fields.size)
+  (reading.size, Repair { record, changes })
+}
+
+// Returns the index of the candidate that fits better than any other repair, if there is one.
+fn clear_winner(candidates: [Candidate]) -> Int? {
+  index = try candidates.find_min_by(candidate => candidate.misfit)
+  best = candidates[index]
+  has_rival = candidates[..index].any(other => other.misfit == best.misfit)
+    or candidates[index + 1..].any(other => other.misfit == best.misfit)
+  if best.is_tied or has_rival { none } else { index }
+}
+
+// Gives the reviewer a likelier cause than `otherwise`, where the stretch shows one.
+fn why_unreadable(stretch: [u8], otherwise: Reason) -> Reason {
+  end = stretch.find(marc.record_terminator) else {
+    is_short = marc.record_length(stretch) is some(length) and stretch.size < length
+    return if is_short { :cut_short } else { otherwise }
+  }
+
+  fields = stretch[..end].split(marc.field_terminator).list()
+  is_long =
+    end >= marc.max_record_size or fields[1..].any(field => field.size >= marc.max_field_length)
+  if is_long { :too_long } else { otherwise }
+}

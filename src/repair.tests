@@ -1,0 +1,83 @@
+import ./samples { book, raw, record_of, spliced, swapped }
+
+fn mended(stretch: [u8]) -> List<u8> { repair(stretch).1.record }
+
+test "any one digit of a length or a position is put right" {
+  digit = each("0", "1", "7", " ", "?")
+  for at in List
+      .filled_by(84, i => i)
+      .filter(at => at < 5 or 12 <= at < 17 or (at >= 24 and at % 12 >= 3)) {
+    expect mended(spliced(book(), at, 1, digit)) == book()
+  }
+}
+
+test "any one terminator that's dropped, doubled or overwritten is put right" {
+  damage = each("", "^^", "]", "\n")
+  for at, byte in book() {
+    if byte == 0x1e { expect mended(spliced(book(), at, 1, damage)) == book() }
+  }
+
+  expect mended(spliced(book(), book().size - 1, 1, damage)) == book()
+}
+
+test "a stray terminator anywhere in the fields is taken out" {
+  stray = each("^", "]")
+  for at in 85..book().size { expect mended(spliced(book(), at, 0, stray)) == book() }
+}
+
+test "a directory with no numbers is rebuilt from the terminators" {
+  var damaged = book()
+  filler = each("000000000", "         ")
+  for entry in 0..5 { damaged = spliced(damaged, 27 + 12 * entry, 9, filler) }
+  expect mended(damaged) == book()
+}
+
+test "fields with no terminators are parted by the directory" {
+  expect mended(book().filter(byte => not marc.is_terminator(byte))) == book()
+}
+
+test "lengths that count characters are made to count bytes" {
+  stale = swapped(record_of(["001a", "1001 $aBronte, E.", "24510$aPoems"]), "Bronte", "Brontë")
+  converted = record_of(["001a", "1001 $aBrontë, E.", "24510$aPoems"])
+  expect mended(stale) == converted
+  expect mended(swapped(stale, "Poems^", "Poems")) == converted
+}
+
+test "a repair stops at the record's end" {
+  (size, _) = repair(spliced(book(), 0, 5, "99999") + raw(each("\r\n", "rest of another^]")))
+  expect size == book().size
+}
+
+test "when two repairs fit equally well, neither is made" {
+  expect repair(swapped(book(), "0123^850", "0123850^")) fails :ambiguous
+}
+
+test "a printable byte in a terminator's place isn't overwritten" {
+  for at, byte in book() {
+    if byte == 0x1e {
+      expect repair(spliced(book(), at, 1, "#")) fails :terminator_or_text
+    }
+  }
+}
+
+test "a record that has lost the end of its text isn't passed off as whole" {
+  for size in 36..book().size - 2 {
+    expect repair(book()[..size]) fails :cut_short
+    expect repair(book()[..size] + raw("]")) fails Reason
+    expect repair(book()[..size] + List.filled(300, u8(0))) fails Reason
+  }
+}
+
+test "a field without an entry is neither dropped nor joined to another" {
+  entry = each(0..5)
+  expect repair(spliced(book(), 24 + 12 * entry, 12, "")) fails :no_fit
+  expect repair(spliced(book(), 36 + 12 * min(entry, 3), 1, "^")) fails :no_fit
+}
+
+test "a spoiled tag isn't guessed at" {
+  expect repair(spliced(book(), 48, 1, "?")) fails :unreadable_directory
+}
+
+test "a field that has outgrown its digits is reported as too long" {
+  expect repair(swapped(book(), "Moby", "ë".repeat(each(5000, 15_000)))) fails :too_long
+}
