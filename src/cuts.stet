@@ -12,18 +12,22 @@ import ./weights
 pub data Cut { end: Size, next: Size, misfit: Int }
 
 // How well a number from the directory describes some text.
-pub table Fit   | misfit: Int {
+table Fit       | misfit: Int {
   exact         | 0
   in_characters | weights.counted_characters
   wrong         | weights.wrong_number
 }
 
-pub fn fit(declared: Int?, text: [u8]) -> Fit {
+fn fit(declared: Int?, text: [u8]) -> Fit {
   size = (declared else return :wrong) - 1
 
   // A stray terminator may have come before or after the field was measured.
   if size == text.size or size == text.size - text.count(is_terminator) { return :exact }
   if size == text.count(byte => not is_continuation(byte)) { :in_characters } else { :wrong }
+}
+
+pub fn is_vouched_for(entry: Entry, text: [u8]) -> Bool {
+  fit(entry.length, text) != :wrong or fit(entry.room, text) != :wrong
 }
 
 fn is_continuation(byte: u8) -> Bool { byte is 0x80..=0xbf }
@@ -40,11 +44,9 @@ pub fn after_field(stretch: [u8], start: Size, entry: Entry) -> List<Cut> {
   for end in possible_ends(stretch, start, entry) {
     text = stretch[start..end]
     length = fit(entry.length, text)
-    room = fit(entry.room, text)
     strays = text.count(is_terminator)
     closed = is_closed(stretch, end, text.is_empty())
-    is_vouched_for = length != :wrong or room != :wrong
-    if not (is_vouched_for or (is_opened and closed and strays == 0)) { continue }
+    if not ((is_opened and closed and strays == 0) or is_vouched_for(entry, text)) { continue }
 
     // The room isn't enough to overrule a terminator, since it spans two fields if an entry was
     // lost.
@@ -54,7 +56,7 @@ pub fn after_field(stretch: [u8], start: Size, entry: Entry) -> List<Cut> {
     // almost any text.
     if strays > 0 and skip_terminators(stretch, end) == end { continue }
 
-    misfit = length.misfit + room.misfit + strays * weights.wrong_terminator
+    misfit = length.misfit + fit(entry.room, text).misfit + strays * weights.wrong_terminator
     for cut in cuts_at(stretch, end, closed) {
       cuts.push(Cut { ..cut, misfit: cut.misfit + misfit })
     }

@@ -36,6 +36,8 @@ pub fn field_position(record: [u8], index: Int) -> Int? {
 // Returns where a directory entry begins.
 pub fn entry_at(index: Int) -> Int { leader_size + entry_size * index }
 
+pub fn tag(record: [u8], index: Int) -> [u8] { record[entry_at(index)..entry_at(index) + 3] }
+
 fn number_at(bytes: [u8], at: Int, width: Int) -> Int? {
   (try bytes.slice(at, at + width)).parse_digits_max(10, max_record_size)
 }

@@ -7,6 +7,8 @@ pub table Reason       | explanation: Str {
   unreadable_directory | "the directory's tags can't be made out"
   ambiguous            | "two repairs fit equally well"
   no_fit               | "no repair fits the lengths, the directory and the terminators"
+  unlike_tag           | "a field has neither the length nor the form that its entry calls for"
+  different_text       | "the directory describes other text, so two records may have run together"
   terminator_or_text   | "a byte stands where a terminator belongs, and it may be catalog text"
   too_long             | "a field or the record is longer than MARC's digits can say"
   too_tangled          | "there are too many possible repairs to compare them all"

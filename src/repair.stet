@@ -1,6 +1,7 @@
 // Decides whether a damaged record is repaired, and how.
 
 import ./directory
+import ./doubts
 import ./marc
 import ./reason { Reason }
 import ./rebuild { Changes }
@@ -20,7 +21,10 @@ pub fn repair(stretch: [u8]) -> (Size, Repair) fails Reason {
   candidates = layouts.filter_map(layout => search.best_reading(stretch, layout))
   if candidates.is_empty() { fail why_unreadable(stretch, :no_fit) }
 
-  reading = candidates[clear_winner(candidates) else fail :ambiguous].reading
+  winner = candidates[clear_winner(candidates) else fail :ambiguous]
+  if doubts.doubt(stretch, winner) is some(reason) { fail reason }
+
+  reading = winner.reading
   record = rebuild.rebuild(stretch, reading)
   changes = rebuild.changes(stretch[..reading.size], record, reading.fields.size)
   (reading.size, Repair { record, changes })

@@ -81,3 +81,29 @@ test "a spoiled tag isn't guessed at" {
 test "a field that has outgrown its digits is reported as too long" {
   expect repair(swapped(book(), "Moby", "ë".repeat(each(5000, 15_000)))) fails :too_long
 }
+
+test "with no numbers to go by, terminators that shift the fields aren't trusted" {
+  var damaged = swapped(swapped(book(), "0123^", "0123"), "Moby", "Mo^by")
+  for entry in 0..5 { damaged = spliced(damaged, 27 + 12 * entry, 9, "000000000") }
+  expect repair(damaged) fails :unlike_tag
+}
+
+test "the start of one record and the end of another aren't made one" {
+  joined = swapped(book(), "Dick ;$bor, The whale.^ 0$aWhaling$vFiction.", "Eyre.^ 0$aGovernesses.")
+  expect repair(joined) fails :different_text
+}
+
+test "fields that were edited apart from each other, or all alike, are repaired" {
+  sound = record_of(["1001 $aPoe, E.", "24510$aTales.", "650 0$aHorror."])
+  expect mended(swapped(swapped(sound, "E.", "Edgar"), "Horror", "Fear"))
+    == record_of(["1001 $aPoe, Edgar", "24510$aTales.", "650 0$aFear."])
+  expect mended(sound.replace(".", ""))
+    == record_of(["1001 $aPoe, E", "24510$aTales", "650 0$aHorror"])
+}
+
+test "neighboring fields may both have changed their character set" {
+  // In MARC-8 an accent is one byte before its letter. In UTF-8 it's two bytes after it.
+  marc_8 = record_of(["1001 $aBront~e", "24510$a~Et~e"])
+  expect mended(swapped(swapped(marc_8, "t~e^1", "te\u{308}^1"), "~Et~e", "E\u{301}te\u{301}"))
+    == record_of(["1001 $aBronte\u{308}", "24510$aE\u{301}te\u{301}"])
+}
