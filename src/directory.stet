@@ -1,6 +1,7 @@
 // Reads what a damaged record's directory has to say about its fields.
 
 import ./marc { entry_at, entry_size, field_terminator, leader_size }
+import ./order { possible_orders }
 import ./weights
 
 // Two witnesses to a field's size, with its terminator. Each is none if it can't be read.
@@ -17,7 +18,9 @@ pub data Layout { entries: List<Entry>, misfit: Int }
 // Returns each layout that the record at the start of the stretch may have. There's none if its
 // tags can't be told apart, since nothing else says what the fields are.
 pub fn layouts(stretch: [u8]) -> List<Layout> {
-  entry_counts(stretch).map(count => layout_of(stretch, List.filled_by(count, index => index)))
+  entry_counts(stretch).flat_map(count => {
+    possible_orders(stretch, count).map(order => layout_of(stretch, order))
+  })
 }
 
 // The directory ends at the first field terminator, or just before the base address.
@@ -61,10 +64,12 @@ fn layout_of(stretch: [u8], order: [Size]) -> Layout {
     entries.push(Entry { index, length: marc.field_length(stretch, index), room })
   }
 
-  Layout {
-    entries,
-    misfit: if marc.base_address(stretch) == base { 0 } else { weights.wrong_number },
-  }
+  // In the true order, the first field is at 0, and each of the others is where the last one ends.
+  var wrong_numbers = entries.count(entry => entry.length is none or entry.length != entry.room)
+  if marc.field_position(stretch, order[0]) != 0 { wrong_numbers += 1 }
+  if marc.base_address(stretch) != base { wrong_numbers += 1 }
+  disorder = if order.is_sorted() { 0 } else { weights.out_of_order }
+  Layout { entries, misfit: wrong_numbers * weights.wrong_number + disorder }
 }
 
 fn distance(from: Int?, to: Int?) -> Int? { (try to) - (try from) }

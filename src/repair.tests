@@ -107,3 +107,26 @@ test "neighboring fields may both have changed their character set" {
   expect mended(swapped(swapped(marc_8, "t~e^1", "te\u{308}^1"), "~Et~e", "E\u{301}te\u{301}"))
     == record_of(["1001 $aBronte\u{308}", "24510$aE\u{301}te\u{301}"])
 }
+
+test "fields that are stored out of order keep their tags" {
+  shuffled =
+    samples.stored_in(samples.book_fields, each([0, 2, 3, 4, 1], [4, 3, 2, 1, 0], [0, 1, 3, 2, 4]))
+  digit = each("0", "1", "7", "?")
+  for at in 24..84 {
+    if at % 12 >= 3 { expect mended(spliced(shuffled, at, 1, digit)) == shuffled }
+  }
+
+  expect mended(swapped(shuffled, "nyu^", "nyu")) == shuffled
+}
+
+test "two lengths that may have been exchanged, or their two fields, are a tie" {
+  expect repair(
+    raw("00068nam a2200049 a 45006500010     6510008     ^ 0$aSea^ 0$aJapan^]")
+  ) fails :ambiguous
+}
+
+test "two fields of one length tie when nothing says which is stored first" {
+  var damaged = samples.stored_in(["001a", "003abc", "650 0$aSea", "651 0$aUSA"], [2, 3, 0, 1])
+  for entry in 0..4 { damaged = spliced(damaged, 31 + 12 * entry, 5, "     ") }
+  expect repair(damaged) fails :ambiguous
+}

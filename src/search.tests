@@ -45,8 +45,9 @@ test "the search finds the least misfit and every tie, in all small records" {
     stretch = concat(["00068nam a2200061 a 4500{entries}", body[..size], raw("]")])
     layout = directory.layouts(stretch).first_where(layout => layout.entries.size == 3)
       else panic("it has three entries")
-    misfits =
-      cuts.after_directory(stretch, 60).flat_map(cut => all_misfits(stretch, layout, 0, cut))
+    misfits = cuts.after_directory(stretch, 60)
+      .flat_map(cut => all_misfits(stretch, layout, 0, cut))
+      .map(misfit => misfit + layout.misfit)
     found = best_reading(stretch, layout)
     expect found?.misfit == misfits.min()
     if found is some(candidate) {
