@@ -16,23 +16,25 @@ pub fn stretch_size(bytes: [u8]) -> Int {
   limit
 }
 
-// Says whether the bytes begin like a record. It goes by the leader's fixed codes and the first
-// tag, since the leader's numbers are what conversions spoil.
+// Says whether the bytes begin like a record. Any one of the signs may have been spoiled, and it
+// doesn't matter what the numbers say.
 pub fn looks_like_record(bytes: [u8]) -> Bool {
   head = bytes.slice(0, marc.entry_at(1)) else return false
-  has_counts = head[10..12] == "22"
-  has_entry_map = head[20..23] == "450"
+  has_counts = head[10] == '2' and head[11] == '2'
+  has_entry_map = head[20] == '4' and head[21] == '5' and head[22] == '0'
 
   // A directory's digits often spell those codes, but it has no letter for the type of record.
-  is_leader = if has_counts and has_entry_map {
-    not head[6].is_digit() and marc.is_tag(head[leader_size..leader_size + 3])
-  } else {
-    (has_counts or has_entry_map)
-      and head[5..7].all(byte => byte is 'a'..='z')
-      and marc.looks_like_entry(head[leader_size..])
-  }
+  if not (has_counts or has_entry_map) or head[6].is_digit() { return false }
 
-  is_leader and not head.any(marc.is_terminator)
+  signs = [
+    has_counts,
+    has_entry_map,
+    head[5..7].all(byte => byte is 'a'..='z'),
+    marc.looks_like_number(head[..5]) and marc.looks_like_number(head[12..17]),
+    marc.looks_like_entry(head[leader_size..]),
+  ]
+
+  signs.count(sign => not sign) <= 1 and not head.any(marc.is_terminator)
 }
 
 // Says whether a byte is one that tapes, transfers and editors leave between records.

@@ -14,3 +14,11 @@ test "nothing inside a record is taken for a leader" {
     record_of(["LDR00000nam a2200000 a 4500", "CAT  $a0123456789220123456745001234567890123456"])
   expect stretch_size(quoting + book()) == quoting.size
 }
+
+test "a base address that begins with 2 doesn't make a second leader, one byte on" {
+  expect stretch_size(spliced(book(), 12, 5, "28770")) == book().size
+}
+
+test "text that happens to have a leader's codes isn't one" {
+  expect not looks_like_record("the sea (a22 poems, 450 London 1922 history")
+}

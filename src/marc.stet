@@ -78,9 +78,11 @@ fn is_closed(bytes: [u8]) -> Bool {
 
 pub fn is_tag(bytes: [u8]) -> Bool { bytes.all(byte => byte.is_digit() or byte.is_letter()) }
 
+pub fn looks_like_number(bytes: [u8]) -> Bool { bytes.all(byte => byte.is_digit() or byte == ' ') }
+
 // Says whether twelve bytes could be a directory entry, whose numbers may be wrong or blank.
 pub fn looks_like_entry(entry: [u8]) -> Bool {
   require entry.size == entry_size
 
-  is_tag(entry[..3]) and entry[3..].all(byte => byte.is_digit() or byte == ' ')
+  is_tag(entry[..3]) and looks_like_number(entry[3..])
 }
