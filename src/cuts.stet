@@ -69,24 +69,31 @@ pub fn after_field(stretch: [u8], start: Size, entry: Entry) -> List<Cut> {
 // record's end.
 pub fn after_last_field(stretch: [u8], start: Size, entry: Entry) -> List<Cut> {
   after_field(stretch, start, entry).filter_map(cut => {
-    closing = stretch[cut.end..cut.next]
+    if not may_end_record(stretch, start, entry, cut) { return none }
     if terminators_around(stretch, cut.next).has(record_terminator) { return cut }
-
-    // What follows has to be known not to be more of this record, such as a field without an entry.
-    text = stretch[start..cut.end]
-    is_padded = stretch[cut.next..].all(framing.is_padding)
-    is_over = if closing.has(field_terminator) {
-      is_padded or (fit(entry.length, text) == :exact and fit(entry.room, text) == :exact)
-    } else {
-      // Padding after a record that was cut short mustn't be used to make up its length.
-      is_padded
-        and closing.is_empty()
-        and text.last() is some(last)
-        and not framing.is_padding(last)
-    }
-
-    if is_over { Cut { ..cut, misfit: cut.misfit + weights.wrong_terminator } } else { none }
+    Cut { ..cut, misfit: cut.misfit + weights.wrong_terminator }
   })
+}
+
+// A record may only end if what follows is known not to be more of it.
+fn may_end_record(stretch: [u8], start: Size, entry: Entry, cut: Cut) -> Bool {
+  text = stretch[start..cut.end]
+  closing = terminators_around(stretch, cut.next)
+  rest = stretch[cut.next..]
+  has_field_end = closing.has(field_terminator)
+  has_record_end = closing.has(record_terminator)
+  if rest.has(field_terminator) {
+    return has_field_end and has_record_end and fit(entry.length, text) != :wrong
+  }
+
+  if has_record_end { return true }
+  is_padded = rest.all(framing.is_padding)
+  if has_field_end {
+    return is_padded or (fit(entry.length, text) == :exact and fit(entry.room, text) == :exact)
+  }
+
+  // Padding after a record that was cut short mustn't be used to make up its length.
+  is_padded and cut.next == cut.end and text.last() is some(last) and not framing.is_padding(last)
 }
 
 // Returns each place where some clue says that the text ends, once.

@@ -130,3 +130,9 @@ test "two fields of one length tie when nothing says which is stored first" {
   for entry in 0..4 { damaged = spliced(damaged, 31 + 12 * entry, 5, "     ") }
   expect repair(damaged) fails :ambiguous
 }
+
+test "a stray terminator isn't taken for the record's end while its last field goes on" {
+  stale =
+    swapped(record_of(["001a", "24510$aetudes"]), "etudes", each("étude^s", "étude]s", "ét^]udes"))
+  expect repair(stale) fails :no_fit
+}
