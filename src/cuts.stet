@@ -26,8 +26,10 @@ fn fit(declared: Int?, text: [u8]) -> Fit {
   if size == text.count(byte => not is_continuation(byte)) { :in_characters } else { :wrong }
 }
 
+pub fn has_its_length(entry: Entry, text: [u8]) -> Bool { fit(entry.length, text) != :wrong }
+
 pub fn is_vouched_for(entry: Entry, text: [u8]) -> Bool {
-  fit(entry.length, text) != :wrong or fit(entry.room, text) != :wrong
+  has_its_length(entry, text) or fit(entry.room, text) != :wrong
 }
 
 fn is_continuation(byte: u8) -> Bool { byte is 0x80..=0xbf }
@@ -83,7 +85,7 @@ fn may_end_record(stretch: [u8], start: Size, entry: Entry, cut: Cut) -> Bool {
   has_field_end = closing.has(field_terminator)
   has_record_end = closing.has(record_terminator)
   if rest.has(field_terminator) {
-    return has_field_end and has_record_end and fit(entry.length, text) != :wrong
+    return has_field_end and has_record_end and has_its_length(entry, text)
   }
 
   if has_record_end { return true }

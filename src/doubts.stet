@@ -9,24 +9,26 @@ import ./search { Candidate }
 
 // Returns why a person should look at the repair, if there's a reason.
 pub fn doubt(stretch: [u8], candidate: Candidate) -> Reason? {
-  var previous: Int? = none
-  for place, field in candidate.reading.fields {
-    entry = candidate.entries[place]
-    text = stretch[field.start..field.end]
-    if not cuts.is_vouched_for(entry, text)
-        and not suits_tag(marc.tag(stretch, entry.index), text) {
-      return :unlike_tag
-    }
+  fields = candidate.reading.fields
+  placed = List.filled_by(fields.size, i => Placed {
+    entry: candidate.entries[i],
+    text: stretch[fields[i].start..fields[i].end],
+  })
 
-    // One field may have been edited, and a conversion may change them all alike. But when a lost
-    // block joins the start of one record to the end of another, each field is off by its own
-    // amount.
-    change = unexplained_change(entry, text)
-    if change is not none and previous is not none and change != previous { return :different_text }
-    previous = change
+  if placed.any(field => is_unlike_tag(stretch, field)) { return :unlike_tag }
+  for i in 1..placed.size {
+    if look_spliced(placed[i - 1], placed[i]) { return :different_text }
   }
 
-  none
+  if skips_a_field(stretch, placed) { :unsure_order } else { none }
+}
+
+// An entry, and the text that the repair gives it.
+data Placed { entry: Entry, text: [u8] }
+
+fn is_unlike_tag(stretch: [u8], field: Placed) -> Bool {
+  not cuts.is_vouched_for(field.entry, field.text)
+    and not suits_tag(marc.tag(stretch, field.entry.index), field.text)
 }
 
 // A control field has no subfields, and a data field has two indicators and then a subfield. A tag
@@ -37,13 +39,52 @@ fn suits_tag(tag: [u8], text: [u8]) -> Bool {
   text.get(2) == marc.subfield_delimiter or tag.any(byte => byte.is_letter())
 }
 
-// Returns how much longer the text is than the directory says, if the directory agrees with itself,
-// and a change of character set can't account for the difference.
-fn unexplained_change(entry: Entry, text: [u8]) -> Int? {
-  length = try entry.length
-  if length == 0 or entry.room != length or cuts.is_vouched_for(entry, text) { return none }
+// One field may have been edited, and a conversion may change them all alike, or by their accents.
+// But when a lost block joins the start of one record to the end of another, each field from there
+// on is off by its own amount.
+fn look_spliced(first: Placed, second: Placed) -> Bool {
+  first_growth = growth(first) else return false
+  second_growth = growth(second) else return false
+  first_growth != second_growth
+    and not (could_be_recoded(first.text, first_growth)
+      and could_be_recoded(second.text, second_growth))
+}
 
-  // From one set to another, a byte outside ASCII may become three.
-  change = text.size + 1 - length
-  if change.abs() <= 2 * text.count(byte => byte >= 0x80) { none } else { change }
+// Returns how much longer the text is than the directory says. It's none unless the directory has
+// one opinion, and the text contradicts it.
+fn growth(field: Placed) -> Int? {
+  if cuts.is_vouched_for(field.entry, field.text) { return none }
+  opinions = [field.entry.length else 0, field.entry.room else 0].filter(size => size > 0)
+  declared = try opinions.first()
+  if opinions.all(size => size == declared) { field.text.size + 1 - declared } else { none }
+}
+
+// Says whether a change of character set could have changed the text's size by that much. A byte
+// of a one-byte set may have been three in UTF-8.
+fn could_be_recoded(text: [u8], growth: Int) -> Bool {
+  outside_ascii = text.count(byte => byte >= 0x80)
+  growth.abs() <= if text.utf8() is none { 2 * outside_ascii } else { outside_ascii }
+}
+
+// Says whether the directory, at a point where it still agrees with the repair, has another field
+// coming next. Then the fields are in an order that wasn't among those tried.
+fn skips_a_field(stretch: [u8], placed: [Placed]) -> Bool {
+  positions = Set.of(placed.filter_map(field => marc.field_position(stretch, field.entry.index)))
+  var expected: Int? = 0
+  for field in placed {
+    position = marc.field_position(stretch, field.entry.index)
+    if expected is some(at) and position != at and positions.has(at) { return true }
+
+    // An entry's end only counts if a neighbor confirms its position, and the text its length.
+    was_expected = position == expected
+    expected = none
+    if position is some(at)
+        and field.entry.length is some(length)
+        and cuts.has_its_length(field.entry, field.text)
+        and (was_expected or field.entry.room == length) {
+      expected = at + length
+    }
+  }
+
+  false
 }

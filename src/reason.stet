@@ -9,6 +9,7 @@ pub table Reason       | explanation: Str {
   no_fit               | "no repair fits the lengths, the directory and the terminators"
   unlike_tag           | "a field has neither the length nor the form that its entry calls for"
   different_text       | "the directory describes other text, so two records may have run together"
+  unsure_order         | "the fields seem to be out of order, and the directory can't say how"
   terminator_or_text   | "a byte stands where a terminator belongs, and it may be catalog text"
   too_long             | "a field or the record is longer than MARC's digits can say"
   too_tangled          | "there are too many possible repairs to compare them all"

@@ -136,3 +136,14 @@ test "a stray terminator isn't taken for the record's end while its last field g
     swapped(record_of(["001a", "24510$aetudes"]), "etudes", each("étude^s", "étude]s", "ét^]udes"))
   expect repair(stale) fails :no_fit
 }
+
+test "a directory that has only positions still objects to shifted fields" {
+  var damaged = swapped(swapped(book(), "0123^", "0123"), "1851", "18^51")
+  for entry in 0..5 { damaged = spliced(damaged, 27 + 12 * entry, 4, "0000") }
+  expect repair(damaged) fails :different_text
+}
+
+test "fields whose order can't be worked out aren't filed in the directory's" {
+  shuffled = samples.stored_in(["001a", "650 0$aSea", "651 0$aZurich"], [0, 2, 1])
+  expect repair(swapped(spliced(shuffled, 43, 5, "?????"), "Zurich", "Zürich")) fails :unsure_order
+}
