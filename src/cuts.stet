@@ -32,6 +32,10 @@ pub fn is_vouched_for(entry: Entry, text: [u8]) -> Bool {
   has_its_length(entry, text) or fit(entry.room, text) != :wrong
 }
 
+pub fn fits_exactly(entry: Entry, text: [u8]) -> Bool {
+  fit(entry.length, text) == :exact or fit(entry.room, text) == :exact
+}
+
 fn is_continuation(byte: u8) -> Bool { byte is 0x80..=0xbf }
 
 // Returns the ways to get from the directory's last entry to the first field.
@@ -41,14 +45,14 @@ pub fn after_directory(stretch: [u8], end: Size) -> List<Cut> {
 
 // Returns the ways to end the field that begins at `start`.
 pub fn after_field(stretch: [u8], start: Size, entry: Entry) -> List<Cut> {
-  is_opened = terminators_around(stretch, start).has(field_terminator)
+  opened = is_opened(stretch, start)
   var cuts = List<Cut>()
   for end in possible_ends(stretch, start, entry) {
     text = stretch[start..end]
     length = fit(entry.length, text)
     strays = text.count(is_terminator)
     closed = is_closed(stretch, end, text.is_empty())
-    if not ((is_opened and closed and strays == 0) or is_vouched_for(entry, text)) { continue }
+    if not ((opened and closed and strays == 0) or is_vouched_for(entry, text)) { continue }
 
     // The room isn't enough to overrule a terminator, since it spans two fields if an entry was
     // lost.
@@ -107,7 +111,8 @@ fn possible_ends(stretch: [u8], start: Size, entry: Entry) -> List<Size> {
     rest.find(field_terminator),
     entry.length.map(length => length - 1),
     entry.room.map(room => room - 1),
-    size_with_strays(rest, entry.length),
+    size_without(rest, entry.length, is_terminator),
+    size_without(rest, entry.length, is_continuation),
     if is_closed(stretch, start, is_empty: true) { some(0) } else { none },
   ]
 
@@ -121,12 +126,13 @@ fn possible_ends(stretch: [u8], start: Size, entry: Entry) -> List<Size> {
   ends
 }
 
-// Returns how many bytes hold the text of a field of that length, if terminators don't count.
-fn size_with_strays(bytes: [u8], length: Int?) -> Int? {
+// Returns how many bytes hold the text of a field of that length, if some of them weren't counted.
+fn size_without(bytes: [u8], length: Int?, is_uncounted: fn(u8) -> Bool) -> Int? {
   var left = (try length) - 1
   for at, byte in bytes {
+    if is_uncounted(byte) { continue }
     if left <= 0 { return at }
-    if not is_terminator(byte) { left -= 1 }
+    left -= 1
   }
 
   if left == 0 { bytes.size } else { none }
@@ -143,6 +149,10 @@ fn cuts_at(stretch: [u8], end: Size, closed: Bool) -> List<Cut> {
   }
 
   [dropped, Cut { ..dropped, next: skip_terminators(stretch, end + 1) }]
+}
+
+pub fn is_opened(stretch: [u8], start: Size) -> Bool {
+  terminators_around(stretch, start).has(field_terminator)
 }
 
 // An empty field's terminator follows the one before it, so it takes two.

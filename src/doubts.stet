@@ -13,6 +13,7 @@ pub fn doubt(stretch: [u8], candidate: Candidate) -> Reason? {
   placed = List.filled_by(fields.size, i => Placed {
     entry: candidate.entries[i],
     text: stretch[fields[i].start..fields[i].end],
+    follows_terminator: cuts.is_opened(stretch, fields[i].start),
   })
 
   if placed.any(field => is_unlike_tag(stretch, field)) { return :unlike_tag }
@@ -24,11 +25,16 @@ pub fn doubt(stretch: [u8], candidate: Candidate) -> Reason? {
 }
 
 // An entry, and the text that the repair gives it.
-data Placed { entry: Entry, text: [u8] }
+data Placed { entry: Entry, text: [u8], follows_terminator: Bool }
 
+// Catalogs do have misshapen fields, but it takes a terminator and an exact number to believe in
+// one.
 fn is_unlike_tag(stretch: [u8], field: Placed) -> Bool {
-  not cuts.is_vouched_for(field.entry, field.text)
-    and not suits_tag(marc.tag(stretch, field.entry.index), field.text)
+  if field.follows_terminator and cuts.fits_exactly(field.entry, field.text) { return false }
+  not suits_tag(
+    marc.tag(stretch, field.entry.index),
+    field.text.filter(byte => not marc.is_terminator(byte)),
+  )
 }
 
 // A control field has no subfields, and a data field has two indicators and then a subfield. A tag

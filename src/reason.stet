@@ -7,7 +7,7 @@ pub table Reason       | explanation: Str {
   unreadable_directory | "the directory's tags can't be made out"
   ambiguous            | "two repairs fit equally well"
   no_fit               | "no repair fits the lengths, the directory and the terminators"
-  unlike_tag           | "a field has neither the length nor the form that its entry calls for"
+  unlike_tag           | "the best repair leaves a field without the form that its tag calls for"
   different_text       | "the directory describes other text, so two records may have run together"
   unsure_order         | "the fields seem to be out of order, and the directory can't say how"
   terminator_or_text   | "a byte stands where a terminator belongs, and it may be catalog text"

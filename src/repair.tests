@@ -41,6 +41,9 @@ test "lengths that count characters are made to count bytes" {
   converted = record_of(["001a", "1001 $aBrontë, E.", "24510$aPoems"])
   expect mended(stale) == converted
   expect mended(swapped(stale, "Poems^", "Poems")) == converted
+
+  // This field has grown by one byte, so its period stands just where its terminator did.
+  expect repair(swapped(stale, "E.^", "E.")) fails :terminator_or_text
 }
 
 test "a repair stops at the record's end" {
@@ -146,4 +149,15 @@ test "a directory that has only positions still objects to shifted fields" {
 test "fields whose order can't be worked out aren't filed in the directory's" {
   shuffled = samples.stored_in(["001a", "650 0$aSea", "651 0$aZurich"], [0, 2, 1])
   expect repair(swapped(spliced(shuffled, 43, 5, "?????"), "Zurich", "Zürich")) fails :unsure_order
+}
+
+test "a length in characters can show where a terminator was dropped" {
+  stale = record_of(["24510$aXX", "500  $aYY"]).replace("XX", "東京").replace("YY", "京都")
+  expect mended(swapped(stale, "^  $a", "  $a")) == record_of(["24510$a東京", "500  $a京都"])
+}
+
+test "a misshapen field is believed only if a terminator comes before it" {
+  odd = record_of(["001a", "500A note."])
+  expect mended(spliced(odd, 0, 5, "00000")) == odd
+  expect repair(swapped(odd, "^A", "A")) fails :unlike_tag
 }
