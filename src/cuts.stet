@@ -54,6 +54,9 @@ pub fn after_field(stretch: [u8], start: Size, entry: Entry) -> List<Cut> {
     closed = is_closed(stretch, end, text.is_empty())
     if not ((opened and closed and strays == 0) or is_vouched_for(entry, text)) { continue }
 
+    // A supplied terminator has to be followed by something that looks like a field.
+    if not opened and not entry.form.suits(text) { continue }
+
     // The room isn't enough to overrule a terminator, since it spans two fields if an entry was
     // lost.
     if text.has(field_terminator) and length != :exact { continue }
@@ -151,7 +154,7 @@ fn cuts_at(stretch: [u8], end: Size, closed: Bool) -> List<Cut> {
   [dropped, Cut { ..dropped, next: skip_terminators(stretch, end + 1) }]
 }
 
-pub fn is_opened(stretch: [u8], start: Size) -> Bool {
+fn is_opened(stretch: [u8], start: Size) -> Bool {
   terminators_around(stretch, start).has(field_terminator)
 }
 

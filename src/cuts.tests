@@ -1,6 +1,6 @@
 import ./samples { raw }
 
-fn entry(length: Int?, room: Int?) -> Entry { Entry { index: 0, length, room } }
+fn entry(length: Int?, room: Int?) -> Entry { Entry { index: 0, form: :control, length, room } }
 
 // Each of these gives the (end, next, misfit) of each cut, for a field that begins at byte 1.
 fn middle(text: Str, length: Int?, room: Int?) -> List<(Int, Int, Int)> {

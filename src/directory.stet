@@ -4,9 +4,28 @@ import ./marc { entry_at, entry_size, field_terminator, leader_size }
 import ./order { possible_orders }
 import ./weights
 
-// Two witnesses to a field's size, with its terminator. Each is none if it can't be read.
+// What a tag says its field looks like. A tag with letters is some system's own, and may be either.
+pub type Form = control | subfields | either
+
+fn form_of(tag: [u8]) -> Form {
+  if tag.starts_with("00") { return :control }
+  if tag.any(byte => byte.is_letter()) { :either } else { :subfields }
+}
+
+// A control field has no subfields, and any other has two indicators and then its first subfield.
+pub fn Form.suits(self, bytes: [u8]) -> Bool {
+  text = bytes.filter(byte => not marc.is_terminator(byte))
+  match self {
+    :control => not text.is_empty() and not text.has(marc.subfield_delimiter)
+    :subfields => text.get(2) == marc.subfield_delimiter
+    :either => not text.is_empty()
+  }
+}
+
+// It has two witnesses to a field's size, with its terminator. Each is none if it can't be read.
 pub data Entry {
   index: Size,
+  form: Form,
   length: Int?,
   // The distance from its position to the next field's, or to the record's declared end.
   room: Int?,
@@ -61,7 +80,8 @@ fn layout_of(stretch: [u8], order: [Size]) -> Layout {
     }
 
     room = distance(marc.field_position(stretch, index), next)
-    entries.push(Entry { index, length: marc.field_length(stretch, index), room })
+    form = form_of(marc.tag(stretch, index))
+    entries.push(Entry { index, form, length: marc.field_length(stretch, index), room })
   }
 
   // In the true order, the first field is at 0, and each of the others is where the last one ends.

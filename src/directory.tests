@@ -3,8 +3,10 @@ import ./samples { book, raw, spliced, swapped }
 test "each entry has a length, and the room that the positions leave it" {
   [layout] = layouts(raw("00062nam a2200049 a 4500001????00000245000900004^id1^10$aOde^]"))
     else panic("one layout")
-  expect layout.entries
-    == [Entry { index: 0, length: none, room: 4 }, Entry { index: 1, length: 9, room: 8 }]
+  expect layout.entries == [
+    Entry { index: 0, form: :control, length: none, room: 4 },
+    Entry { index: 1, form: :subfields, length: 9, room: 8 },
+  ]
 }
 
 test "either the terminator or the base address can say where the directory ends" {

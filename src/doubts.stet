@@ -13,10 +13,9 @@ pub fn doubt(stretch: [u8], candidate: Candidate) -> Reason? {
   placed = List.filled_by(fields.size, i => Placed {
     entry: candidate.entries[i],
     text: stretch[fields[i].start..fields[i].end],
-    follows_terminator: cuts.is_opened(stretch, fields[i].start),
   })
 
-  if placed.any(field => is_unlike_tag(stretch, field)) { return :unlike_tag }
+  if placed.any(is_unlike_tag) { return :unlike_tag }
   for i in 1..placed.size {
     if look_spliced(placed[i - 1], placed[i]) { return :different_text }
   }
@@ -25,24 +24,11 @@ pub fn doubt(stretch: [u8], candidate: Candidate) -> Reason? {
 }
 
 // An entry, and the text that the repair gives it.
-data Placed { entry: Entry, text: [u8], follows_terminator: Bool }
+data Placed { entry: Entry, text: [u8] }
 
-// Catalogs do have misshapen fields, but it takes a terminator and an exact number to believe in
-// one.
-fn is_unlike_tag(stretch: [u8], field: Placed) -> Bool {
-  if field.follows_terminator and cuts.fits_exactly(field.entry, field.text) { return false }
-  not suits_tag(
-    marc.tag(stretch, field.entry.index),
-    field.text.filter(byte => not marc.is_terminator(byte)),
-  )
-}
-
-// A control field has no subfields, and a data field has two indicators and then a subfield. A tag
-// with letters is some system's own, and may be either.
-fn suits_tag(tag: [u8], text: [u8]) -> Bool {
-  if text.is_empty() { return false }
-  if tag.starts_with("00") { return not text.has(marc.subfield_delimiter) }
-  text.get(2) == marc.subfield_delimiter or tag.any(byte => byte.is_letter())
+// Catalogs do have misshapen fields, but it takes an exact number to believe in one.
+fn is_unlike_tag(field: Placed) -> Bool {
+  not cuts.fits_exactly(field.entry, field.text) and not field.entry.form.suits(field.text)
 }
 
 // One field may have been edited, and a conversion may change them all alike, or by their accents.

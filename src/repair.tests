@@ -34,6 +34,8 @@ test "a directory with no numbers is rebuilt from the terminators" {
 
 test "fields with no terminators are parted by the directory" {
   expect mended(book().filter(byte => not marc.is_terminator(byte))) == book()
+  holdings = record_of(List.filled(300, "852  $aStacks"[..]))
+  expect mended(holdings.filter(byte => not marc.is_terminator(byte))) == holdings
 }
 
 test "lengths that count characters are made to count bytes" {
@@ -159,5 +161,10 @@ test "a length in characters can show where a terminator was dropped" {
 test "a misshapen field is believed only if a terminator comes before it" {
   odd = record_of(["001a", "500A note."])
   expect mended(spliced(odd, 0, 5, "00000")) == odd
-  expect repair(swapped(odd, "^A", "A")) fails :unlike_tag
+  expect repair(swapped(odd, "^A", "A")) fails :no_fit
+}
+
+test "a record that could be cut in countless ways is given up on" {
+  uniform = record_of(List.filled(300, "009aaa"[..]))
+  expect repair(uniform.filter(byte => not marc.is_terminator(byte))) fails :too_tangled
 }
