@@ -65,3 +65,44 @@ test "findings wait for the lookahead or the end, and nothing can be pushed afte
   expect salvager.next()?.original == record_of(["001a"])
   expect salvager.next() is none
 }
+
+type Damage = cut(u8, u8) | field_end(u8) | record_end(u8) | digit(u8) | noise(u8, u8)
+
+fn damaged(sound: [u8], damages: [Damage]) -> List<u8> {
+  var bytes = copy sound
+  for damage in damages {
+    (place, count, text) = match damage {
+      :cut(at, count) => (at, Int(count), List<u8>())
+      :field_end(at) => (at, 0, raw("^"))
+      :record_end(at) => (at, 0, raw("]"))
+      :digit(at) => (at, 1, raw("7"))
+      :noise(at, byte) => (at, 1, List.filled(1, byte))
+    }
+
+    at = Int(place) % (bytes.size + 1)
+    bytes = concat([bytes[..at], text, bytes[min(at + count, bytes.size)..]])
+  }
+
+  bytes
+}
+
+test "salvaged records need no second salvage, and spare their neighbors" (damages: List<Damage>) {
+  bytes = concat([book(), damaged(book(), damages), book()])
+  findings = salvage(bytes)
+  expect findings == salvage(bytes, 1)
+  expect findings.first()?.verdict == :sound
+  expect findings.last()
+    == Finding { offset: bytes.size - book().size, original: book(), verdict: :sound }
+  for finding in findings {
+    if finding.verdict is :repaired(repair) { expect verdicts(repair.record) == [:sound] }
+  }
+}
+
+test "an export longer than the lookahead gives the same findings however it's pushed" {
+  set_time_limit(120s)
+  note = record_of(["001a", "500  $a{"x".repeat(9000)}"])
+  bytes = concat([note[..note.size - 1], book()[..100], note, "\r\n"]).repeat(15)
+  findings = salvage(bytes, bytes.size)
+  expect findings.size == 60
+  expect salvage(bytes, each(13, 65_536)) == findings
+}

@@ -2,23 +2,12 @@
 
 import os
 import pathlib
+import random
 import subprocess
 import tempfile
 import unittest
 
-FT, RT = b"\x1e", b"\x1d"
-
-
-def record(fields, measure=len):
-    """Writes (tag, text) pairs as a record, with lengths as `measure` counts them."""
-    directory, position = b"", 0
-    for tag, text in fields:
-        directory += b"%s%04d%05d" % (tag, measure(text) + 1, position)
-        position += measure(text) + 1
-    base = 25 + len(directory)
-    leader = b"%05dnam a22%05d a 4500" % (base + position + 1, base)
-    return leader + directory + FT + b"".join(text + FT for _, text in fields) + RT
-
+from catalog import DAMAGES, FT, RT, characters, fields_of, random_fields, record
 
 ODE = record([(b"001", b"id1"), (b"245", b"10\x1faOde")])
 
@@ -35,6 +24,8 @@ class LoaderTest(unittest.TestCase):
 
     def load(self, export):
         """Returns the exit code, the ledger's lines, the records and the quarantined bytes."""
+        for path in self.folder.iterdir():
+            path.unlink()
         (self.folder / "export").write_bytes(export)
         run = self.run_loader("export", "records", "quarantine")
         self.assertEqual(run.stderr, "")
@@ -62,6 +53,92 @@ class LoaderTest(unittest.TestCase):
         self.assertEqual(self.run_loader("missing", "records", "quarantine").returncode, 2)
         self.assertEqual(self.run_loader(".", "records", "quarantine").returncode, 2)
         self.assertEqual(self.run_loader().returncode, 2)
+
+    def test_one_kind_of_damage_is_always_put_right(self):
+        rng = random.Random(1)
+        export, wanted = bytearray(), bytearray()
+        for _ in range(20_000):
+            fields = random_fields(rng)
+            damage = rng.choice([None, *DAMAGES])
+            data = bytearray(record(fields, len if damage else characters))
+            if damage:
+                damage(rng, data, len(fields))
+            export += data
+            wanted += record(fields)
+        code, _, records, quarantine = self.load(export)
+        self.assertEqual((code, quarantine), (0, b""))
+        self.assertTrue(records == wanted)
+
+    def test_heavy_damage_costs_no_text_and_no_sound_record(self):
+        rng = random.Random(2)
+        export, sound_at = bytearray(), {}
+        for _ in range(20_000):
+            fields = random_fields(rng)
+            order = rng.choice([None, rng.sample(range(len(fields)), len(fields))])
+            data = bytearray(record(fields, rng.choice([len, characters]), order))
+            for damage in rng.choices(DAMAGES, k=rng.randrange(4)):
+                damage(rng, data, len(fields))
+            if rng.random() < 0.3:
+                at = rng.randrange(len(data))
+                data[at : at + rng.choice([0, 1, 12, 9999])] = rng.randbytes(rng.randrange(4))
+            if fields_of(bytes(data)):
+                sound_at[len(export)] = len(data)
+            export += data
+
+        _, ledger, records, quarantine = self.load(export)
+        records = iter(records.split(RT))
+        done, quarantined = 0, bytearray()
+        for line in ledger:
+            offset, size, verdict = line.split("\t")[:3]
+            self.assertEqual(int(offset), done)
+            original = export[done : done + int(size)]
+            if verdict == "quarantined":
+                quarantined += original
+            elif verdict == "sound":
+                self.assertEqual(next(records) + RT, original)
+                self.assertIsNotNone(fields_of(bytes(original)))
+                self.assertEqual(sound_at.pop(done, len(original)), len(original))
+            else:
+                self.check_repair(original, next(records) + RT)
+            done += len(original)
+        self.assertEqual((done, sound_at, quarantined), (len(export), {}, quarantine))
+
+    def check_repair(self, original, repaired):
+        fields = fields_of(repaired)
+        end = 24 + 12 * len(fields)
+        for at in [*range(5, 12), *range(17, 24), *(at for at in range(24, end) if at % 12 < 3)]:
+            self.assertEqual(repaired[at], original[at])
+
+        # Between the fields there may be terminators, and one control character in place of one.
+        rest = original[end:].replace(FT, b"").replace(RT, b"")
+        for _, text in fields:
+            if not rest.startswith(text):
+                self.assertLess(rest[0], 0x1F)
+                rest = rest[1:]
+            self.assertTrue(rest.startswith(text))
+            rest = rest[len(text) :]
+        self.assertTrue(len(rest) <= 1 and rest < b"\x1f")
+
+    def test_the_largest_records(self):
+        longest = [(b"505", b"0 \x1fa" + b"x" * size) for size in [9994] * 9 + [9857]]
+        most = [(b"952", f"  \x1faé{number}".encode()) for number in range(4300)]
+        self.assertEqual(len(record(longest)), 99_999)
+        for fields in longest, most:
+            sound = record(fields)
+            damaged = [record(fields, characters), sound.replace(FT, b""), sound[:-9] + FT + sound[-9:]]
+            self.assertTrue(self.load(sound + b"".join(damaged))[2] == sound * 4)
+
+        _, ledger, records, _ = self.load(record(longest)[:-2] + b"x" + FT + RT + ODE)
+        self.assertIn("longer than MARC's digits can say", ledger[0])
+        self.assertEqual(records, ODE)
+
+    def test_a_record_made_to_stall_the_search_is_given_up_on(self):
+        rng = random.Random(3)
+        entries = b"".join(b"245%04d%05d" % (rng.randrange(9999), rng.randrange(99999)) for _ in range(4000))
+        tangle = b"00000nam a2248025 a 4500" + entries + FT + bytes(rng.choices(b"aa" + FT, k=80_000)) + RT
+        _, ledger, records, _ = self.load(tangle + ODE)
+        self.assertIn("too many possible repairs", ledger[0])
+        self.assertEqual(records, ODE)
 
 
 if __name__ == "__main__":
