@@ -36,10 +36,21 @@ pub type Salvager {
   is_finished: Bool = false,
 } where used <= buffer.size
 
-export fn Salvager.new() -> Salvager { Salvager {} }
+// The bytes that have been pushed, and not yet handed back.
+spec fn Salvager.waiting(self) -> [u8] { @buffer[@used..] }
+
+export fn Salvager.new() -> Salvager {
+  claim result.waiting().size == 0 and result.offset == 0 and not result.is_finished
+
+  Salvager {}
+}
 
 // Takes a copy of the export's next bytes. After `finish`, it fails and changes nothing.
 export fn Salvager.push(edit self, bytes: [u8]) fails PushError {
+  claim fails == old @is_finished
+  claim @waiting() == if succeeds { (old self).waiting() + bytes } else { (old self).waiting() }
+  claim @offset == old @offset and @is_finished == old @is_finished
+
   if @is_finished { fail :already_finished }
 
   // Waiting for half of the buffer to be used keeps small pushes from moving it again and again.
@@ -52,11 +63,28 @@ export fn Salvager.push(edit self, bytes: [u8]) fails PushError {
 }
 
 // Says that the export has ended, so that `next` hands back all that's left.
-export fn Salvager.finish(edit self) { @is_finished = true }
+export fn Salvager.finish(edit self) {
+  claim identical(self, Salvager { ..old self, is_finished: true })
+
+  @is_finished = true
+}
 
 // Returns the next finding. It's none if fewer than `lookahead` bytes are waiting and more may
 // come, or if the export is finished and all of it has been handed back.
 export fn Salvager.next(edit self) -> Finding? {
+  spec before = (old self).waiting()
+
+  // Each byte is handed back once, in order, and none is held back at the end.
+  claim (result is none) == (before.size == 0 or (before.size < lookahead and not @is_finished))
+  claim @is_finished == old @is_finished
+  claim if result is none { identical(self, old self) }
+  claim if result is some(finding) {
+    finding.original.size > 0
+      and finding.original + @waiting() == before
+      and finding.offset == old @offset
+      and @offset == finding.offset + finding.original.size
+  }
+
   waiting = @buffer[@used..]
   if waiting.is_empty() or (waiting.size < lookahead and not @is_finished) { return none }
 
@@ -75,6 +103,10 @@ export fn is_sound(record: [u8]) -> Bool { marc.is_sound(record) }
 
 // Returns the size of the stretch that the bytes begin with, and its verdict.
 fn judge(bytes: [u8]) -> (Int, Verdict) {
+  require not bytes.is_empty()
+
+  claim 0 < result.0 <= bytes.size
+
   if marc.sound_size(bytes) is some(size) { return (size, :sound) }
 
   stretch = bytes[..framing.stretch_size(bytes)]

@@ -16,6 +16,8 @@ pub data Repair {
 // Repairs the record that the stretch begins with. It also returns how much of the stretch that
 // record covers.
 pub fn repair(stretch: [u8]) -> (Size, Repair) fails Reason {
+  claim if succeeds { 0 < result.0 <= stretch.size }
+
   layouts = directory.layouts(stretch)
   if layouts.is_empty() { fail why_unreadable(stretch, :unreadable_directory) }
   candidates = layouts.filter_map(layout => search.best_reading(stretch, layout))
@@ -32,11 +34,24 @@ pub fn repair(stretch: [u8]) -> (Size, Repair) fails Reason {
 
 // Returns the index of the candidate that fits better than any other repair, if there is one.
 fn clear_winner(candidates: [Candidate]) -> Int? {
+  claim if result is some(index) { is_clear_winner(candidates, index) }
+  claim if result is none {
+    every index in 0..candidates.size { not is_clear_winner(candidates, index) }
+  }
+
   index = try candidates.find_min_by(candidate => candidate.misfit)
   best = candidates[index]
   has_rival = candidates[..index].any(other => other.misfit == best.misfit)
     or candidates[index + 1..].any(other => other.misfit == best.misfit)
   if best.is_tied or has_rival { none } else { index }
+}
+
+spec fn is_clear_winner(candidates: [Candidate], index: Int) -> Bool {
+  0 <= index < candidates.size
+    and not candidates[index].is_tied
+    and every other in 0..candidates.size {
+      other == index or candidates[other].misfit > candidates[index].misfit
+    }
 }
 
 // Gives the reviewer a likelier cause than `otherwise`, where the stretch shows one.
