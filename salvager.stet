@@ -7,6 +7,7 @@ import ./src/framing
 import ./src/marc
 import ./src/reason { Reason }
 import ./src/repair { Repair }
+import ./src/rules
 
 // One stretch of the export, and what became of it.
 pub data Finding {
@@ -85,6 +86,20 @@ export fn Salvager.next(edit self) -> Finding? {
       and @offset == finding.offset + finding.original.size
   }
 
+  // A sound record is handed back as it is, and no damage before it can swallow its start.
+  claim if result is some(finding) {
+    (finding.verdict is :sound) == rules.begins_sound(before)
+      and if finding.verdict is :sound {
+        rules.sound(finding.original)
+      } else {
+        every at in 0..finding.original.size { not rules.begins_sound(before[at..]) }
+      }
+  }
+
+  claim if result is some(finding) and finding.verdict is :repaired(repaired) {
+    rules.sound(repaired.record) and rules.keeps_text(finding.original, repaired.record)
+  }
+
   waiting = @buffer[@used..]
   if waiting.is_empty() or (waiting.size < lookahead and not @is_finished) { return none }
 
@@ -105,7 +120,17 @@ export fn is_sound(record: [u8]) -> Bool { marc.is_sound(record) }
 fn judge(bytes: [u8]) -> (Int, Verdict) {
   require not bytes.is_empty()
 
-  claim 0 < result.0 <= bytes.size
+  claim 0 < result.0 <= min(bytes.size, framing.max_stretch_size)
+  claim (result.1 is :sound) == rules.begins_sound(bytes)
+  claim if result.1 is :sound {
+    rules.sound(bytes[..result.0])
+  } else {
+    every at in 0..result.0 { not rules.begins_sound(bytes[at..]) }
+  }
+
+  claim if result.1 is :repaired(repaired) {
+    rules.sound(repaired.record) and rules.keeps_text(bytes[..result.0], repaired.record)
+  }
 
   if marc.sound_size(bytes) is some(size) { return (size, :sound) }
 

@@ -1,6 +1,7 @@
 // Finds where records begin, without relying on the record before having ended properly.
 
 import ./marc { leader_size }
+import ./rules
 
 // The most bytes that one finding covers. It's room for the longest record and its stray
 // terminators. Longer damage is handed back in pieces, so that it needn't be held in memory.
@@ -8,6 +9,9 @@ pub const max_stretch_size = 131_072
 
 // Returns how many of the bytes come before the next record, sound or not.
 pub fn stretch_size(bytes: [u8]) -> Int {
+  claim min(bytes.size, 1) <= result <= min(bytes.size, max_stretch_size)
+  claim every at in 1..result { not rules.begins_sound(bytes[at..]) }
+
   limit = min(bytes.size, max_stretch_size)
   for at in 1..limit {
     if looks_like_record(bytes[at..]) or marc.sound_size(bytes[at..]) is not none { return at }

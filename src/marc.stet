@@ -5,6 +5,8 @@
 // the base address, which is where the fields begin. An entry gives a field's tag, its length with
 // its terminator, and its position from the base address.
 
+import ./rules
+
 pub const record_terminator: u8 = 0x1d
 pub const field_terminator: u8 = 0x1e
 pub const subfield_delimiter: u8 = 0x1f
@@ -39,11 +41,19 @@ pub fn entry_at(index: Int) -> Int { leader_size + entry_size * index }
 pub fn tag(record: [u8], index: Int) -> [u8] { record[entry_at(index)..entry_at(index) + 3] }
 
 fn number_at(bytes: [u8], at: Int, width: Int) -> Int? {
+  require 0 <= width <= 5
+
+  claim (result else -1) == rules.number(bytes, at, width)
+  claim if result is some(number) { 0 <= number <= 99_999 }
+
   (try bytes.slice(at, at + width)).parse_digits_max(10, max_record_size)
 }
 
 // Returns the size of the sound record that the bytes begin with, if they begin with one.
 pub fn sound_size(bytes: [u8]) -> Int? {
+  claim (result is not none) == rules.begins_sound(bytes)
+  claim if result is some(size) { size == rules.number(bytes, 0, 5) }
+
   size = try record_length(bytes)
   if is_sound(try bytes.slice(0, size)) { size } else { none }
 }
@@ -51,6 +61,8 @@ pub fn sound_size(bytes: [u8]) -> Int? {
 // A record is sound if its lengths, its directory and its terminators all agree. The fields may be
 // stored in any order, but each byte of them has to belong to exactly one entry.
 pub fn is_sound(record: [u8]) -> Bool {
+  claim result == rules.sound(record)
+
   if record_length(record) != record.size or record.last() != record_terminator { return false }
   base = base_address(record) else return false
   if base <= leader_size or base >= record.size { return false }
@@ -59,6 +71,17 @@ pub fn is_sound(record: [u8]) -> Bool {
 
   var positions = Set<Int>(), total = 0
   for index in 0..count {
+    invariant total == rules.total_length(record, index)
+    invariant every done in 0..index { rules.names_a_field(record, base, done) }
+    invariant every done in 0..index { positions.has(rules.position_of(record, done)) }
+    invariant every seen in positions {
+      any done in 0..index { seen == rules.position_of(record, done) }
+    }
+
+    invariant every a in 0..index {
+      every b in 0..a { rules.position_of(record, a) != rules.position_of(record, b) }
+    }
+
     length = field_length(record, index) else return false
     position = field_position(record, index) else return false
     field = record.slice(base + position, base + position + length) else return false

@@ -3,6 +3,7 @@
 
 import ./marc { entry_at, field_terminator, is_terminator, record_terminator }
 import ./reason { Reason }
+import ./rules
 
 // Where the text of a directory entry lies in a stretch. It may have stray terminators in it.
 pub data Field { entry: Size, start: Size, end: Size }
@@ -13,15 +14,29 @@ pub data Reading { fields: List<Field>, size: Size }
 
 // Returns the record with its lengths, positions and terminators set to agree with the reading.
 pub fn rebuild(stretch: [u8], reading: Reading) -> List<u8> fails Reason {
+  claim if succeeds { rules.sound(result) }
+  claim if succeeds {
+    reading.size <= stretch.size and rules.keeps_text(stretch[..reading.size], result)
+  }
+
   directory_end = entry_at(reading.fields.size)
   var head = copy stretch[..directory_end]
   var body: List<u8> = [field_terminator]
   var done = directory_end
   for field in reading.fields {
-    if stretch[done..field.start].any(marc.is_text) { fail :terminator_or_text }
+    invariant head.size == directory_end <= done <= stretch.size
+    invariant every at in 0..head.size { rules.is_number_column(at) or head[at] == stretch[at] }
+    invariant rules.text_of(body) == rules.text_of(stretch[directory_end..done])
+
     position = body.size - 1
-    body.append(stretch[field.start..field.end].filter(byte => not is_terminator(byte)))
-    body.push(field_terminator)
+    copy_field(edit body, stretch[done..field.start], stretch[field.start..field.end])
+    proof rules.text_of_join(
+      stretch[directory_end..done],
+      stretch[done..field.start] + stretch[field.start..field.end],
+    )
+    prove stretch[directory_end..field.end]
+      == stretch[directory_end..done]
+        + (stretch[done..field.start] + stretch[field.start..field.end])
     write_number(edit head, entry_at(field.entry) + 3, 4, body.size - 1 - position)
     write_number(edit head, entry_at(field.entry) + 7, 5, position)
     done = field.end
@@ -37,14 +52,33 @@ pub fn rebuild(stretch: [u8], reading: Reading) -> List<u8> fails Reason {
   record
 }
 
-fn write_number(edit head: List<u8>, at: Int, width: Int, number: Size) fails Reason {
-  var rest: Int = number
-  for place in reverse at..at + width {
-    head[place] = '0' + u8(rest % 10)
-    rest /= 10
+// Adds a field to the body, with one terminator. `skipped` is what lay between it and the last one.
+fn copy_field(edit body: List<u8>, skipped: [u8], text: [u8]) fails Reason {
+  claim fails == skipped.any(byte => rules.is_text(byte))
+  claim if succeeds {
+    body == old body + text.filter(byte => byte != 0x1d and byte != 0x1e) + [0x1e]
   }
 
-  if rest > 0 { fail :too_long }
+  claim if succeeds {
+    rules.text_of(body) == rules.text_of(old body) + rules.text_of(skipped + text)
+  }
+
+  if skipped.any(marc.is_text) { fail :terminator_or_text }
+  proof rules.text_of_none(skipped)
+  proof rules.text_of_join(skipped, text)
+  proof rules.terminators_are_not_text(text)
+  body.append(text.filter(byte => not is_terminator(byte)))
+  body.push(field_terminator)
+}
+
+fn write_number(edit head: List<u8>, at: Int, width: Size, number: Size) fails Reason {
+  claim head.size == old head.size
+  claim every other in 0..head.size { at <= other < at + width or head[other] == (old head)[other] }
+  claim if succeeds { rules.number(head, at, width) == number }
+
+  digits = number.zero_pad(width)
+  if digits.size > width { fail :too_long }
+  head[at..at + width].copy_from(digits.bytes)
 }
 
 // What a repair changed.

@@ -5,6 +5,7 @@ import ./doubts
 import ./marc
 import ./reason { Reason }
 import ./rebuild { Changes }
+import ./rules
 import ./search { Candidate }
 
 pub data Repair {
@@ -17,6 +18,9 @@ pub data Repair {
 // record covers.
 pub fn repair(stretch: [u8]) -> (Size, Repair) fails Reason {
   claim if succeeds { 0 < result.0 <= stretch.size }
+  claim if succeeds {
+    rules.sound(result.1.record) and rules.keeps_text(stretch[..result.0], result.1.record)
+  }
 
   layouts = directory.layouts(stretch)
   if layouts.is_empty() { fail why_unreadable(stretch, :unreadable_directory) }

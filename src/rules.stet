@@ -1,0 +1,86 @@
+// What the claims mean by a sound record and by unchanged text. It's written from the format, and
+// uses none of the library's code or constants, so that one slip can't change both.
+
+// The number that's written in `width` digits, or -1 if there's none.
+pub spec fn number(bytes: [u8], at: Int, width: Int) -> Int {
+  if not 0 <= at <= at + width <= bytes.size { return -1 }
+  bytes[at..at + width].parse_digits(10) else -1
+}
+
+pub spec fn length_of(record: [u8], entry: Int) -> Int { number(record, 24 + 12 * entry + 3, 4) }
+pub spec fn position_of(record: [u8], entry: Int) -> Int { number(record, 24 + 12 * entry + 7, 5) }
+
+// The bytes in that range end with a field terminator, and have no other terminator.
+pub spec fn closed(record: [u8], from: Int, to: Int) -> Bool {
+  0 <= from < to <= record.size
+    and record[to - 1] == 0x1e
+    and every at in from..to - 1 { record[at] != 0x1d and record[at] != 0x1e }
+}
+
+// The entry points to just what lies between two field terminators.
+pub spec fn names_a_field(record: [u8], base: Int, entry: Int) -> Bool {
+  start = base + position_of(record, entry)
+  0 < base <= start
+    and closed(record, start, start + length_of(record, entry))
+    and record[start - 1] == 0x1e
+}
+
+pub spec fn total_length(record: [u8], entries: Int) -> Int {
+  if entries <= 0 {
+    0
+  } else {
+    total_length(record, entries - 1) + length_of(record, entries - 1)
+  }
+}
+
+pub spec fn sound(record: [u8]) -> Bool {
+  base = number(record, 12, 5)
+  entries = (base - 25) / 12
+  number(record, 0, 5) == record.size
+    and 25 <= base < record.size
+    and base == 25 + 12 * entries
+    and closed(record, 0, base)
+    and record[record.size - 1] == 0x1d
+    and (every entry in 0..entries { names_a_field(record, base, entry) })
+    and (every a in 0..entries {
+      every b in 0..a { position_of(record, a) != position_of(record, b) }
+    })
+    and base + total_length(record, entries) + 1 == record.size
+}
+
+pub spec fn begins_sound(bytes: [u8]) -> Bool {
+  size = number(bytes, 0, 5)
+  0 <= size <= bytes.size and sound(bytes[..size])
+}
+
+// The bytes that MARC allows in a field: all but the control characters, apart from the subfield
+// delimiter and the escape.
+pub spec fn is_text(byte: u8) -> Bool { byte >= 0x1f or byte == 0x1b }
+
+pub spec fn text_of(bytes: [u8]) -> [u8] { bytes.filter(byte => is_text(byte)) }
+
+// That byte of a leader or a directory is a digit of a length or a position.
+pub spec fn is_number_column(at: Int) -> Bool {
+  at < 5 or 12 <= at < 17 or (at >= 24 and at % 12 >= 3)
+}
+
+// The leader's codes and the tags are as they were, and so is all the text after them.
+pub spec fn keeps_text(original: [u8], repaired: [u8]) -> Bool {
+  end = number(repaired, 12, 5) - 1
+  24 <= end <= min(original.size, repaired.size)
+    and (every at in 0..end { is_number_column(at) or repaired[at] == original[at] })
+    and text_of(repaired[end..]) == text_of(original[end..])
+}
+
+pub proof fn text_of_join(a: [u8], b: [u8]) { claim text_of(a + b) == text_of(a) + text_of(b) }
+
+pub proof fn text_of_none(bytes: [u8]) {
+  require every byte in bytes { not is_text(byte) }
+  claim text_of(bytes).size == 0
+}
+
+pub proof fn terminators_are_not_text(bytes: [u8]) {
+  claim text_of(bytes.filter(byte => byte != 0x1d and byte != 0x1e)) == text_of(bytes)
+
+  if bytes.size > 0 { terminators_are_not_text(bytes[..bytes.size - 1]) }
+}
