@@ -75,6 +75,8 @@ export fn Salvager.finish(edit self) {
 export fn Salvager.next(edit self) -> Finding? {
   spec before = (old self).waiting()
 
+  claim terminates
+
   // Each byte is handed back once, in order, and none is held back at the end.
   claim (result is none) == (before.size == 0 or (before.size < lookahead and not @is_finished))
   claim @is_finished == old @is_finished
