@@ -65,7 +65,6 @@ fn copy_field(edit body: List<u8>, skipped: [u8], text: [u8]) fails Reason {
 
   if skipped.any(marc.is_text) { fail :terminator_or_text }
   proof rules.text_of_none(skipped)
-  proof rules.text_of_join(skipped, text)
   proof rules.terminators_are_not_text(text)
   body.append(text.filter(byte => not is_terminator(byte)))
   body.push(field_terminator)
