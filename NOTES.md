@@ -3,6 +3,8 @@
 ## Open questions about the spec
 - **Which MARC?** The spec names no dialect. This reads the layout that MARC 21 and UNIMARC share: a 24-byte leader, and directory entries with a 3-byte tag, a 4-digit length and a 5-digit position.
 - **May a repair overwrite a printable byte that stands where a terminator belongs?** It could be a spoiled terminator, or the last letter of a field that lost its terminator. We take the safe side, and quarantine the record. So an export that has `^` for each terminator has to be translated before it's pushed.
+- **May the directory's order stand in for lost positions?** We assume so, since nearly all records are stored that way. If a record was stored out of order and has lost both its positions and its lengths, fields of the same form can end up under each other's tags. Its changes then show that every length and position was rewritten.
+- **Should one field that's longer or shorter than its entry says be repaired?** We repair it, since a hand edit looks like that. But so does text that was lost from inside one field, or a lost block that joins the last fields of two records, and no clue tells them apart.
 
 ## Rules that must always hold
 1. A sound record comes out byte for byte, whatever damage lies around it.
@@ -12,3 +14,18 @@
 5. A record that's called sound or repaired will load: its lengths, directory and terminators agree.
 6. The findings don't depend on how the loader cuts the file into pushes.
 7. No export, however damaged, crashes or hangs the loader.
+
+## Other rules
+- A record is sound if every byte of its fields belongs to exactly one entry, and it has no terminator but those that close the directory, each field and the record. Its codes, tags and character set aren't judged.
+- A damaged record is recognized by its leader's codes and its first entry, of which one sign may be spoiled. One that has lost its leader is quarantined.
+- Tags are never guessed. A directory that has lost a byte or an entry, or has a tag that isn't letters and digits, can't be rebuilt.
+- A repair keeps the order of the entries, and the order that the fields are stored in.
+- A control character in a terminator's place, such as a line feed, is taken for a spoiled terminator and replaced. Elsewhere in a field it's kept.
+- A terminator is only supplied or removed where the directory confirms the size of the fields that it touches. Spare terminators beside a real one are always removed.
+- A field that doesn't have its tag's form (no subfields in 00X, and otherwise two indicators and a subfield) is repaired only if a terminator comes before it, and the directory has its exact size.
+- Two neighboring fields that contradict the directory by different amounts are quarantined, unless a change of character set could explain both.
+- A record that stops inside its text is quarantined, and never closed early.
+- Line breaks and padding between records are quarantined with a reason of their own, so that a loader can ignore them. After a quarantined record they're part of its stretch.
+- No finding covers more than 128 KiB. Longer damage comes back in pieces.
+- A field over 9,999 bytes, or a record over 99,999, is quarantined and not split.
+- A record is quarantined if comparing its repairs takes more than 32 search steps for each field.

@@ -79,7 +79,9 @@ fn layout_of(stretch: [u8], order: [Size]) -> Layout {
       fields_end
     }
 
-    room = distance(marc.field_position(stretch, index), next)
+    // Past the first field, a position of zero is one that was never filled in.
+    position = marc.field_position(stretch, index)
+    room = if place > 0 and position == 0 { none } else { distance(position, next) }
     form = form_of(marc.tag(stretch, index))
     entries.push(Entry { index, form, length: marc.field_length(stretch, index), room })
   }

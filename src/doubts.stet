@@ -38,8 +38,7 @@ fn look_spliced(first: Placed, second: Placed) -> Bool {
   first_growth = growth(first) else return false
   second_growth = growth(second) else return false
   first_growth != second_growth
-    and not (could_be_recoded(first.text, first_growth)
-      and could_be_recoded(second.text, second_growth))
+    and not (could_be_recoded(first, first_growth) and could_be_recoded(second, second_growth))
 }
 
 // Returns how much longer the text is than the directory says. It's none unless the directory has
@@ -53,7 +52,11 @@ fn growth(field: Placed) -> Int? {
 
 // Says whether a change of character set could have changed the text's size by that much. A byte
 // of a one-byte set may have been three in UTF-8.
-fn could_be_recoded(text: [u8], growth: Int) -> Bool {
+fn could_be_recoded(field: Placed, growth: Int) -> Bool {
+  // Unless the positions confirm the order, it may just as well be another entry's text.
+  if field.entry.length != field.entry.room { return false }
+
+  text = field.text
   outside_ascii = text.count(byte => byte >= 0x80)
   growth.abs() <= if text.utf8() is none { 2 * outside_ascii } else { outside_ascii }
 }

@@ -168,3 +168,9 @@ test "a record that could be cut in countless ways is given up on" {
   uniform = record_of(List.filled(300, "009aaa"[..]))
   expect repair(uniform.filter(byte => not marc.is_terminator(byte))) fails :too_tangled
 }
+
+test "without positions, accents don't excuse two fields that have each other's lengths" {
+  var damaged = samples.stored_in(["650 0$aXX", "651 0$aYYY"], [1, 0])
+  for entry in 0..2 { damaged = spliced(damaged, 31 + 12 * entry, 5, "00000") }
+  expect repair(damaged.replace("XX", "東京").replace("YYY", "北海道")) fails :different_text
+}
