@@ -40,11 +40,15 @@ fn is_continuation(byte: u8) -> Bool { byte is 0x80..=0xbf }
 
 // Returns the ways to get from the directory's last entry to the first field.
 pub fn after_directory(stretch: [u8], end: Size) -> List<Cut> {
+  require end <= stretch.size
+
   cuts_at(stretch, end, is_closed(stretch, end, is_empty: false))
 }
 
 // Returns the ways to end the field that begins at `start`.
 pub fn after_field(stretch: [u8], start: Size, entry: Entry) -> List<Cut> {
+  require start <= stretch.size
+
   opened = is_opened(stretch, start)
   var cuts = List<Cut>()
   for end in possible_ends(stretch, start, entry) {
@@ -77,6 +81,8 @@ pub fn after_field(stretch: [u8], start: Size, entry: Entry) -> List<Cut> {
 // Returns the ways to end the record with the field that begins at `start`. Each `next` is then the
 // record's end.
 pub fn after_last_field(stretch: [u8], start: Size, entry: Entry) -> List<Cut> {
+  require start <= stretch.size
+
   after_field(stretch, start, entry).filter_map(cut => {
     if not may_end_record(stretch, start, entry, cut) { return none }
     if terminators_around(stretch, cut.next).has(record_terminator) { return cut }

@@ -14,6 +14,10 @@ pub data Reading { fields: List<Field>, size: Size }
 
 // Returns the record with its lengths, positions and terminators set to agree with the reading.
 pub fn rebuild(stretch: [u8], reading: Reading) -> List<u8> fails Reason {
+  require entry_at(reading.fields.size) <= reading.size <= stretch.size
+  require not stretch[..entry_at(reading.fields.size)].any(is_terminator)
+  require reading.fields.all(field => field.start <= field.end <= reading.size)
+
   claim if succeeds { rules.sound(result) }
   claim if succeeds {
     reading.size <= stretch.size and rules.keeps_text(stretch[..reading.size], result)
@@ -93,6 +97,8 @@ pub data Changes {
 }
 
 pub fn changes(original: [u8], repaired: [u8], entry_count: Size) -> Changes {
+  require entry_at(entry_count) <= min(original.size, repaired.size)
+
   entries = List.filled_by(entry_count, index => index)
   Changes {
     record_length: marc.record_length(original) != marc.record_length(repaired),

@@ -24,6 +24,8 @@ const paths_per_field = 32
 // Returns none if no reading places every field. It's a search for the shortest path, in which
 // paths that have placed as many fields, and reached the same byte, have the same future.
 pub fn best_reading(stretch: [u8], layout: Layout) -> Candidate? fails Reason {
+  require marc.entry_at(layout.entries.size) <= stretch.size
+
   count = layout.entries.size
   var queue = Heap<Path>(), settled = List<Path>(), index_of = Map<(Int, Int), Size>()
   for cut in cuts.after_directory(stretch, marc.entry_at(count)) {
