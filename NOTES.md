@@ -3,7 +3,7 @@
 ## Open questions about the spec
 - **Which MARC?** The spec names no dialect. This reads the layout that MARC 21 and UNIMARC share: a 24-byte leader, and directory entries with a 3-byte tag, a 4-digit length and a 5-digit position.
 - **May a repair overwrite a printable byte that stands where a terminator belongs?** It could be a spoiled terminator, or the last letter of a field that lost its terminator. We take the safe side, and quarantine the record. So an export that has `^` for each terminator has to be translated before it's pushed.
-- **May the directory's order stand in for lost positions?** We assume so, since nearly all records are stored that way. If a record was stored out of order and has lost both its positions and its lengths, fields of the same form can end up under each other's tags. Its changes then show that every length and position was rewritten.
+- **May the directory's order stand in for lost positions?** We assume so, since nearly all records are stored that way. If a record was stored out of order and has lost both its positions and its lengths, fields of the same form can end up under each other's tags. Its changes then show that every length was rewritten.
 - **Should one field that's longer or shorter than its entry says be repaired?** We repair it, since a hand edit looks like that. But so does text that was lost from inside one field, or a lost block that joins the last fields of two records, and no clue tells them apart.
 
 ## Rules that must always hold

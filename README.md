@@ -39,7 +39,7 @@ Findings trail the pushes by up to `salvager_lookahead` bytes (226 KiB), so a sm
 
 ## How it decides
 
-A field's end has three witnesses: its length, the next field's position, and its terminator. Each way of cutting the record is charged for the clues that it overrules ([src/weights.stet](src/weights.stet)), and the cheapest wins. If two are cheapest, or the winner looks as if it would put text under the wrong tag, the record is quarantined. [NOTES.md](NOTES.md) has the details, and the damage that no clue can reveal.
+A field's end has three witnesses: its length, the next field's position, and its terminator. Each way of cutting the record is charged for the clues that it overrules ([src/weights.stet](src/weights.stet)), and the cheapest wins. If two are cheapest, or the winner looks as if it would put text under the wrong tag, the record is quarantined. The best fit isn't always the truth, so keep each repair's original. [NOTES.md](NOTES.md) has the details, and the damage that no clue can reveal.
 
 ## What's proved
 
