@@ -58,7 +58,7 @@ fn entry_counts(stretch: [u8]) -> List<Size> {
   counts.filter(count => {
     end = entry_at(count)
     directory = stretch.slice(leader_size, end) else return false
-    if directory.any(marc.is_terminator) { return false }
+    if stretch[..end].any(marc.is_terminator) { return false }
 
     // Unless both clues agree, the entries have to show that they aren't some field's text.
     is_agreed = terminator == end and base == end + 1

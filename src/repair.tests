@@ -174,3 +174,7 @@ test "without positions, accents don't excuse two fields that have each other's 
   for entry in 0..2 { damaged = spliced(damaged, 31 + 12 * entry, 5, "00000") }
   expect repair(damaged.replace("XX", "東京").replace("YYY", "北海道")) fails :different_text
 }
+
+test "a terminator in the leader isn't carried into a repair" {
+  expect repair(spliced(book(), each(4, 8), 1, each("^", "]"))) fails :unreadable_directory
+}
