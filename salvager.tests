@@ -1,4 +1,5 @@
-import ./src/samples { book, book_fields, raw, record_of, spliced, stored_in }
+import ./src/rebuild { Changes }
+import ./src/samples { book, book_fields, raw, record_of, spliced, stored_in, swapped }
 
 // Pushes an export in pieces of the given size, as a loader would, and returns all the findings.
 fn salvage(bytes: [u8], piece_size: Int = 4096) -> List<Finding> {
@@ -105,4 +106,67 @@ test "an export longer than the lookahead gives the same findings however it's p
   findings = salvage(bytes, bytes.size)
   expect findings.size == 60
   expect salvage(bytes, each(13, 65_536)) == findings
+}
+
+// The record terminator closes this record's last field, and both lengths count it.
+const moby_shared = "00107nam a2200061 a 4500001000900000100002200009245001500031"
+  + "^67026020^1 $aMelville, Herman.^10$aMoby Dick.]"
+
+const moby = "00108nam a2200061 a 4500001000900000100002200009245001500031"
+  + "^67026020^1 $aMelville, Herman.^10$aMoby Dick.^]"
+
+fn moby_repaired() -> Verdict {
+  :repaired(Repair {
+    record: raw(moby),
+    changes: Changes {
+      record_length: true,
+      base_address: false,
+      field_lengths: 0,
+      field_positions: 0,
+      terminators: true,
+    },
+  })
+}
+
+test "a last field that's closed by the record terminator gets a terminator of its own" {
+  expect verdicts(raw(moby_shared)) == [moby_repaired()]
+}
+
+test "so does an only field, one that's stored out of order, and one that's counted in characters" {
+  (damaged, wanted) = each(
+    (
+      "00046nam a2200037 a 4500001000900000^67026020]",
+      "00047nam a2200037 a 4500001000900000^67026020^]",
+    ),
+    (
+      "00107nam a2200061 a 4500001000900000100002200024245001500009^67026020^10$aMoby Dick.^1 $aMelville, Herman.]",
+      "00108nam a2200061 a 4500001000900000100002200024245001500009^67026020^10$aMoby Dick.^1 $aMelville, Herman.^]",
+    ),
+    (
+      "00100nam a2200061 a 4500001000900000100001900009245001100028^67026020^1 $aBrontë, Emily.^10$aPoems.]",
+      "00102nam a2200061 a 4500001000900000100002000009245001100029^67026020^1 $aBrontë, Emily.^10$aPoems.^]",
+    ),
+  )
+
+  [:repaired(repaired)] = verdicts(raw(damaged)) else panic("it should be one repaired record")
+  expect repaired.record == raw(wanted)
+}
+
+test "such records are told apart from padding and from sound ones" {
+  expect salvage(raw("{moby_shared}\r\n{moby}{moby_shared}")) == [
+    Finding { offset: 0, original: raw(moby_shared), verdict: moby_repaired() },
+    Finding { offset: 107, original: raw("\r\n"), verdict: :quarantined(:padding) },
+    Finding { offset: 109, original: raw(moby), verdict: :sound },
+    Finding { offset: 217, original: raw(moby_shared), verdict: moby_repaired() },
+  ]
+}
+
+test "a last length that puts a printable byte in the terminator's place is still quarantined" {
+  expect verdicts(swapped(raw(moby_shared), "2450015", "2450014"))
+    == [:quarantined(:terminator_or_text)]
+}
+
+test "a terminator that has moved is still a tie, however the last field is closed" {
+  expect verdicts(swapped(raw(each(moby, moby_shared)), "20^1 ", "201^ "))
+    == [:quarantined(:ambiguous)]
 }
