@@ -17,17 +17,26 @@ pub fn record_of(fields: [Str]) -> List<u8> {
 }
 
 // Returns a sound record whose directory lists the fields as given, but whose texts are in `order`.
-pub fn stored_in(fields: [Str], order: [Int]) -> List<u8> {
-  var entries = List.filled(fields.size, Text()), body = ""
+// With `in_characters` its numbers count characters, so it's only sound if it's all ASCII.
+pub fn stored_in(fields: [Str], order: [Int], in_characters: Bool = false) -> List<u8> {
+  var entries = List.filled(fields.size, Text()), body = "", position = 0
   for index in order {
     field = fields[index]
-    entries[index] = "{field[..3]}{(field.size - 2).zero_pad(4)}{body.size.zero_pad(5)}"
+    length = if in_characters { field.char_count() - 2 } else { field.size - 2 }
+    entries[index] = "{field[..3]}{length.zero_pad(4)}{position.zero_pad(5)}"
+    position += length
     body.add("{field[3..]}^")
   }
 
   base = 25 + 12 * fields.size
-  leader = "{(base + body.size + 1).zero_pad(5)}nam a22{base.zero_pad(5)} a 4500"
+  leader = "{(base + position + 1).zero_pad(5)}nam a22{base.zero_pad(5)} a 4500"
   raw("{leader}{entries.join("")}^{body}]")
+}
+
+// Takes out a record's last field terminator, and shortens the record's length to match.
+pub fn sharing_terminator(record: [u8]) -> List<u8> {
+  length = record[..5].to_int() else panic("a sample's length can be read")
+  concat([(length - 1).zero_pad(5), record[5..record.size - 2], raw("]")])
 }
 
 pub const book_fields: List<Str> = [

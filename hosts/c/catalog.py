@@ -34,6 +34,11 @@ def fields_of(data):
     return [fields[index] for index in order] if is_sound else None
 
 
+def sharing_terminator(data):
+    """Takes out a record's last field terminator, and shortens the record's length to match."""
+    return b"%05d" % (int(data[:5]) - 1) + data[5:-2] + RT
+
+
 def characters(text):
     return len(text.decode())
 

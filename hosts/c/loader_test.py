@@ -7,7 +7,7 @@ import subprocess
 import tempfile
 import unittest
 
-from catalog import DAMAGES, FT, RT, characters, fields_of, random_fields, record
+from catalog import DAMAGES, FT, RT, characters, fields_of, random_fields, record, sharing_terminator
 
 ODE = record([(b"001", b"id1"), (b"245", b"10\x1faOde")])
 
@@ -69,6 +69,19 @@ class LoaderTest(unittest.TestCase):
         self.assertEqual((code, quarantine), (0, b""))
         self.assertTrue(records == wanted)
 
+    def test_an_export_that_shares_each_last_terminator_needs_no_review(self):
+        rng = random.Random(4)
+        export, wanted = bytearray(), bytearray()
+        for _ in range(20_000):
+            fields = random_fields(rng)
+            order = rng.choice([None, rng.sample(range(len(fields)), len(fields))])
+            export += sharing_terminator(record(fields, rng.choice([len, characters]), order))
+            export += rng.choice([b"", b"\r\n"])
+            wanted += record(fields, order=order)
+        code, _, records, _ = self.load(export)
+        self.assertEqual(code, 0)
+        self.assertTrue(records == wanted)
+
     def test_heavy_damage_costs_no_text_and_no_sound_record(self):
         rng = random.Random(2)
         export, sound_at = bytearray(), {}
@@ -126,11 +139,16 @@ class LoaderTest(unittest.TestCase):
         for fields in longest, most:
             sound = record(fields)
             damaged = [record(fields, characters), sound.replace(FT, b""), sound[:-9] + FT + sound[-9:]]
-            self.assertTrue(self.load(sound + b"".join(damaged))[2] == sound * 4)
+            damaged += [sharing_terminator(sound), sharing_terminator(record(fields, characters))]
+            self.assertTrue(self.load(sound + b"".join(damaged))[2] == sound * 6)
 
-        _, ledger, records, _ = self.load(record(longest)[:-2] + b"x" + FT + RT + ODE)
-        self.assertIn("longer than MARC's digits can say", ledger[0])
-        self.assertEqual(records, ODE)
+        # The second has 99,999 bytes and says so, which leaves no room for one more terminator.
+        outgrown = record(longest)[:-2] + b"x" + FT + RT
+        full = record(longest).replace(b"5059862", b"5059863")[:-2] + b"x" + RT
+        for too_long in outgrown, full:
+            _, ledger, records, _ = self.load(too_long + ODE)
+            self.assertIn("longer than MARC's digits can say", ledger[0])
+            self.assertEqual(records, ODE)
 
     def test_a_record_made_to_stall_the_search_is_given_up_on(self):
         rng = random.Random(3)
