@@ -14,6 +14,7 @@
 5. A record that's called sound or repaired will load: its lengths, directory and terminators agree.
 6. The findings don't depend on how the loader cuts the file into pushes.
 7. No export, however damaged, crashes or hangs the loader.
+8. A record that's whole, except that its record terminator stands in for its last field terminator, is repaired with all its text under the right tags.
 
 ## Other rules
 - A record is sound if every byte of its fields belongs to exactly one entry, and it has no terminator but those that close the directory, each field and the record. Its codes, tags and character set aren't judged.
@@ -21,6 +22,8 @@
 - Tags are never guessed. A directory that has lost a byte or an entry, or has a tag that isn't letters and digits, can't be rebuilt.
 - A repair keeps the order of the entries, and the order that the fields are stored in.
 - A control character in a terminator's place, such as a line feed, is taken for a spoiled terminator and replaced. Elsewhere in a field it's kept.
+- The record terminator is taken to close the last field if an entry has that field's length, counting that byte, and ends where the record's length does. The record is then judged as if it had both terminators, so a control character that the length counts as text is kept. The field's length is only read as characters if the record's length is true in characters.
+- Such a record is quarantined if, counted in characters, both lengths also reach a later record terminator. The first may then be a stray, and stopping there would drop text.
 - A terminator is only supplied or removed where the directory confirms the size of the fields that it touches. Spare terminators beside a real one are always removed.
 - A field that doesn't have its tag's form (no subfields in 00X, and otherwise two indicators and a subfield) is repaired only if a terminator comes before it, and the directory has its exact size.
 - Two neighboring fields that contradict the directory by different amounts are quarantined, unless a change of character set could explain both.

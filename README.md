@@ -41,6 +41,8 @@ Findings trail the pushes by up to `salvager_lookahead` bytes (226 KiB), so a sm
 
 A field's end has three witnesses: its length, the next field's position, and its terminator. Each way of cutting the record is charged for the clues that it overrules ([src/weights.stet](src/weights.stet)), and the cheapest wins. If two are cheapest, or the winner looks as if it would put text under the wrong tag, the record is quarantined. The best fit isn't always the truth, so keep each repair's original. [NOTES.md](NOTES.md) has the details, and the damage that no clue can reveal.
 
+Some old exports close the last field with the record terminator alone, and count that byte in the field's length. Such a record is weighed as if it had both terminators ([src/closing.stet](src/closing.stet)), and its repair supplies the missing one.
+
 ## What's proved
 
 For all input, on calls that return. "Sound" and "text" are defined in [src/rules.stet](src/rules.stet).
@@ -56,4 +58,5 @@ For all input, on calls that return. "Sound" and "text" are defined in [src/rule
 - That a repaired record is sound is checked on every repair. A failed check would abort the process, as would a bad index or an overflow. That none of those happens is tested with generated damage, and isn't proved.
 - The search is compared with trying every path, on small records.
 - 20,000 generated records with one kind of damage each are restored exactly, through the C loader. With heavy damage, a separate parser checks that no text changes and no sound record is lost. No real library's export was at hand to try.
+- Generated records whose last field is closed by the record terminator are restored exactly, in any order of fields and with numbers in bytes or characters. With other damage before that field, they get the verdict that they would with both terminators.
 - The reasons, the summary of changes, the largest records, the C callers, and that the sizes of the pushes make no difference are tested.

@@ -23,7 +23,7 @@ fn fit(declared: Int?, text: [u8]) -> Fit {
 
   // A stray terminator may have come before or after the field was measured.
   if size == text.size or size == text.size - text.count(is_terminator) { return :exact }
-  if size == text.count(byte => not is_continuation(byte)) { :in_characters } else { :wrong }
+  if size == characters_in(text) { :in_characters } else { :wrong }
 }
 
 pub fn has_its_length(entry: Entry, text: [u8]) -> Bool { fit(entry.length, text) != :wrong }
@@ -35,6 +35,8 @@ pub fn is_vouched_for(entry: Entry, text: [u8]) -> Bool {
 pub fn fits_exactly(entry: Entry, text: [u8]) -> Bool {
   fit(entry.length, text) == :exact or fit(entry.room, text) == :exact
 }
+
+pub fn characters_in(text: [u8]) -> Int { text.count(byte => not is_continuation(byte)) }
 
 fn is_continuation(byte: u8) -> Bool { byte is 0x80..=0xbf }
 
@@ -175,7 +177,7 @@ fn terminators_around(stretch: [u8], at: Size) -> [u8] {
   stretch[before + 1..skip_terminators(stretch, at)]
 }
 
-fn skip_terminators(stretch: [u8], from: Size) -> Size {
+pub fn skip_terminators(stretch: [u8], from: Size) -> Size {
   count = stretch[from..].find_where(byte => not is_terminator(byte)) else return stretch.size
   from + count
 }

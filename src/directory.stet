@@ -43,7 +43,7 @@ pub fn layouts(stretch: [u8]) -> List<Layout> {
 }
 
 // The directory ends at the first field terminator, or just before the base address.
-fn entry_counts(stretch: [u8]) -> List<Size> {
+pub fn entry_counts(stretch: [u8]) -> List<Size> {
   terminator = stretch.find(field_terminator)
   base = marc.base_address(stretch)
   var counts = List<Size>()

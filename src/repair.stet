@@ -1,5 +1,6 @@
 // Decides whether a damaged record is repaired, and how.
 
+import ./closing
 import ./directory
 import ./doubts
 import ./marc
@@ -22,15 +23,23 @@ pub fn repair(stretch: [u8]) -> (Size, Repair) fails Reason {
     rules.sound(result.1.record) and rules.keeps_text(stretch[..result.0], result.1.record)
   }
 
-  layouts = directory.layouts(stretch)
+  // A record whose last field shares the record terminator is weighed as if it had its own.
+  rewritten = closing.with_both_terminators(stretch)
+  clues: [u8] = if rewritten is some(bytes) { bytes } else { stretch }
+  layouts = directory.layouts(clues)
   if layouts.is_empty() { fail why_unreadable(stretch, :unreadable_directory) }
-  candidates = layouts.filter_map(layout => search.best_reading(stretch, layout))
+  candidates = layouts.filter_map(layout => search.best_reading(clues, layout))
   if candidates.is_empty() { fail why_unreadable(stretch, :no_fit) }
 
   winner = candidates[clear_winner(candidates) else fail :ambiguous]
-  if doubts.doubt(stretch, winner) is some(reason) { fail reason }
+  if doubts.doubt(clues, winner) is some(reason) { fail reason }
 
-  reading = winner.reading
+  reading = if rewritten is none {
+    winner.reading
+  } else {
+    closing.in_stretch(winner.reading, clues)
+  }
+
   record = rebuild.rebuild(stretch, reading)
   changes = rebuild.changes(stretch[..reading.size], record, reading.fields.size)
   (reading.size, Repair { record, changes })
