@@ -1,11 +1,5 @@
 # Notes
 
-## Open questions about the spec
-- **Which MARC?** The spec names no dialect. This reads the layout that MARC 21 and UNIMARC share: a 24-byte leader, and directory entries with a 3-byte tag, a 4-digit length and a 5-digit position.
-- **May a repair overwrite a printable byte that stands where a terminator belongs?** It could be a spoiled terminator, or the last letter of a field that lost its terminator. We take the safe side, and quarantine the record. So an export that has `^` for each terminator has to be translated before it's pushed.
-- **May the directory's order stand in for lost positions?** We assume so, since nearly all records are stored that way. If a record was stored out of order and has lost both its positions and its lengths, fields of the same form can end up under each other's tags. Its changes then show that every length was rewritten.
-- **Should one field that's longer or shorter than its entry says be repaired?** We repair it, since a hand edit looks like that. But so does text that was lost from inside one field, or a lost block that joins the last fields of two records, and no clue tells them apart.
-
 ## Rules that must always hold
 1. A sound record comes out byte for byte, whatever damage lies around it.
 2. A repair changes only lengths, positions and terminators. My catalog text is left alone.
@@ -17,15 +11,19 @@
 8. A record that's whole, except that its record terminator stands in for its last field terminator, is repaired with all its text under the right tags.
 
 ## Other rules
+- Records have the layout that MARC 21 and UNIMARC share: a 24-byte leader, and directory entries with a 3-byte tag, a 4-digit length and a 5-digit position.
 - A record is sound if every byte of its fields belongs to exactly one entry, and it has no terminator but those that close the directory, each field and the record. Its codes, tags and character set aren't judged.
 - A damaged record is recognized by its leader's codes and its first entry, of which one sign may be spoiled. One that has lost its leader is quarantined.
 - Tags are never guessed. A directory that has lost a byte or an entry, or has a tag that isn't letters and digits, can't be rebuilt.
 - A repair keeps the order of the entries, and the order that the fields are stored in.
+- The directory's order stands in for lost positions. If a record was stored out of order and has lost both its positions and its lengths, fields of the same form can end up under each other's tags. Its changes then show that every length was rewritten.
+- A printable byte in a terminator's place may be text, so it's never overwritten, and the record is quarantined. An export that has `^` for each terminator has to be translated before it's pushed.
 - A control character in a terminator's place, such as a line feed, is taken for a spoiled terminator and replaced. Elsewhere in a field it's kept.
 - The record terminator is taken to close the last field if an entry has that field's length, counting that byte, and ends where the record's length does. The record is then judged as if it had both terminators, so a control character that the length counts as text is kept. The field's length is only read as characters if the record's length is true in characters.
 - Such a record is quarantined if, counted in characters, both lengths also reach a later record terminator. The first may then be a stray, and stopping there would drop text.
 - A terminator is only supplied or removed where the directory confirms the size of the fields that it touches. Spare terminators beside a real one are always removed.
 - A field that doesn't have its tag's form (no subfields in 00X, and otherwise two indicators and a subfield) is repaired only if a terminator comes before it, and the directory has its exact size.
+- One field that's longer or shorter than its entry says is repaired, as a hand edit. No clue tells that from text that was lost inside one field, or a lost block that joins the last fields of two records.
 - Two neighboring fields that contradict the directory by different amounts are quarantined, unless a change of character set could explain both.
 - A record that stops inside its text is quarantined, and never closed early.
 - Line breaks and padding between records are quarantined with a reason of their own, so that a loader can ignore them. After a quarantined record they're part of its stretch.
