@@ -19,7 +19,7 @@
 - The directory's order stands in for lost positions. If a record was stored out of order and has lost both its positions and its lengths, fields of the same form can end up under each other's tags. Its changes then show that every length was rewritten.
 - A printable byte in a terminator's place may be text, so it's never overwritten, and the record is quarantined. An export that has `^` for each terminator has to be translated before it's pushed.
 - A control character in a terminator's place, such as a line feed, is taken for a spoiled terminator and replaced. Elsewhere in a field it's kept.
-- The record terminator is taken to close the last field if an entry has that field's length, counting that byte, and ends where the record's length does. The record is then judged as if it had both terminators, so a control character that the length counts as text is kept. The field's length is only read as characters if the record's length is true in characters.
+- The record terminator is taken to close the last field if a field terminator opens that field, and an entry has its length, counting that byte, and ends where the record's length does. The record is then judged as if it had both terminators, so a control character that the length counts as text is kept. The field's length is only read as characters if the record's length is true in characters.
 - Such a record is quarantined if, counted in characters, both lengths also reach a later record terminator. The first may then be a stray, and stopping there would drop text.
 - A terminator is only supplied or removed where the directory confirms the size of the fields that it touches. Spare terminators beside a real one are always removed.
 - A field that doesn't have its tag's form (no subfields in 00X, and otherwise two indicators and a subfield) is repaired only if a terminator comes before it, and the directory has its exact size.

@@ -58,5 +58,5 @@ For all input, on calls that return. "Sound" and "text" are defined in [src/rule
 - That a repaired record is sound is checked on every repair. A failed check would abort the process, as would a bad index or an overflow. That none of those happens is tested with generated damage, and isn't proved.
 - The search is compared with trying every path, on small records.
 - 20,000 generated records with one kind of damage each are restored exactly, through the C loader. With heavy damage, a separate parser checks that no text changes and no sound record is lost. No real library's export was at hand to try.
-- Generated records whose last field is closed by the record terminator are restored exactly, in any order of fields and with numbers in bytes or characters. With other damage before that field, they get the verdict that they would with both terminators.
+- Generated records whose last field is closed by the record terminator are restored exactly, in any order of fields and with numbers in bytes or characters. With damaged entries, edits or strays in the earlier fields, they get the verdict that they would with both terminators.
 - The reasons, the summary of changes, the largest records, the C callers, and that the sizes of the pushes make no difference are tested.
