@@ -40,6 +40,11 @@ pub type Salvager {
 // The bytes that have been pushed, and not yet handed back.
 spec fn Salvager.waiting(self) -> [u8] { @buffer[@used..] }
 
+// Those bytes could be all of the export that's still to be handed back.
+spec fn Salvager.may_have_left(self, rest: [u8]) -> Bool {
+  if @is_finished { @waiting() == rest } else { @waiting().is_prefix_of(rest) }
+}
+
 export fn Salvager.new() -> Salvager {
   claim result.waiting().size == 0 and result.offset == 0 and not result.is_finished
 
@@ -100,6 +105,14 @@ export fn Salvager.next(edit self) -> Finding? {
 
   claim if result is some(finding) and finding.verdict is :repaired(repaired) {
     rules.sound(repaired.record) and rules.keeps_text(finding.original, repaired.record)
+  }
+
+  // The finding depends only on the rest of the export, and not on how much of that has been
+  // pushed.
+  claim every rest: List<u8> {
+    if result is some(finding) and (old self).may_have_left(rest) {
+      (finding.original.size, finding.verdict) == judge(rest.first_items(lookahead))
+    }
   }
 
   waiting = @buffer[@used..]
