@@ -4,7 +4,7 @@
 import ./cuts { characters_in }
 import ./directory
 import ./framing
-import ./marc { field_terminator, record_terminator }
+import ./marc { Number, field_terminator, record_terminator }
 import ./reason { Reason }
 import ./rebuild { Field, Reading }
 
@@ -22,6 +22,8 @@ pub fn with_both_terminators(stretch: [u8]) -> List<u8>? fails Reason {
 
 // Takes the added byte back out of a reading of the rewritten record.
 pub fn in_stretch(reading: Reading, rewritten: [u8]) -> Reading {
+  require not rewritten.is_empty()
+
   // Only the record's end can lie past that byte, and with it an empty last field.
   size = rewritten.size - 1
   fields = reading.fields.map(field => Field {
@@ -36,6 +38,8 @@ pub fn in_stretch(reading: Reading, rewritten: [u8]) -> Reading {
 // The first record terminator may be a stray, and the last may belong to whatever follows the
 // record.
 fn possible_ends(stretch: [u8]) -> List<Size> {
+  claim every end in result { stretch.get(end) == record_terminator }
+
   first = stretch.find(record_terminator) else return []
   last = stretch.find_last(record_terminator) else return []
   if first == last { return [first] }
@@ -44,7 +48,9 @@ fn possible_ends(stretch: [u8]) -> List<Size> {
   if stretch[first..last].has(field_terminator) { [first, last] } else { [last, first] }
 }
 
-fn closes_last_field(stretch: [u8], declared: Int, end: Size) -> Bool {
+fn closes_last_field(stretch: [u8], declared: Number, end: Size) -> Bool {
+  require end < stretch.size
+
   record = stretch[..end + 1]
   start = (record.find_last(field_terminator) else return false) + 1
   field = record[start..]
@@ -64,7 +70,7 @@ fn closes_last_field(stretch: [u8], declared: Int, end: Size) -> Bool {
 
 // Says whether an entry of that length runs to the record's declared end, and so leaves no room for
 // a separate record terminator.
-fn has_final_entry(record: [u8], declared: Int, length: Int) -> Bool {
+fn has_final_entry(record: [u8], declared: Number, length: Int) -> Bool {
   for count in directory.entry_counts(record) {
     // An empty last field ends like any ordinary record, so a terminator has to be missing too.
     if length == 1 and record.count(byte => byte == field_terminator) > count { continue }

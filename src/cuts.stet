@@ -3,13 +3,20 @@
 // The terminators alone may mark out a field. But a terminator is only supplied or overruled if the
 // directory vouches for the size of each field that it touches.
 
-import ./directory { Entry }
+import ./directory { Distance, Entry }
 import ./framing
-import ./marc { field_terminator, is_terminator, record_terminator }
+import ./marc { Number, field_terminator, is_terminator, record_terminator }
 import ./weights
 
 // A field's text ends at `end`, and whatever follows its terminator begins at `next`.
-pub data Cut { end: Size, next: Size, misfit: Int }
+pub data Cut { end: Size, next: Size, misfit: Size }
+
+// The cut lies in the stretch, from `start` on. Its misfit is at most that of two numbers, two
+// missing terminators, and a stray for each byte, so the misfits of a record can be added up.
+pub spec fn Cut.follows(self, stretch: [u8], start: Int) -> Bool {
+  start <= @end <= @next <= stretch.size
+    and @misfit <= 2 * weights.wrong_number + (2 + @end - start) * weights.wrong_terminator
+}
 
 // How well a number from the directory describes some text.
 table Fit       | misfit: Int {
@@ -18,7 +25,7 @@ table Fit       | misfit: Int {
   wrong         | weights.wrong_number
 }
 
-fn fit(declared: Int?, text: [u8]) -> Fit {
+fn fit(declared: Distance?, text: [u8]) -> Fit {
   size = (declared else return :wrong) - 1
 
   // A stray terminator may have come before or after the field was measured.
@@ -44,12 +51,19 @@ fn is_continuation(byte: u8) -> Bool { byte is 0x80..=0xbf }
 pub fn after_directory(stretch: [u8], end: Size) -> List<Cut> {
   require end <= stretch.size
 
+  claim every cut in result { cut.follows(stretch, end) }
+
   cuts_at(stretch, end, is_closed(stretch, end, is_empty: false))
 }
 
 // Returns the ways to end the field that begins at `start`.
 pub fn after_field(stretch: [u8], start: Size, entry: Entry) -> List<Cut> {
   require start <= stretch.size
+
+  claim every cut in result {
+    start <= cut.end <= cut.next <= stretch.size
+      and cut.misfit <= 2 * weights.wrong_number + (1 + cut.end - start) * weights.wrong_terminator
+  }
 
   opened = is_opened(stretch, start)
   var cuts = List<Cut>()
@@ -85,6 +99,8 @@ pub fn after_field(stretch: [u8], start: Size, entry: Entry) -> List<Cut> {
 pub fn after_last_field(stretch: [u8], start: Size, entry: Entry) -> List<Cut> {
   require start <= stretch.size
 
+  claim every cut in result { cut.follows(stretch, start) }
+
   after_field(stretch, start, entry).filter_map(cut => {
     if not may_end_record(stretch, start, entry, cut) { return none }
     if terminators_around(stretch, cut.next).has(record_terminator) { return cut }
@@ -94,6 +110,8 @@ pub fn after_last_field(stretch: [u8], start: Size, entry: Entry) -> List<Cut> {
 
 // A record may only end if what follows is known not to be more of it.
 fn may_end_record(stretch: [u8], start: Size, entry: Entry, cut: Cut) -> Bool {
+  require start <= cut.end <= cut.next <= stretch.size
+
   text = stretch[start..cut.end]
   closing = terminators_around(stretch, cut.next)
   rest = stretch[cut.next..]
@@ -115,6 +133,10 @@ fn may_end_record(stretch: [u8], start: Size, entry: Entry, cut: Cut) -> Bool {
 
 // Returns each place where some clue says that the text ends, once.
 fn possible_ends(stretch: [u8], start: Size, entry: Entry) -> List<Size> {
+  require start <= stretch.size
+
+  claim every end in result { start <= end <= stretch.size }
+
   // Text that's longer than this can't be made a field, even if every other byte is a stray.
   rest = stretch[start..].first_items(2 * marc.max_field_length)
   sizes = [
@@ -138,7 +160,7 @@ fn possible_ends(stretch: [u8], start: Size, entry: Entry) -> List<Size> {
 }
 
 // Returns how many bytes hold the text of a field of that length, if some of them weren't counted.
-fn size_without(bytes: [u8], length: Int?, is_uncounted: fn(u8) -> Bool) -> Int? {
+fn size_without(bytes: [u8], length: Number?, is_uncounted: fn(u8) -> Bool) -> Int? {
   var left = (try length) - 1
   for at, byte in bytes {
     if is_uncounted(byte) { continue }
@@ -151,6 +173,12 @@ fn size_without(bytes: [u8], length: Int?, is_uncounted: fn(u8) -> Bool) -> Int?
 
 // Where there's no field terminator, it was either dropped or overwritten by another byte.
 fn cuts_at(stretch: [u8], end: Size, closed: Bool) -> List<Cut> {
+  require end <= stretch.size
+
+  claim every cut in result {
+    end == cut.end <= cut.next <= stretch.size and cut.misfit <= weights.wrong_terminator
+  }
+
   next = skip_terminators(stretch, end)
   if closed { return [Cut { end, next, misfit: 0 }] }
 
@@ -163,21 +191,31 @@ fn cuts_at(stretch: [u8], end: Size, closed: Bool) -> List<Cut> {
 }
 
 fn is_opened(stretch: [u8], start: Size) -> Bool {
+  require start <= stretch.size
+
   terminators_around(stretch, start).has(field_terminator)
 }
 
 // An empty field's terminator follows the one before it, so it takes two.
 fn is_closed(stretch: [u8], end: Size, is_empty: Bool) -> Bool {
+  require end <= stretch.size
+
   terminators_around(stretch, end).count(byte => byte == field_terminator)
     >= if is_empty { 2 } else { 1 }
 }
 
 fn terminators_around(stretch: [u8], at: Size) -> [u8] {
+  require at <= stretch.size
+
   before = stretch[..at].find_last_where(byte => not is_terminator(byte)) else -1
   stretch[before + 1..skip_terminators(stretch, at)]
 }
 
 pub fn skip_terminators(stretch: [u8], from: Size) -> Size {
+  require from <= stretch.size
+
+  claim from <= result <= stretch.size
+
   count = stretch[from..].find_where(byte => not is_terminator(byte)) else return stretch.size
   from + count
 }

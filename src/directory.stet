@@ -1,7 +1,8 @@
 // Reads what a damaged record's directory has to say about its fields.
 
-import ./marc { entry_at, entry_size, field_terminator, leader_size }
+import ./marc { Number, entry_at, entry_size, field_terminator, leader_size }
 import ./order { possible_orders }
+import ./rules
 import ./weights
 
 // What a tag says its field looks like. A tag with letters is some system's own, and may be either.
@@ -22,28 +23,51 @@ pub fn Form.suits(self, bytes: [u8]) -> Bool {
   }
 }
 
+// How far one position lies past another. The range holds that for a directory of any Size.
+pub type Distance = Int where -(1 << 60) <= it <= marc.max_record_size
+
 // It has two witnesses to a field's size, with its terminator. Each is none if it can't be read.
 pub data Entry {
   index: Size,
   form: Form,
-  length: Int?,
+  length: Number?,
   // The distance from its position to the next field's, or to the record's declared end.
-  room: Int?,
+  room: Distance?,
 }
 
 // A directory's entries, in an order that their fields may be stored in.
-pub data Layout { entries: List<Entry>, misfit: Int }
+pub data Layout { entries: List<Entry>, misfit: Size }
+
+// The stretch has room for a leader and that many entries, with no terminator among them.
+pub spec fn has_directory(stretch: [u8], count: Int) -> Bool {
+  count > 0
+    and 24 + 12 * count <= stretch.size
+    and every at in 0..24 + 12 * count { stretch[at] != 0x1d and stretch[at] != 0x1e }
+}
+
+// Those are the entries of a directory that the stretch may have, each once.
+pub spec fn lists_directory(entries: [Entry], stretch: [u8]) -> Bool {
+  has_directory(stretch, entries.size)
+    and rules.is_order(entries.map(entry => entry.index), entries.size)
+}
 
 // Returns each layout that the record at the start of the stretch may have. There's none if its
 // tags can't be told apart, since nothing else says what the fields are.
 pub fn layouts(stretch: [u8]) -> List<Layout> {
-  entry_counts(stretch).flat_map(count => {
-    possible_orders(stretch, count).map(order => layout_of(stretch, order))
-  })
+  claim every layout in result { lists_directory(layout.entries, stretch) }
+
+  var found = List<Layout>()
+  for count in entry_counts(stretch) {
+    for order in possible_orders(stretch, count) { found.push(layout_of(stretch, order)) }
+  }
+
+  found
 }
 
 // The directory ends at the first field terminator, or just before the base address.
 pub fn entry_counts(stretch: [u8]) -> List<Size> {
+  claim every count in result { has_directory(stretch, count) }
+
   terminator = stretch.find(field_terminator)
   base = marc.base_address(stretch)
   var counts = List<Size>()
@@ -57,22 +81,28 @@ pub fn entry_counts(stretch: [u8]) -> List<Size> {
 
   counts.filter(count => {
     end = entry_at(count)
-    directory = stretch.slice(leader_size, end) else return false
-    if stretch[..end].any(marc.is_terminator) { return false }
+    if end > stretch.size or stretch[..end].any(marc.is_terminator) { return false }
 
     // Unless both clues agree, the entries have to show that they aren't some field's text.
     is_agreed = terminator == end and base == end + 1
-    directory.chunks(entry_size).all(entry => {
+    every index in 0..count {
+      entry = stretch[entry_at(index)..entry_at(index) + entry_size]
       if is_agreed { marc.is_tag(entry[..3]) } else { marc.looks_like_entry(entry) }
-    })
+    }
   })
 }
 
 fn layout_of(stretch: [u8], order: [Size]) -> Layout {
+  proved require has_directory(stretch, order.size) and rules.is_order(order, order.size)
+
+  claim result.entries.map(entry => entry.index) == order
+
   base = entry_at(order.size) + 1
   fields_end = marc.record_length(stretch).map(length => length - base - 1)
   var entries = List<Entry>()
   for place, index in order {
+    invariant entries.map(entry => entry.index) == order[..place]
+
     next = if order.get(place + 1) is some(after) {
       marc.field_position(stretch, after)
     } else {
@@ -94,4 +124,4 @@ fn layout_of(stretch: [u8], order: [Size]) -> Layout {
   Layout { entries, misfit: wrong_numbers * weights.wrong_number + disorder }
 }
 
-fn distance(from: Int?, to: Int?) -> Int? { (try to) - (try from) }
+inline fn distance(from: Int?, to: Int?) -> Distance? { (try to) - (try from) }

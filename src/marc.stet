@@ -21,27 +21,37 @@ pub const entry_size = 12
 pub const max_field_length = 9_999
 pub const max_record_size = 99_999
 
+// A length or a position, as a leader or a directory gives it.
+pub type Number = Int where 0 <= it <= max_record_size
+
 pub fn is_terminator(byte: u8) -> Bool { byte == record_terminator or byte == field_terminator }
 
 // Says whether a byte can be catalog text. MARC allows no other control characters in a field.
 pub fn is_text(byte: u8) -> Bool { byte >= ' ' or byte == subfield_delimiter or byte == escape }
 
 // Each of these is none if its digits can't be read.
-pub fn record_length(record: [u8]) -> Int? { number_at(record, 0, 5) }
-pub fn base_address(record: [u8]) -> Int? { number_at(record, 12, 5) }
-pub fn field_length(record: [u8], index: Int) -> Int? { number_at(record, entry_at(index) + 3, 4) }
+pub fn record_length(record: [u8]) -> Number? { number_at(record, 0, 5) }
+pub fn base_address(record: [u8]) -> Number? { number_at(record, 12, 5) }
 
-pub fn field_position(record: [u8], index: Int) -> Int? {
+pub fn field_length(record: [u8], index: Size) -> Number? {
+  number_at(record, entry_at(index) + 3, 4)
+}
+
+pub fn field_position(record: [u8], index: Size) -> Number? {
   number_at(record, entry_at(index) + 7, 5)
 }
 
 // Returns where a directory entry begins.
-pub fn entry_at(index: Int) -> Int { leader_size + entry_size * index }
+pub fn entry_at(index: Size) -> Int { leader_size + entry_size * index }
 
-pub fn tag(record: [u8], index: Int) -> [u8] { record[entry_at(index)..entry_at(index) + 3] }
+pub fn tag(record: [u8], index: Size) -> [u8] {
+  require entry_at(index) + entry_size <= record.size
 
-fn number_at(bytes: [u8], at: Int, width: Int) -> Int? {
-  require 0 <= width <= 5
+  record[entry_at(index)..entry_at(index) + 3]
+}
+
+fn number_at(bytes: [u8], at: Int, width: Int) -> Number? {
+  require 0 <= width <= 5 and at <= Int.max_value() - width
 
   claim (result else -1) == rules.number(bytes, at, width)
   claim if result is some(number) { 0 <= number <= 99_999 }

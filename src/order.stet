@@ -2,15 +2,17 @@
 // directory's order, and it often does in a record that was edited in place.
 
 import ./marc
+import ./rules
 
 // Returns orders of the entries' indexes. The directory's own is first, and none is repeated.
 pub fn possible_orders(stretch: [u8], count: Size) -> List<List<Size>> {
+  claim every order in result { rules.is_order(order, count) }
+
   listed: List<Size> = List.filled_by(count, index => index)
   var orders: List<List<Size>> = [listed]
-  if listed.all(index => marc.field_position(stretch, index) is not none) {
-    orders.push_unique(
-      listed.sorted_by(index => marc.field_position(stretch, index) else panic("it was read above"))
-    )
+  positions = listed.filter_map(index => marc.field_position(stretch, index))
+  if positions.size == count {
+    orders.push_unique(listed.sorted_by(index => positions[index]))
   }
 
   if by_lengths(stretch, listed) is some(order) and order != listed {
@@ -26,6 +28,8 @@ pub fn possible_orders(stretch: [u8], count: Size) -> List<List<Size>> {
 // Gives each field that the terminators mark out an entry of its length. It prefers one that has
 // its position too, and then the first in `entries`. It's none unless every entry is used.
 fn by_lengths(stretch: [u8], entries: [Size]) -> List<Size>? {
+  claim if result is some(order) { rules.is_order(order, entries.size) }
+
   body = try stretch.slice(marc.entry_at(entries.size) + 1, stretch.size)
   var length_at = Map<Int, Int>(), position = 0
   for text in body.split(marc.field_terminator) {
@@ -51,5 +55,23 @@ fn by_lengths(stretch: [u8], entries: [Size]) -> List<Size>? {
     order.push(try (placed.get(at) else spare.get_or_insert(length, Deque()).pop_front()))
   }
 
-  if order.size == entries.size { order } else { none }
+  if has_each_once(order, entries.size) { order } else { none }
+}
+
+fn has_each_once(order: [Size], count: Size) -> Bool {
+  claim result == rules.is_order(order, count)
+
+  var is_used = List.filled(count, false)
+  for place, index in order {
+    invariant is_used.size == count
+    invariant every entry in 0..count { is_used[entry] == order[..place].has(entry) }
+    invariant every a in 0..place {
+      order[a] < count and every b in 0..a { order[a] != order[b] }
+    }
+
+    if index >= count or is_used[index] { return false }
+    is_used[index] = true
+  }
+
+  order.size == count
 }

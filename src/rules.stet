@@ -72,6 +72,13 @@ pub spec fn keeps_text(original: [u8], repaired: [u8]) -> Bool {
     and text_of(repaired[end..]) == text_of(original[end..])
 }
 
+// The list has each of that many entries once.
+pub spec fn is_order(order: [Size], entries: Int) -> Bool {
+  order.size == entries and (every entry in order { entry < entries }) and every a in 0..entries {
+    every b in 0..a { order[a] != order[b] }
+  }
+}
+
 pub proof fn text_of_join(a: [u8], b: [u8]) { claim text_of(a + b) == text_of(a) + text_of(b) }
 
 pub proof fn text_of_none(bytes: [u8]) {
