@@ -9,6 +9,8 @@ import ./search { Candidate }
 
 // Returns why a person should look at the repair, if there's a reason.
 pub fn doubt(stretch: [u8], candidate: Candidate) -> Reason? {
+  proved require candidate.reads(stretch)
+
   fields = candidate.reading.fields
   placed = List.filled_by(fields.size, i => Placed {
     entry: candidate.entries[i],
@@ -58,7 +60,8 @@ fn could_be_recoded(field: Placed, growth: Int) -> Bool {
 
   text = field.text
   outside_ascii = text.count(byte => byte >= 0x80)
-  growth.abs() <= if text.utf8() is none { 2 * outside_ascii } else { outside_ascii }
+  most = if text.utf8() is none { 2 * outside_ascii } else { outside_ascii }
+  -most <= growth <= most
 }
 
 // Says whether the directory, at a point where it still agrees with the repair, has another field

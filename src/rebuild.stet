@@ -12,6 +12,13 @@ pub data Field { entry: Size, start: Size, end: Size }
 // stored, and covers the first `size` bytes of its stretch.
 pub data Reading { fields: List<Field>, size: Size }
 
+// The fields come one after another, between the directory and the record's end.
+pub spec fn Reading.lies_in(self, stretch: [u8]) -> Bool {
+  24 + 12 * @fields.size <= @size <= stretch.size
+    and (every field in @fields { 24 + 12 * @fields.size <= field.start <= field.end <= @size })
+    and every i in 1..@fields.size { @fields[i - 1].end <= @fields[i].start }
+}
+
 // Returns the record with its lengths, positions and terminators set to agree with the reading.
 pub fn rebuild(stretch: [u8], reading: Reading) -> List<u8> fails Reason {
   require entry_at(reading.fields.size) <= reading.size <= stretch.size

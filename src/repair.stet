@@ -1,7 +1,7 @@
 // Decides whether a damaged record is repaired, and how.
 
 import ./closing
-import ./directory
+import ./directory { Layout }
 import ./doubts
 import ./marc
 import ./reason { Reason }
@@ -28,7 +28,7 @@ pub fn repair(stretch: [u8]) -> (Size, Repair) fails Reason {
   clues: [u8] = if rewritten is some(bytes) { bytes } else { stretch }
   layouts = directory.layouts(clues)
   if layouts.is_empty() { fail why_unreadable(stretch, :unreadable_directory) }
-  candidates = layouts.filter_map(layout => search.best_reading(clues, layout))
+  candidates = best_readings(clues, layouts)
   if candidates.is_empty() { fail why_unreadable(stretch, :no_fit) }
 
   winner = candidates[clear_winner(candidates) else fail :ambiguous]
@@ -43,6 +43,24 @@ pub fn repair(stretch: [u8]) -> (Size, Repair) fails Reason {
   record = rebuild.rebuild(stretch, reading)
   changes = rebuild.changes(stretch[..reading.size], record, reading.fields.size)
   (reading.size, Repair { record, changes })
+}
+
+// Returns the best reading of each layout that has one.
+fn best_readings(clues: [u8], layouts: [Layout]) -> List<Candidate> fails Reason {
+  proved require every layout in layouts { directory.lists_directory(layout.entries, clues) }
+
+  claim if succeeds {
+    every found in result {
+      directory.lists_directory(found.entries, clues) and found.reads(clues)
+    }
+  }
+
+  var candidates = List<Candidate>()
+  for layout in layouts {
+    if search.best_reading(clues, layout) is some(best) { candidates.push(best) }
+  }
+
+  candidates
 }
 
 // Returns the index of the candidate that fits better than any other repair, if there is one.
