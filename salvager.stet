@@ -3,6 +3,8 @@
 // Make a Salvager for each export. Push its bytes in pieces of any size, and after each push call
 // `next` until it gives none. At the end of the export call `finish`, and then do that once more.
 
+must not panic
+
 import ./src/framing
 import ./src/marc
 import ./src/reason { Reason }
@@ -78,6 +80,9 @@ export fn Salvager.finish(edit self) {
 // Returns the next finding. It's none if fewer than `lookahead` bytes are waiting and more may
 // come, or if the export is finished and all of it has been handed back.
 export fn Salvager.next(edit self) -> Finding? {
+  // An offset has to fit in a Size, so an export can have up to 64 PiB.
+  require @offset + (@buffer.size - @used) <= 1 << 56
+
   spec before = (old self).waiting()
 
   claim terminates

@@ -1,12 +1,27 @@
 // Writes a repaired record. Other modules propose where the fields lie, and this one sees to it
 // that no catalog text changes, whatever they propose.
 
+part proofs/rebuild
+
 import ./marc { entry_at, field_terminator, is_terminator, record_terminator }
 import ./reason { Reason }
 import ./rules
 
 // Where the text of a directory entry lies in a stretch. It may have stray terminators in it.
 pub data Field { entry: Size, start: Size, end: Size }
+
+// Every byte of the field but its stray terminators.
+pub spec fn Field.content(self, stretch: [u8]) -> [u8] {
+  claim every byte in result { not rules.is_terminator(byte) }
+
+  if not @start <= @end <= stretch.size { return [] }
+  stretch[@start..@end].filter(byte => byte != 0x1d and byte != 0x1e)
+}
+
+// Each entry has exactly one of the fields.
+pub spec fn covers_entries(fields: [Field]) -> Bool {
+  fields.all_distinct(field => field.entry) and every field in fields { field.entry < fields.size }
+}
 
 // One way to read a damaged record. It has a field for each entry, in the order that they're
 // stored, and covers the first `size` bytes of its stretch.
@@ -21,20 +36,26 @@ pub spec fn Reading.lies_in(self, stretch: [u8]) -> Bool {
 
 // Returns the record with its lengths, positions and terminators set to agree with the reading.
 pub fn rebuild(stretch: [u8], reading: Reading) -> List<u8> fails Reason {
-  require entry_at(reading.fields.size) <= reading.size <= stretch.size
-  require not stretch[..entry_at(reading.fields.size)].any(is_terminator)
-  require reading.fields.all(field => field.start <= field.end <= reading.size)
+  proved require reading.lies_in(stretch) and covers_entries(reading.fields)
+  proved require every at in 0..24 + 12 * reading.fields.size {
+    not rules.is_terminator(stretch[at])
+  }
 
   claim if succeeds { rules.sound(result) }
   claim if succeeds {
     reading.size <= stretch.size and rules.keeps_text(stretch[..reading.size], result)
   }
 
+  spec fields = reading.fields
   directory_end = entry_at(reading.fields.size)
   var head = copy stretch[..directory_end]
   var body: List<u8> = [field_terminator]
   var done = directory_end
-  for field in reading.fields {
+  for place, field in reading.fields {
+    invariant done == if place == 0 { directory_end } else { fields[place - 1].end }
+    invariant body == packed(stretch, fields, place)
+    invariant every earlier in 0..place { is_entered(head, stretch, fields, earlier) }
+    invariant every at in 0..head.size { not rules.is_terminator(head[at]) }
     invariant head.size == directory_end <= done <= stretch.size
     invariant every at in 0..head.size { rules.is_number_column(at) or head[at] == stretch[at] }
     invariant rules.text_of(body) == rules.text_of(stretch[directory_end..done])
@@ -48,18 +69,42 @@ pub fn rebuild(stretch: [u8], reading: Reading) -> List<u8> fails Reason {
     prove stretch[directory_end..field.end]
       == stretch[directory_end..done]
         + (stretch[done..field.start] + stretch[field.start..field.end])
-    write_number(edit head, entry_at(field.entry) + 3, 4, body.size - 1 - position)
-    write_number(edit head, entry_at(field.entry) + 7, 5, position)
+    write_entry(edit head, field.entry, body.size - 1 - position, position)
     done = field.end
   }
 
   if stretch[done..reading.size].any(marc.is_text) { fail :terminator_or_text }
-  body.push(record_terminator)
-  write_number(edit head, 0, 5, head.size + body.size)
-  write_number(edit head, 12, 5, head.size + 1)
+  record = joined(head, body)
+  prove every place in 0..fields.size { is_entered(record, stretch, fields, place) } by {
+    prove is_entered(head, stretch, fields, place)
+    same_entry(head, record, fields[place].entry)
+  }
 
-  record = head + body
-  if not marc.is_sound(record) { panic("a reading should give each entry exactly one field") }
+  proof written_is_sound(record, stretch, fields)
+  record
+}
+
+// Closes the record, and has its leader say how long the two parts are.
+fn joined(head: [u8], body: [u8]) -> List<u8> fails Reason {
+  require head.size >= marc.leader_size
+
+  claim if succeeds {
+    result.size == head.size + body.size + 1
+      and result[head.size..] == body + [0x1d]
+      and appears_at(result, body, head.size)
+      and rules.number(result, 0, 5) == result.size
+      and rules.number(result, 12, 5) == head.size + 1
+      and every at in 0..head.size {
+        result[at] == head[at] or ((at < 5 or 12 <= at < 17) and result[at].is_digit())
+      }
+  }
+
+  var record = concat([head, body, [record_terminator]])
+  prove record == head + body + [0x1d]
+  write_number(edit record, 0, 5, record.size)
+  spec with_length = record
+  write_number(edit record, 12, 5, head.size + 1)
+  proof same_number(with_length, record, 0, 5)
   record
 }
 
@@ -81,8 +126,38 @@ fn copy_field(edit body: List<u8>, skipped: [u8], text: [u8]) fails Reason {
   body.push(field_terminator)
 }
 
-fn write_number(edit head: List<u8>, at: Int, width: Size, number: Size) fails Reason {
+fn write_entry(edit head: List<u8>, entry: Size, length: Size, position: Size) fails Reason {
+  require entry_at(entry) + marc.entry_size <= head.size
+
   claim head.size == old head.size
+  claim every at in 0..head.size {
+    head[at] == (old head)[at] or (rules.is_number_column(at) and head[at].is_digit())
+  }
+
+  claim if succeeds {
+    rules.length_of(head, entry) == length and rules.position_of(head, entry) == position
+  }
+
+  claim every other in 0..(head.size - 24) / 12 {
+    if other != entry {
+      rules.length_of(head, other) == rules.length_of(old head, other)
+        and rules.position_of(head, other) == rules.position_of(old head, other)
+    }
+  } by {
+    same_entry(head, old head, other)
+  }
+
+  write_number(edit head, entry_at(entry) + 3, 4, length)
+  spec with_length = head
+  write_number(edit head, entry_at(entry) + 7, 5, position)
+  proof same_number(with_length, head, 24 + 12 * entry + 3, 4)
+}
+
+fn write_number(edit head: List<u8>, at: Int, width: Size, number: Size) fails Reason {
+  require 0 <= at <= head.size - width
+
+  claim head.size == old head.size
+  claim every other in 0..head.size { head[other] == (old head)[other] or head[other].is_digit() }
   claim every other in 0..head.size { at <= other < at + width or head[other] == (old head)[other] }
   claim if succeeds { rules.number(head, at, width) == number }
 

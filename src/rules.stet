@@ -10,6 +10,8 @@ pub spec fn number(bytes: [u8], at: Int, width: Int) -> Int {
 pub spec fn length_of(record: [u8], entry: Int) -> Int { number(record, 24 + 12 * entry + 3, 4) }
 pub spec fn position_of(record: [u8], entry: Int) -> Int { number(record, 24 + 12 * entry + 7, 5) }
 
+pub spec fn is_terminator(byte: u8) -> Bool { byte == 0x1d or byte == 0x1e }
+
 // The bytes in that range end with a field terminator, and have no other terminator.
 pub spec fn closed(record: [u8], from: Int, to: Int) -> Bool {
   0 <= from < to <= record.size
