@@ -34,6 +34,27 @@ pub spec fn Reading.lies_in(self, stretch: [u8]) -> Bool {
     and every i in 1..@fields.size { @fields[i - 1].end <= @fields[i].start }
 }
 
+// Each entry of the record has the field that the reading gives it, with every byte but stray
+// terminators. The fields are stored in the same order, and there were only gaps around them.
+pub spec fn keeps_fields(stretch: [u8], reading: Reading, record: [u8]) -> Bool {
+  fields = reading.fields
+  reading.lies_in(stretch)
+    and covers_entries(fields)
+    and rules.number(record, 12, 5) == 25 + 12 * fields.size
+    and (every field in fields { rules.has_field(record, field.entry, field.content(stretch)) })
+    and (every i in 1..fields.size {
+      rules.position_of(record, fields[i - 1].entry) < rules.position_of(record, fields[i].entry)
+    })
+    and every place in 0..=fields.size { has_gap_before(stretch, reading, place) }
+}
+
+// Only a gap comes before the field that's stored at `place`, or before the record's end.
+spec fn has_gap_before(stretch: [u8], reading: Reading, place: Int) -> Bool {
+  from = reading.fields.get(place - 1)?.end else (24 + 12 * reading.fields.size)
+  to = reading.fields.get(place)?.start else reading.size
+  from <= to <= stretch.size and rules.is_gap(stretch[from..to])
+}
+
 // Returns the record with its lengths, positions and terminators set to agree with the reading.
 pub fn rebuild(stretch: [u8], reading: Reading) -> List<u8> fails Reason {
   proved require reading.lies_in(stretch) and covers_entries(reading.fields)
@@ -41,7 +62,10 @@ pub fn rebuild(stretch: [u8], reading: Reading) -> List<u8> fails Reason {
     not rules.is_terminator(stretch[at])
   }
 
-  claim if succeeds { rules.sound(result) }
+  claim if succeeds {
+    rules.sound(result) and keeps_fields(stretch, reading, result)
+  }
+
   claim if succeeds {
     reading.size <= stretch.size and rules.keeps_text(stretch[..reading.size], result)
   }
@@ -53,6 +77,7 @@ pub fn rebuild(stretch: [u8], reading: Reading) -> List<u8> fails Reason {
   var done = directory_end
   for place, field in reading.fields {
     invariant done == if place == 0 { directory_end } else { fields[place - 1].end }
+    invariant every earlier in 0..place { has_gap_before(stretch, reading, earlier) }
     invariant body == packed(stretch, fields, place)
     invariant every earlier in 0..place { is_entered(head, stretch, fields, earlier) }
     invariant every at in 0..head.size { not rules.is_terminator(head[at]) }
@@ -73,7 +98,7 @@ pub fn rebuild(stretch: [u8], reading: Reading) -> List<u8> fails Reason {
     done = field.end
   }
 
-  if stretch[done..reading.size].any(marc.is_text) { fail :terminator_or_text }
+  if not is_gap(stretch[done..reading.size]) { fail :terminator_or_text }
   record = joined(head, body)
   prove every place in 0..fields.size { is_entered(record, stretch, fields, place) } by {
     prove is_entered(head, stretch, fields, place)
@@ -81,6 +106,18 @@ pub fn rebuild(stretch: [u8], reading: Reading) -> List<u8> fails Reason {
   }
 
   proof written_is_sound(record, stretch, fields)
+  prove every place, field in fields {
+    rules.has_field(record, field.entry, field.content(stretch))
+  } by {
+    field_is_found(record, stretch, fields, place)
+  }
+
+  prove every i in 1..fields.size {
+    rules.position_of(record, fields[i - 1].entry) < rules.position_of(record, fields[i].entry)
+  } by {
+    prove is_entered(record, stretch, fields, i - 1) and is_entered(record, stretch, fields, i)
+  }
+
   record
 }
 
@@ -110,7 +147,7 @@ fn joined(head: [u8], body: [u8]) -> List<u8> fails Reason {
 
 // Adds a field to the body, with one terminator. `skipped` is what lay between it and the last one.
 fn copy_field(edit body: List<u8>, skipped: [u8], text: [u8]) fails Reason {
-  claim fails == skipped.any(byte => rules.is_text(byte))
+  claim fails == not rules.is_gap(skipped)
   claim if succeeds {
     body == old body + text.filter(byte => byte != 0x1d and byte != 0x1e) + [0x1e]
   }
@@ -119,11 +156,20 @@ fn copy_field(edit body: List<u8>, skipped: [u8], text: [u8]) fails Reason {
     rules.text_of(body) == rules.text_of(old body) + rules.text_of(skipped + text)
   }
 
-  if skipped.any(marc.is_text) { fail :terminator_or_text }
+  if not is_gap(skipped) { fail :terminator_or_text }
   proof rules.text_of_none(skipped)
   proof rules.terminators_are_not_text(text)
   body.append(text.filter(byte => not is_terminator(byte)))
   body.push(field_terminator)
+}
+
+// Says whether the bytes are terminators, of which the field's own may be spoiled.
+fn is_gap(bytes: [u8]) -> Bool {
+  claim result == rules.is_gap(bytes)
+
+  first = bytes.first() else return true
+  bytes[1..].all(is_terminator)
+    and (is_terminator(first) or not (marc.is_text(first) or bytes.has(field_terminator)))
 }
 
 fn write_entry(edit head: List<u8>, entry: Size, length: Size, position: Size) fails Reason {

@@ -30,6 +30,14 @@ test "a reading that would leave out text is refused" {
   expect rebuilt(body, [(0, 1, 4), (1, 5, 12)]) fails :terminator_or_text
 }
 
+test "so is one that would leave out a control character that's in no terminator's place" {
+  expect rebuilt(each("^id\t^10$aOde^]", "^id^\t10$aOde^]", "^id\r\n10$aOde^]"), [
+    (0, 1, 3),
+    (1, 5, 12),
+  ]) fails :terminator_or_text
+  expect rebuilt("^id1^10$aOde\t^]", [(0, 1, 4), (1, 5, 12)]) fails :terminator_or_text
+}
+
 test "a field's length has to fit in four digits" {
   expect rebuilt("a".repeat(9999), [(0, 0, 1), (1, 1, 9999)]) succeeds
   expect rebuilt("a".repeat(9999), [(0, 0, 0), (1, 0, 9999)]) fails :too_long

@@ -74,6 +74,20 @@ pub spec fn keeps_text(original: [u8], repaired: [u8]) -> Bool {
     and text_of(repaired[end..]) == text_of(original[end..])
 }
 
+// The entry's field is just those bytes and a terminator.
+pub spec fn has_field(record: [u8], entry: Int, content: [u8]) -> Bool {
+  length_of(record, entry) == content.size + 1
+    and appears_at(record, content, number(record, 12, 5) + position_of(record, entry))
+}
+
+// What a repair may replace with a field terminator: other terminators, and before them one control
+// character, if that stands in the place of a field terminator that's missing.
+pub spec fn is_gap(bytes: [u8]) -> Bool {
+  every at, byte in bytes {
+    is_terminator(byte) or (at == 0 and not is_text(byte) and not bytes.has(0x1e))
+  }
+}
+
 // The list has each of that many entries once.
 pub spec fn is_order(order: [Size], entries: Int) -> Bool {
   order.size == entries and (every entry in order { entry < entries }) and every a in 0..entries {
