@@ -112,6 +112,13 @@ export fn Salvager.next(edit self) -> Finding? {
     rules.sound(repaired.record) and rules.keeps_text(finding.original, repaired.record)
   }
 
+  // A repair is only made if no other fits as well, and it keeps each field whole.
+  claim if result is some(finding) and finding.verdict is :repaired(repaired) {
+    window = before.first_items(lookahead)
+    stretch = window[..framing.stretch_size(window)]
+    repair.is_best_repair(stretch, finding.original.size, repaired.record)
+  }
+
   // The finding depends only on the rest of the export, and not on how much of that has been
   // pushed.
   claim every rest: List<u8> {
@@ -150,6 +157,10 @@ fn judge(bytes: [u8]) -> (Int, Verdict) {
 
   claim if result.1 is :repaired(repaired) {
     rules.sound(repaired.record) and rules.keeps_text(bytes[..result.0], repaired.record)
+  }
+
+  claim if result.1 is :repaired(repaired) {
+    repair.is_best_repair(bytes[..framing.stretch_size(bytes)], result.0, repaired.record)
   }
 
   if marc.sound_size(bytes) is some(size) { return (size, :sound) }

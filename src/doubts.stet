@@ -13,7 +13,7 @@ pub fn doubt(stretch: [u8], candidate: Candidate) -> Reason? {
 
   fields = candidate.reading.fields
   placed = List.filled_by(fields.size, i => Placed {
-    entry: candidate.entries[i],
+    entry: candidate.layout.entries[i],
     text: stretch[fields[i].start..fields[i].end],
   })
 

@@ -1,6 +1,7 @@
 // Decides whether a damaged record is repaired, and how.
 
 import ./closing
+import ./cuts { Cut }
 import ./directory { Layout }
 import ./doubts
 import ./marc
@@ -15,6 +16,54 @@ pub data Repair {
   changes: Changes,
 }
 
+// Every other way to cut the record, in any of those layouts, fits worse than the winner's.
+spec fn has_no_equal(clues: [u8], layouts: [Layout], winner: Candidate) -> Bool {
+  layouts.has(winner.layout)
+    and search.is_route(clues, winner.layout, winner.route)
+    and winner.takes(winner.route)
+    and winner.reads(clues)
+    and every layout in layouts {
+      every route: List<Cut> {
+        if search.is_route(clues, layout, route)
+            and (layout != winner.layout or route != winner.route) {
+          search.misfit_of(layout, route) > search.misfit_of(winner.layout, winner.route)
+        }
+      }
+    }
+}
+
+spec fn wins(clues: [u8], winner: Candidate) -> Bool {
+  opaque
+
+  clues.size <= 1 << 48
+    and directory.layouts(clues) returns _
+    and has_no_equal(clues, directory.layouts(clues), winner)
+}
+
+// The record is made from the first `size` bytes of the stretch, and has the fields of the one
+// reading that fits better than all the others.
+pub spec fn is_best_repair(stretch: [u8], size: Int, record: [u8]) -> Bool {
+  opaque
+
+  any winner: Candidate { is_repair_by(winner, stretch, size, record) }
+}
+
+spec fn is_repair_by(winner: Candidate, stretch: [u8], size: Int, record: [u8]) -> Bool {
+  if stretch.size > 1 << 48 { return false }
+  rewritten = closing.with_both_terminators(stretch) catch _ { return false }
+  if rewritten is some(clues) {
+    if clues.size == 0 { return false }
+    reading = closing.in_stretch(winner.reading, clues)
+    return wins(clues, winner)
+      and reading.size == size
+      and rebuild.keeps_fields(stretch, reading, record)
+  }
+
+  wins(stretch, winner)
+    and winner.reading.size == size
+    and rebuild.keeps_fields(stretch, winner.reading, record)
+}
+
 // Repairs the record that the stretch begins with. It also returns how much of the stretch that
 // record covers.
 pub fn repair(stretch: [u8]) -> (Size, Repair) fails Reason {
@@ -23,17 +72,15 @@ pub fn repair(stretch: [u8]) -> (Size, Repair) fails Reason {
     rules.sound(result.1.record) and rules.keeps_text(stretch[..result.0], result.1.record)
   }
 
+  claim if succeeds { is_best_repair(stretch, result.0, result.1.record) }
+
   // A record whose last field shares the record terminator is weighed as if it had its own.
   rewritten = closing.with_both_terminators(stretch)
   clues: [u8] = if rewritten is some(bytes) { bytes } else { stretch }
-  layouts = directory.layouts(clues)
-  if layouts.is_empty() { fail why_unreadable(stretch, :unreadable_directory) }
-  candidates = best_readings(clues, layouts)
-  if candidates.is_empty() { fail why_unreadable(stretch, :no_fit) }
-
-  winner = candidates[clear_winner(candidates) else fail :ambiguous]
+  winner = choose(stretch, clues)
   if doubts.doubt(clues, winner) is some(reason) { fail reason }
 
+  spec chosen = winner
   reading = if rewritten is none {
     winner.reading
   } else {
@@ -41,8 +88,27 @@ pub fn repair(stretch: [u8]) -> (Size, Repair) fails Reason {
   }
 
   record = rebuild.rebuild(stretch, reading)
+  prove is_repair_by(chosen, stretch, reading.size, record)
   changes = rebuild.changes(stretch[..reading.size], record, reading.fields.size)
   (reading.size, Repair { record, changes })
+}
+
+// Returns the reading of the clues that fits better than any other.
+fn choose(stretch: [u8], clues: [u8]) -> Candidate fails Reason {
+  claim if succeeds {
+    wins(clues, result)
+      and directory.lists_directory(result.layout.entries, clues)
+      and result.reads(clues)
+  }
+
+  layouts = directory.layouts(clues)
+  if layouts.is_empty() { fail why_unreadable(stretch, :unreadable_directory) }
+  var candidates = best_readings(clues, layouts)
+  if candidates.is_empty() { fail why_unreadable(stretch, :no_fit) }
+
+  index = clear_winner(candidates) else fail :ambiguous
+  prove has_no_equal(clues, layouts, candidates[index])
+  candidates.swap_remove(index)
 }
 
 // Returns the best reading of each layout that has one.
@@ -51,12 +117,28 @@ fn best_readings(clues: [u8], layouts: [Layout]) -> List<Candidate> fails Reason
 
   claim if succeeds {
     every found in result {
-      directory.lists_directory(found.entries, clues) and found.reads(clues)
+      directory.lists_directory(found.layout.entries, clues) and found.reads(clues)
     }
   }
 
+  claim if succeeds {
+    (every found in result { layouts.has(found.layout) and found.is_best_of_layout(clues) })
+      and every layout in layouts {
+        search.has_no_route(clues, layout) or any found in result { found.layout == layout }
+      }
+  }
+
   var candidates = List<Candidate>()
-  for layout in layouts {
+  for done, layout in layouts {
+    invariant every found in candidates {
+      layouts.has(found.layout) and found.is_best_of_layout(clues)
+    }
+
+    invariant every i in 0..done {
+      search.has_no_route(clues, layouts[i])
+        or any found in candidates { found.layout == layouts[i] }
+    }
+
     if search.best_reading(clues, layout) is some(best) { candidates.push(best) }
   }
 

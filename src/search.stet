@@ -3,14 +3,14 @@
 part proofs/search
 
 import ./cuts { Cut }
-import ./directory { Entry, Layout }
+import ./directory { Layout }
 import ./marc
 import ./reason { Reason }
 import ./rebuild { Field, Reading }
 import ./weights
 
 pub data Candidate {
-  entries: List<Entry>,
+  layout: Layout,
   reading: Reading,
   misfit: Int,
   // Whether another reading of the same layout has the same misfit.
@@ -25,8 +25,8 @@ data Path { placed: Size, cut: Cut, misfit: Int, parent: Size = 0, is_tied: Bool
 // The candidate gives each of its entries a field of the stretch.
 pub spec fn Candidate.reads(self, stretch: [u8]) -> Bool {
   @reading.lies_in(stretch)
-    and @reading.fields.size == @entries.size
-    and every i in 0..@entries.size { @reading.fields[i].entry == @entries[i].index }
+    and @reading.fields.size == @layout.entries.size
+    and every i in 0..@layout.entries.size { @reading.fields[i].entry == @layout.entries[i].index }
 }
 
 // A route is one whole way to cut a record: a cut after the directory, and one after each field.
@@ -72,9 +72,9 @@ pub spec fn Candidate.takes(self, route: [Cut]) -> Bool {
 
 // No route of the layout is cheaper than the candidate, and unless it's marked as tied, none but
 // its own is as cheap.
-pub spec fn Candidate.is_best_of(self, stretch: [u8], layout: Layout) -> Bool {
-  @entries == layout.entries
-    and is_route(stretch, layout, @route)
+pub spec fn Candidate.is_best_of_layout(self, stretch: [u8]) -> Bool {
+  layout = @layout
+  is_route(stretch, layout, @route)
     and @takes(@route)
     and @misfit == misfit_of(layout, @route)
     and every route: List<Cut> {
@@ -98,13 +98,11 @@ const paths_per_field = 32
 pub fn best_reading(stretch: [u8], layout: Layout) -> Candidate? fails Reason {
   require marc.entry_at(layout.entries.size) <= stretch.size
 
-  claim if succeeds and result is some(best) {
-    best.entries == layout.entries and best.reads(stretch)
-  }
+  claim if succeeds and result is some(best) { best.layout == layout and best.reads(stretch) }
 
   claim if succeeds {
     if result is some(best) {
-      best.is_best_of(stretch, layout)
+      best.is_best_of_layout(stretch)
     } else {
       has_no_route(stretch, layout)
     }
@@ -265,7 +263,7 @@ fn candidate_of(
   proved require finished.is_linked(settled, stretch, layout)
   proved require every other in settled { other.is_linked(settled, stretch, layout) }
 
-  claim result.entries == layout.entries and result.reads(stretch)
+  claim result.layout == layout and result.reads(stretch)
   claim result.misfit == finished.misfit and result.route == finished.route(settled)
   claim result.takes(result.route)
   claim result.is_tied == (has_rival or finished.has_tie(settled))
@@ -302,11 +300,5 @@ fn candidate_of(
 
   fields.reverse()
   reading = Reading { fields, size: finished.cut.next }
-  Candidate {
-    entries: layout.entries,
-    reading,
-    misfit: finished.misfit,
-    is_tied,
-    route: proof_only(route),
-  }
+  Candidate { layout, reading, misfit: finished.misfit, is_tied, route: proof_only(route) }
 }

@@ -1,3 +1,4 @@
+import random
 import ./samples { book, raw, swapped }
 
 fn best(stretch: [u8]) -> Candidate? { best_reading(stretch, directory.layouts(stretch)[0]) }
@@ -54,4 +55,47 @@ test "the search finds the least misfit and every tie, in all small records" {
       expect candidate.is_tied == (misfits.count(misfit => misfit == candidate.misfit) > 1)
     }
   }
+}
+
+// Returns a record of that many short fields, in any order, with a few bytes of them changed.
+fn tangled(edit rng: random.Rng, count: Size) -> List<u8> {
+  fields = List.filled_by(count, _ => "001{"a".repeat(1 + rng.below(3))}")
+  var order = List.filled_by(count, index => index)
+  if rng.below(2) == 0 { rng.shuffle(edit order) }
+
+  var bytes = samples.stored_in(fields.map(field => field[..]), order)
+  body = 24 + 12 * count
+  for _ in 0..1 + rng.below(3) {
+    at = body + rng.below(bytes.size - body - 1)
+    match rng.below(5) {
+      0 | 1 => bytes.swap(at, at + 1)
+      2 => _ = bytes.remove(at)
+      3 => bytes.insert(at, 0x1e)
+      else => bytes[at] = 0x1d
+    }
+  }
+
+  bytes
+}
+
+// The proof says that no tie is missed. This also shows that none is made up.
+test "longer records tie just when two paths do, in each of their layouts" {
+  set_time_limit(120s)
+  count = each(4, 6, 9)
+  var rng = random.new(count), ties = 0, wins = 0
+  for _ in 0..200 {
+    stretch = tangled(edit rng, count)
+    for layout in directory.layouts(stretch) {
+      misfits = cuts.after_directory(stretch, 24 + 12 * layout.entries.size)
+        .flat_map(cut => all_misfits(stretch, layout, 0, cut))
+        .map(misfit => misfit + layout.misfit)
+      found = best_reading(stretch, layout)
+      expect found?.misfit == misfits.min()
+      candidate = found else continue
+      expect candidate.is_tied == (misfits.count(misfit => misfit == candidate.misfit) > 1)
+      if candidate.is_tied { ties += 1 } else { wins += 1 }
+    }
+  }
+
+  expect ties >= 10 and wins >= 10
 }
