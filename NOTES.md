@@ -1,5 +1,8 @@
 # Notes
 
+## Open questions
+- Should a leader that's quoted inside a field be able to split a damaged record? Today it can, and the pieces go to quarantine, since it looks just like a record that was cut short and followed by another. Sound records aren't split, and nor are rule 8's if they count bytes and plainly end (see below).
+
 ## Rules that must always hold
 1. A sound record comes out byte for byte, whatever damage lies around it.
 2. A repair changes only lengths, positions and terminators. My catalog text is left alone.
@@ -13,7 +16,8 @@
 ## Other rules
 - Records have the layout that MARC 21 and UNIMARC share: a 24-byte leader, and directory entries with a 3-byte tag, a 4-digit length and a 5-digit position.
 - A record is sound if every byte of its fields belongs to exactly one entry, and it has no terminator but those that close the directory, each field and the record. Its codes, tags and character set aren't judged.
-- A damaged record is recognized by its leader's codes and its first entry, of which one sign may be spoiled. One that has lost its leader is quarantined.
+- A record of rule 8 that counts bytes and plainly ends is repaired without weighing, and its codes and tags aren't judged either. It plainly ends if the next terminator, if there is one, is a field terminator that doesn't follow it at once. If a sound record begins inside it, rule 1 comes first.
+- Any other damaged record is recognized by its leader's codes and its first entry, of which one sign may be spoiled. One that has lost its leader is quarantined.
 - Tags are never guessed. A directory that has lost a byte or an entry, or has a tag that isn't letters and digits, can't be rebuilt.
 - A repair keeps the order of the entries, and the order that the fields are stored in.
 - The directory's order stands in for lost positions. If a record was stored out of order and has lost both its positions and its lengths, fields of the same form can end up under each other's tags. Its changes then show that every length was rewritten.
@@ -27,6 +31,7 @@
 - Two neighboring fields that contradict the directory by different amounts are quarantined, unless a change of character set could explain both.
 - A record that stops inside its text is quarantined, and never closed early.
 - Line breaks and padding between records are quarantined with a reason of their own, so that a loader can ignore them. After a quarantined record they're part of its stretch.
+- An export can have up to 64 PiB, since offsets stop at 2^56.
 - No finding covers more than 128 KiB. Longer damage comes back in pieces.
 - A field over 9,999 bytes, or a record over 99,999, is quarantined and not split.
 - A record is quarantined if comparing its repairs takes more than 32 search steps for each field.

@@ -5,6 +5,7 @@
 
 must not panic
 
+import ./src/closing
 import ./src/framing
 import ./src/marc
 import ./src/reason { Reason }
@@ -112,11 +113,28 @@ export fn Salvager.next(edit self) -> Finding? {
     rules.sound(repaired.record) and rules.keeps_text(finding.original, repaired.record)
   }
 
-  // A repair is only made if no other fits as well, and it keeps each field whole.
+  // Unless it only gives a whole record its last field terminator, a repair is made only if no
+  // other fits as well, and it keeps each field whole.
   claim if result is some(finding) and finding.verdict is :repaired(repaired) {
     window = before.first_items(lookahead)
     stretch = window[..framing.stretch_size(window)]
-    repair.is_best_repair(stretch, finding.original.size, repaired.record)
+    size = finding.original.size
+    (repaired.record.size == size + 1 and rules.shares_terminator(window, repaired.record))
+      or repair.is_best_repair(stretch, size, repaired.record)
+  }
+
+  // A record that's whole, except that it shares its last terminator, is restored.
+  claim every whole: List<u8> {
+    if result is some(finding)
+        and rules.shares_terminator(before, whole)
+        and rules.ends_plainly(before, whole.size - 1) {
+      finding.original.size == whole.size - 1
+        and finding.verdict is :repaired(repaired)
+        and repaired.record == whole
+    }
+  } by {
+    prove rules.shares_terminator(before.first_items(lookahead), whole)
+    prove rules.ends_plainly(before.first_items(lookahead), whole.size - 1)
   }
 
   // The finding depends only on the rest of the export, and not on how much of that has been
@@ -160,10 +178,21 @@ fn judge(bytes: [u8]) -> (Int, Verdict) {
   }
 
   claim if result.1 is :repaired(repaired) {
-    repair.is_best_repair(bytes[..framing.stretch_size(bytes)], result.0, repaired.record)
+    (repaired.record.size == result.0 + 1 and rules.shares_terminator(bytes, repaired.record))
+      or repair.is_best_repair(bytes[..framing.stretch_size(bytes)], result.0, repaired.record)
+  }
+
+  claim every whole: List<u8> {
+    if rules.shares_terminator(bytes, whole) and rules.ends_plainly(bytes, whole.size - 1) {
+      result.0 == whole.size - 1 and result.1 is :repaired(repaired) and repaired.record == whole
+    }
   }
 
   if marc.sound_size(bytes) is some(size) { return (size, :sound) }
+  if closing.whole_record(bytes) is some(record) {
+    proof closing.whole_record_keeps_text(bytes, record)
+    return (record.size - 1, :repaired(Repair { record, changes: repair.terminator_supplied }))
+  }
 
   stretch = bytes[..framing.stretch_size(bytes)]
   if stretch.all(byte => framing.is_padding(byte) or marc.is_terminator(byte)) {

@@ -170,3 +170,48 @@ test "a terminator that has moved is still a tie, however the last field is clos
   expect verdicts(swapped(raw(each(moby, moby_shared)), "20^1 ", "201^ "))
     == [:quarantined(:ambiguous)]
 }
+
+test "a whole record that shares its last terminator is repaired, whatever its text and codes are" {
+  whole = each(
+    record_of(["001a", "500  $aIts leader was 00714cam a2200205 a 4500 before the merger."]),
+    record_of(["001a", "9 910$aA local tag."]),
+    spliced(spliced(book(), 5, 7, "0000000"), 20, 4, "    "),
+  )
+
+  [:repaired(repaired), :sound] = verdicts(samples.sharing_terminator(whole) + book())
+    else panic("it should be one repaired record")
+  expect repaired.record == whole
+}
+
+// Texts that could pass for a terminator's place, for padding, or for a count of characters.
+const awkward_texts: List<Str> = ["", "a", "\t", " ", "é", "10$a"]
+
+test "each small record that shares its last terminator gets the repair that weighing it gives" {
+  set_time_limit(120s)
+  order = each([0, 1, 2], [0, 2, 1], [1, 0, 2], [1, 2, 0], [2, 0, 1], [2, 1, 0])
+  for first in awkward_texts {
+    for second in awkward_texts {
+      for third in awkward_texts {
+        whole = stored_in(["001{first}", "245{second}", "CAT{third}"], order)
+        shared = samples.sharing_terminator(whole)
+        (_, weighed) = repair.repair(shared)
+        expect weighed.record == whole
+        expect verdicts(shared) == [:repaired(weighed)]
+      }
+    }
+  }
+}
+
+test "a record that seems whole isn't closed at a terminator that may be a stray or a spare" {
+  stale =
+    samples.sharing_terminator(stored_in(["001a", "24510$aétudes"], [0, 1], in_characters: true))
+  expect verdicts(swapped(stale, "des", "de]s")) == [:quarantined(:no_fit)]
+  expect verdicts(raw(moby_shared + each("]", "^"))) == [moby_repaired()]
+}
+
+test "a sound record comes out even if the bytes before it would make a whole record with it" {
+  inner = record_of([])
+  outer = samples.sharing_terminator(record_of(["00100026nam a2200025 a 4500", "500"]))
+  expect salvage(outer).last()
+    == Finding { offset: outer.size - inner.size, original: inner, verdict: :sound }
+}

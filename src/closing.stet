@@ -7,6 +7,53 @@ import ./framing
 import ./marc { Number, field_terminator, record_terminator }
 import ./reason { Reason }
 import ./rebuild { Field, Reading }
+import ./rules
+
+// If the bytes begin with such a record, and it has no other damage and plainly ends there, returns
+// the sound record that's one byte longer. All its clues agree, so there's nothing to weigh.
+pub fn whole_record(bytes: [u8]) -> List<u8>? {
+  claim if result is some(record) {
+    rules.shares_terminator(bytes, record) and rules.ends_plainly(bytes, record.size - 1)
+  }
+
+  claim every whole: List<u8> {
+    if rules.shares_terminator(bytes, whole) and rules.ends_plainly(bytes, whole.size - 1) {
+      result == whole
+    }
+  } by {
+    whole_is_determined(bytes, whole)
+  }
+
+  size = try marc.record_length(bytes)
+  if not marc.leader_size + 1 < size < marc.max_record_size { return none }
+  if bytes.get(size - 1) != record_terminator { return none }
+
+  rest = bytes[size..]
+  if rest.find_where(marc.is_terminator) is some(at)
+      and (at == 0 or rest[at] == record_terminator) {
+    return none
+  }
+
+  record =
+    concat([(size + 1).zero_pad(5), bytes[5..size - 1], [field_terminator, record_terminator]])
+  prove record == zero_padded(size + 1, 5) + bytes[5..size - 1] + [0x1e, 0x1d]
+  if marc.is_sound(record) and not has_sound_start(bytes, size) { record } else { none }
+}
+
+// If the last field is empty, those before it may spell a sound record, which has to come out.
+fn has_sound_start(bytes: [u8], end: Size) -> Bool {
+  require end <= bytes.size
+
+  claim result == any at in 0..end { rules.begins_sound(bytes[at..]) }
+
+  for at in 0..end {
+    invariant every earlier in 0..at { not rules.begins_sound(bytes[earlier..]) }
+
+    if marc.sound_size(bytes[at..]) is not none { return true }
+  }
+
+  false
+}
 
 // If the stretch begins with such a record, returns it as it's usually written: with a terminator
 // for its last field, and a length that counts both. It's one byte longer, and its text hasn't
@@ -83,4 +130,47 @@ fn has_final_entry(record: [u8], declared: Number, length: Int) -> Bool {
   }
 
   false
+}
+
+proof fn whole_is_determined(bytes: [u8], whole: [u8]) {
+  require rules.shares_terminator(bytes, whole)
+
+  claim whole.size <= 99_999
+  claim whole == zero_padded(whole.size, 5) + bytes[5..whole.size - 2] + [0x1e, 0x1d]
+
+  five_digits(whole[..5])
+  padded = zero_padded(whole.size, 5)
+  prove padded.size == 5 and padded.parse_digits(10) == whole.size
+  five_digits(padded)
+  prove whole[..5] == padded
+}
+
+proof fn five_digits(digits: [u8]) {
+  require digits.size == 5, digits.parse_digits(10) is not none
+
+  claim every digit in digits { digit.is_digit() }
+  claim digits.parse_digits(10) is some(number)
+      and number
+        == 10_000 * digit_at(digits, 0)
+          + 1000 * digit_at(digits, 1)
+          + 100 * digit_at(digits, 2)
+          + 10 * digit_at(digits, 3)
+          + digit_at(digits, 4) by {
+    unfold value_of_digits(digits, 10) 6
+  }
+}
+
+spec fn digit_at(digits: [u8], at: Int) -> Int { Int(digits.get(at) else '0') - Int('0') }
+
+pub proof fn whole_record_keeps_text(bytes: [u8], whole: [u8]) {
+  require rules.shares_terminator(bytes, whole)
+
+  claim rules.keeps_text(bytes[..whole.size - 1], whole)
+
+  end = rules.number(whole, 12, 5) - 1
+  fields = whole[end..whole.size - 2]
+  prove whole[end..] == fields + [0x1e, 0x1d]
+  prove bytes[..whole.size - 1][end..] == fields + [0x1d]
+  rules.text_of_join(fields, [0x1e, 0x1d])
+  rules.text_of_join(fields, [0x1d])
 }

@@ -16,6 +16,15 @@ pub data Repair {
   changes: Changes,
 }
 
+// What changes when a whole record's last field gets a terminator of its own.
+pub const terminator_supplied = Changes {
+  record_length: true,
+  base_address: false,
+  field_lengths: 0,
+  field_positions: 0,
+  terminators: true,
+}
+
 // Every other way to cut the record, in any of those layouts, fits worse than the winner's.
 spec fn has_no_equal(clues: [u8], layouts: [Layout], winner: Candidate) -> Bool {
   layouts.has(winner.layout)

@@ -55,6 +55,32 @@ pub spec fn begins_sound(bytes: [u8]) -> Bool {
   0 <= size <= bytes.size and sound(bytes[..size])
 }
 
+// The bytes begin with `whole`, a sound record that has fields, except that its record terminator
+// stands in for its last field terminator, and its length is one less.
+pub spec fn shares_terminator(bytes: [u8], whole: [u8]) -> Bool {
+  size = whole.size - 1
+  25 < size <= bytes.size
+    and sound(whole)
+    and number(bytes, 0, 5) == size
+    and bytes[5..size - 1] == whole[5..size - 1]
+    and bytes[size - 1] == 0x1d
+    and whole[size - 1] == 0x1e
+}
+
+// The record that ends at `end` has no sound one beginning in it, and no later terminator could
+// belong to it. The first, if there is one, is a field terminator some way on, as the next record's
+// would be.
+pub spec fn ends_plainly(bytes: [u8], end: Int) -> Bool {
+  0 <= end <= bytes.size
+    and (every at in 0..end { not begins_sound(bytes[at..]) })
+    and every at in end..bytes.size {
+      if is_terminator(bytes[at])
+          and every earlier in end..at { not is_terminator(bytes[earlier]) } {
+        at > end and bytes[at] == 0x1e
+      }
+    }
+}
+
 // The bytes that MARC allows in a field: all but the control characters, apart from the subfield
 // delimiter and the escape.
 pub spec fn is_text(byte: u8) -> Bool { byte >= 0x1f or byte == 0x1b }
