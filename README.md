@@ -41,22 +41,25 @@ Findings trail the pushes by up to `salvager_lookahead` bytes (226 KiB), so a sm
 
 A field's end has three witnesses: its length, the next field's position, and its terminator. Each way of cutting the record is charged for the clues that it overrules ([src/weights.stet](src/weights.stet)), and the cheapest wins. If two are cheapest, or the winner looks as if it would put text under the wrong tag, the record is quarantined. The best fit isn't always the truth, so keep each repair's original. [NOTES.md](NOTES.md) has the details, and the damage that no clue can reveal.
 
-Some old exports close the last field with the record terminator alone, and count that byte in the field's length. Such a record is weighed as if it had both terminators ([src/closing.stet](src/closing.stet)), and its repair supplies the missing one.
+Some old exports close the last field with the record terminator alone, and count that byte in the field's length. Such a record's repair supplies the missing terminator. If it has other damage too, it's weighed as if it had both ([src/closing.stet](src/closing.stet)).
 
 ## What's proved
 
-For all input, on calls that return. "Sound" and "text" are defined in [src/rules.stet](src/rules.stet).
+For any export of up to 64 PiB. The claims are on `push` and `next` in [salvager.stet](salvager.stet), and "sound" and "text" are defined in [src/rules.stet](src/rules.stet).
 
 - Each byte that's pushed comes back in exactly one finding, in order and with its true offset. After `finish`, none is held back.
+- Each finding depends only on the export's bytes from there on, so the sizes of the pushes make no difference.
 - A stretch is called sound exactly when it begins with a sound record, and then it's that record, byte for byte. No repaired or quarantined stretch swallows the start of a sound record.
-- A repair keeps the leader's codes, the tags, and all the text in its order. That leaves out control characters such as tabs, and which field each piece of text ends up in. Those are only tested.
-- Of the best repairs that the search reports, one is picked only if it's strictly cheaper than the others and isn't marked as tied. That the search finds the best, and notices its ties, is only tested.
-- Each call of `next` ends.
+- A repaired record is sound. It keeps the leader's codes, the tags, and all the text in its order.
+- A record that would be sound, but for its record terminator standing in for its last field terminator, is restored exactly. That's for one whose numbers count bytes, in which no sound record begins, and after which the next terminator, if any, is a field terminator some way on, as the next record's is.
+- Any other repair is made only if it's strictly cheaper than every other series of the proposed cuts, in every proposed order of the fields. So a tie among those is never repaired. Which cuts and orders are proposed, and what each costs, is only tested.
+- In such a repair, each tag gets just the bytes that the winning cuts give it, tabs and other control characters included, less stray terminators. Between fields, only terminators are dropped, and one control character where a field terminator is missing. That the winner is the record's true reading is only tested.
+- The library never panics, and each call of `next` ends. That doesn't cover running out of memory, how long a call takes, or the C loader's own code.
 
 ## What's checked or tested
 
-- That a repaired record is sound is checked on every repair. A failed check would abort the process, as would a bad index or an overflow. That none of those happens is tested with generated damage, and isn't proved.
-- The search is compared with trying every path, on small records.
+- Two things are checked as a record is weighed. An order that's worked out from lengths is dropped unless it uses each entry once, and a winner that would drop anything else between fields is quarantined. `next` checks the limit of 64 PiB, and aborts past it.
+- That other kinds of damage are repaired at all, and that the search makes up no ties, is only tested. The search is compared with trying every path, on records of up to nine fields in any order.
 - 20,000 generated records with one kind of damage each are restored exactly, through the C loader. With heavy damage, a separate parser checks that no text changes and no sound record is lost. No real library's export was at hand to try.
 - Generated records whose last field is closed by the record terminator are restored exactly, in any order of fields and with numbers in bytes or characters. With damaged entries, edits or strays in the earlier fields, they get the verdict that they would with both terminators.
-- The reasons, the summary of changes, the largest records, the C callers, and that the sizes of the pushes make no difference are tested.
+- The reasons, the summary of changes, the largest records and the C callers are tested.
