@@ -57,10 +57,10 @@ spec fn has_gap_before(stretch: [u8], reading: Reading, place: Int) -> Bool {
 
 // Returns the record with its lengths, positions and terminators set to agree with the reading.
 pub fn rebuild(stretch: [u8], reading: Reading) -> List<u8> fails Reason {
+  require entry_at(reading.fields.size) <= reading.size <= stretch.size
+  require not stretch[..entry_at(reading.fields.size)].any(is_terminator)
+  require reading.fields.all(field => field.start <= field.end <= reading.size)
   proved require reading.lies_in(stretch) and covers_entries(reading.fields)
-  proved require every at in 0..24 + 12 * reading.fields.size {
-    not rules.is_terminator(stretch[at])
-  }
 
   claim if succeeds {
     rules.sound(result) and keeps_fields(stretch, reading, result)
