@@ -1,7 +1,7 @@
 # Notes
 
 ## Open questions
-- Should a leader that's quoted inside a field be able to split a damaged record? Today it can, and the pieces go to quarantine, since it looks just like a record that was cut short and followed by another. Sound records aren't split, and nor are rule 8's if they count bytes and plainly end (see below).
+- Should a leader that's quoted inside a field be able to split a damaged record? Today it can, and the pieces go to quarantine, since it looks just like a record that was cut short and followed by another. Sound records aren't split, and nor are rule 8's if they're repaired without weighing (see below).
 
 ## Rules that must always hold
 1. A sound record comes out byte for byte, whatever damage lies around it.
@@ -16,7 +16,7 @@
 ## Other rules
 - Records have the layout that MARC 21 and UNIMARC share: a 24-byte leader, and directory entries with a 3-byte tag, a 4-digit length and a 5-digit position.
 - A record is sound if every byte of its fields belongs to exactly one entry, and it has no terminator but those that close the directory, each field and the record. Its codes, tags and character set aren't judged.
-- A record of rule 8 that counts bytes and plainly ends is repaired without weighing, and its codes and tags aren't judged either. It plainly ends if the next terminator, if there is one, is a field terminator that doesn't follow it at once. If a sound record begins inside it, rule 1 comes first.
+- A record of rule 8 that counts bytes, has the usual codes and tags, and plainly ends is repaired without weighing. It plainly ends if the next terminator, if there is one, is a field terminator that doesn't follow it at once. If a sound record begins inside it, rule 1 comes first.
 - Any other damaged record is recognized by its leader's codes and its first entry, of which one sign may be spoiled. One that has lost its leader is quarantined.
 - Tags are never guessed. A directory that has lost a byte or an entry, or has a tag that isn't letters and digits, can't be rebuilt.
 - A repair keeps the order of the entries, and the order that the fields are stored in.

@@ -51,7 +51,7 @@ For any export of up to 64 PiB. The claims are on `push` and `next` in [salvager
 - Each finding depends only on the export's bytes from there on, so the sizes of the pushes make no difference.
 - A stretch is called sound exactly when it begins with a sound record, and then it's that record, byte for byte. No repaired or quarantined stretch swallows the start of a sound record.
 - A repaired record is sound. It keeps the leader's codes, the tags, and all the text in its order.
-- A record that would be sound, but for its record terminator standing in for its last field terminator, is restored exactly. That's for one whose numbers count bytes, in which no sound record begins, and after which the next terminator, if any, is a field terminator some way on, as the next record's is.
+- A record that would be sound, but for its record terminator standing in for its last field terminator, is restored exactly. That's for one whose numbers count bytes, whose codes and tags aren't spoiled, in which no sound record begins, and after which the next terminator, if any, is a field terminator some way on, as the next record's is.
 - Any other repair is made only if it's strictly cheaper than every other series of the proposed cuts, in every proposed order of the fields. So a tie among those is never repaired. Which cuts and orders are proposed, and what each costs, is only tested.
 - In such a repair, each tag gets just the bytes that the winning cuts give it, tabs and other control characters included, less stray terminators. Between fields, only terminators are dropped, and one control character where a field terminator is missing. That the winner is the record's true reading is only tested.
 - The library never panics, and each call of `next` ends. That doesn't cover running out of memory, how long a call takes, or the C loader's own code.

@@ -171,16 +171,18 @@ test "a terminator that has moved is still a tie, however the last field is clos
     == [:quarantined(:ambiguous)]
 }
 
-test "a whole record that shares its last terminator is repaired, whatever its text and codes are" {
-  whole = each(
-    record_of(["001a", "500  $aIts leader was 00714cam a2200205 a 4500 before the merger."]),
-    record_of(["001a", "9 910$aA local tag."]),
-    spliced(spliced(book(), 5, 7, "0000000"), 20, 4, "    "),
-  )
-
+test "a whole record that shares its last terminator is repaired, though it quotes a leader" {
+  whole = record_of(["001a", "500  $aIts leader was 00714cam a2200205 a 4500 before the merger."])
   [:repaired(repaired), :sound] = verdicts(samples.sharing_terminator(whole) + book())
     else panic("it should be one repaired record")
   expect repaired.record == whole
+}
+
+test "one with a spoiled tag or a lost leader isn't whole" {
+  shared = samples.sharing_terminator(book())
+  expect verdicts(spliced(shared, 48, 1, "?")) == [:quarantined(:unreadable_directory)]
+  expect verdicts(spliced(spliced(shared, 5, 7, "0000000"), 20, 4, "    "))
+    == [:quarantined(:no_leader)]
 }
 
 // Texts that could pass for a terminator's place, for padding, or for a count of characters.

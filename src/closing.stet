@@ -37,7 +37,22 @@ pub fn whole_record(bytes: [u8]) -> List<u8>? {
   record =
     concat([(size + 1).zero_pad(5), bytes[5..size - 1], [field_terminator, record_terminator]])
   prove record == zero_padded(size + 1, 5) + bytes[5..size - 1] + [0x1e, 0x1d]
-  if marc.is_sound(record) and not has_sound_start(bytes, size) { record } else { none }
+  if not marc.is_sound(record) or not has_usual_head(record) { return none }
+  if has_sound_start(bytes, size) { none } else { record }
+}
+
+// A spoiled code or tag is other damage, though the numbers all agree.
+fn has_usual_head(record: [u8]) -> Bool {
+  claim result == rules.has_usual_head(record)
+
+  base = marc.base_address(record) else return false
+  marc.leader_size < base <= record.size
+    and record[6] is 'a'..='z'
+    and record[10..].starts_with("22")
+    and record[20..].starts_with("450")
+    and every at in marc.leader_size..base - 1 {
+      at % marc.entry_size >= 3 or record[at].is_digit() or record[at].is_letter()
+    }
 }
 
 // If the last field is empty, those before it may spell a sound record, which has to come out.

@@ -55,16 +55,30 @@ pub spec fn begins_sound(bytes: [u8]) -> Bool {
   0 <= size <= bytes.size and sound(bytes[..size])
 }
 
-// The bytes begin with `whole`, a sound record that has fields, except that its record terminator
-// stands in for its last field terminator, and its length is one less.
+// The bytes begin with `whole`, a sound and usual record with fields, except that its record
+// terminator stands in for its last field terminator, and its length is one less.
 pub spec fn shares_terminator(bytes: [u8], whole: [u8]) -> Bool {
   size = whole.size - 1
   25 < size <= bytes.size
     and sound(whole)
+    and has_usual_head(whole)
     and number(bytes, 0, 5) == size
     and bytes[5..size - 1] == whole[5..size - 1]
     and bytes[size - 1] == 0x1d
     and whole[size - 1] == 0x1e
+}
+
+// The leader has a letter for the type of record and MARC's fixed codes, and the tags are letters
+// and digits.
+pub spec fn has_usual_head(record: [u8]) -> Bool {
+  base = number(record, 12, 5)
+  25 <= base <= record.size
+    and record[6] is 'a'..='z'
+    and appears_at(record, "22", 10)
+    and appears_at(record, "450", 20)
+    and every at in 24..base - 1 {
+      is_number_column(at) or record[at].is_digit() or record[at].is_letter()
+    }
 }
 
 // The record that ends at `end` has no sound one beginning in it, and no later terminator could
