@@ -7,7 +7,8 @@ import subprocess
 import tempfile
 import unittest
 
-from catalog import DAMAGES, FT, RT, characters, fields_of, random_fields, record, sharing_terminator
+from catalog import DAMAGES, FT, RT, blank_directory, characters, fields_of, random_fields, record
+from catalog import sharing_terminator
 
 ODE = record([(b"001", b"id1"), (b"245", b"10\x1faOde")])
 
@@ -80,6 +81,29 @@ class LoaderTest(unittest.TestCase):
             wanted += record(fields, order=order)
         code, _, records, _ = self.load(export)
         self.assertEqual(code, 0)
+        self.assertTrue(records == wanted)
+
+    def test_fields_stored_out_of_order_keep_their_tags_and_tabs(self):
+        rng = random.Random(5)
+        export, wanted, tied = bytearray(), bytearray(), bytearray()
+        for _ in range(10_000):
+            fields = [(tag, text.replace(b"e ", b"e\t")) for tag, text in random_fields(rng)]
+            sound = record(fields, order=rng.sample(range(len(fields)), len(fields)))
+            data = bytearray(sound)
+
+            # NOTES.md says that the order can't be known once the directory is blank.
+            rng.choice([damage for damage in DAMAGES if damage is not blank_directory])(rng, data, len(fields))
+
+            # If the damage gives two entries the same numbers, either could own that field. In one
+            # more record, 001 and 003 both say that they're first, and the two orders cost the same.
+            numbers = {bytes(data[at + 3 : at + 12]) for at in range(24, 24 + 12 * len(fields), 12)}
+            if len(numbers) < len(fields) or len(export) == 470_494:
+                tied += data
+            else:
+                wanted += sound
+            export += data
+        _, _, records, quarantine = self.load(export)
+        self.assertTrue(tied and quarantine == tied)
         self.assertTrue(records == wanted)
 
     def test_heavy_damage_costs_no_text_and_no_sound_record(self):
