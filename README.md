@@ -52,7 +52,7 @@ For any export of up to 64 PiB. The claims are on `push` and `next` in [salvager
 - A stretch is called sound exactly when it begins with a sound record, and then it's that record, byte for byte. No repaired or quarantined stretch swallows the start of a sound record.
 - A repaired record is sound. It keeps the leader's codes, the tags, and all the text in its order.
 - A record that would be sound, but for its record terminator standing in for its last field terminator, is restored exactly. That's for one whose numbers count bytes, whose codes and tags aren't spoiled, in which no sound record begins, and after which the next terminator, if any, is a field terminator some way on, as the next record's is.
-- Any other repair is made only if it's strictly cheaper than every other series of the proposed cuts, in every proposed order of the fields. So a tie among those is never repaired. Which cuts and orders are proposed, and what each costs, is only tested.
+- Any other repair is made only if it's strictly cheaper than every other series of the proposed cuts, in every proposed order of the fields. So a tie among those is never repaired. Which cuts and orders are proposed, what each costs, and how a shared terminator is allowed for in weighing them, is only tested.
 - In such a repair, each tag gets just the bytes that the winning cuts give it, tabs and other control characters included, less stray terminators. Between fields, only terminators are dropped, and one control character where a field terminator is missing. That the winner is the record's true reading is only tested.
 - The library never panics, and each call of `next` ends. That doesn't cover running out of memory, how long a call takes, or the C loader's own code.
 
@@ -61,5 +61,6 @@ For any export of up to 64 PiB. The claims are on `push` and `next` in [salvager
 - Two things are checked as a record is weighed. An order that's worked out from lengths is dropped unless it uses each entry once, and a winner that would drop anything else between fields is quarantined. `next` checks the limit of 64 PiB, and aborts past it.
 - That other kinds of damage are repaired at all, and that the search makes up no ties, is only tested. The search is compared with trying every path, on records of up to nine fields in any order.
 - 20,000 generated records with one kind of damage each are restored exactly, through the C loader. With heavy damage, a separate parser checks that no text changes and no sound record is lost. No real library's export was at hand to try.
+- 10,000 more have their fields shuffled, tabs in their text, and one spoiled number or terminator. All are restored exactly, but for seven ties.
 - Generated records whose last field is closed by the record terminator are restored exactly, in any order of fields and with numbers in bytes or characters. With damaged entries, edits or strays in the earlier fields, they get the verdict that they would with both terminators.
 - The reasons, the summary of changes, the largest records and the C callers are tested.

@@ -134,7 +134,6 @@ export fn Salvager.next(edit self) -> Finding? {
     }
   } by {
     prove rules.shares_terminator(before.first_items(lookahead), whole)
-    prove rules.ends_plainly(before.first_items(lookahead), whole.size - 1)
   }
 
   // The finding depends only on the rest of the export, and not on how much of that has been

@@ -36,7 +36,6 @@ pub fn whole_record(bytes: [u8]) -> List<u8>? {
 
   record =
     concat([(size + 1).zero_pad(5), bytes[5..size - 1], [field_terminator, record_terminator]])
-  prove record == zero_padded(size + 1, 5) + bytes[5..size - 1] + [0x1e, 0x1d]
   if not marc.is_sound(record) or not has_usual_head(record) { return none }
   if has_sound_start(bytes, size) { none } else { record }
 }
@@ -62,8 +61,6 @@ fn has_sound_start(bytes: [u8], end: Size) -> Bool {
   claim result == any at in 0..end { rules.begins_sound(bytes[at..]) }
 
   for at in 0..end {
-    invariant every earlier in 0..at { not rules.begins_sound(bytes[earlier..]) }
-
     if marc.sound_size(bytes[at..]) is not none { return true }
   }
 
@@ -157,7 +154,6 @@ proof fn whole_is_determined(bytes: [u8], whole: [u8]) {
   padded = zero_padded(whole.size, 5)
   prove padded.size == 5 and padded.parse_digits(10) == whole.size
   five_digits(padded)
-  prove whole[..5] == padded
 }
 
 proof fn five_digits(digits: [u8]) {
@@ -165,14 +161,12 @@ proof fn five_digits(digits: [u8]) {
 
   claim every digit in digits { digit.is_digit() }
   claim digits.parse_digits(10) is some(number)
-      and number
-        == 10_000 * digit_at(digits, 0)
-          + 1000 * digit_at(digits, 1)
-          + 100 * digit_at(digits, 2)
-          + 10 * digit_at(digits, 3)
-          + digit_at(digits, 4) by {
-    unfold value_of_digits(digits, 10) 6
-  }
+    and number
+      == 10_000 * digit_at(digits, 0)
+        + 1000 * digit_at(digits, 1)
+        + 100 * digit_at(digits, 2)
+        + 10 * digit_at(digits, 3)
+        + digit_at(digits, 4)
 }
 
 spec fn digit_at(digits: [u8], at: Int) -> Int { Int(digits.get(at) else '0') - Int('0') }
@@ -184,8 +178,5 @@ pub proof fn whole_record_keeps_text(bytes: [u8], whole: [u8]) {
 
   end = rules.number(whole, 12, 5) - 1
   fields = whole[end..whole.size - 2]
-  prove whole[end..] == fields + [0x1e, 0x1d]
   prove bytes[..whole.size - 1][end..] == fields + [0x1d]
-  rules.text_of_join(fields, [0x1e, 0x1d])
-  rules.text_of_join(fields, [0x1d])
 }

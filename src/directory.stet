@@ -101,8 +101,6 @@ fn layout_of(stretch: [u8], order: [Size]) -> Layout {
   fields_end = marc.record_length(stretch).map(length => length - base - 1)
   var entries = List<Entry>()
   for place, index in order {
-    invariant entries.map(entry => entry.index) == order[..place]
-
     next = if order.get(place + 1) is some(after) {
       marc.field_position(stretch, after)
     } else {

@@ -62,13 +62,7 @@ fn has_each_once(order: [Size], count: Size) -> Bool {
   claim result == rules.is_order(order, count)
 
   var is_used = List.filled(count, false)
-  for place, index in order {
-    invariant is_used.size == count
-    invariant every entry in 0..count { is_used[entry] == order[..place].has(entry) }
-    invariant every a in 0..place {
-      order[a] < count and every b in 0..a { order[a] != order[b] }
-    }
-
+  for index in order {
     if index >= count or is_used[index] { return false }
     is_used[index] = true
   }

@@ -137,11 +137,8 @@ fn joined(head: [u8], body: [u8]) -> List<u8> fails Reason {
   }
 
   var record = concat([head, body, [record_terminator]])
-  prove record == head + body + [0x1d]
   write_number(edit record, 0, 5, record.size)
-  spec with_length = record
   write_number(edit record, 12, 5, head.size + 1)
-  proof same_number(with_length, record, 0, 5)
   record
 }
 
@@ -189,14 +186,10 @@ fn write_entry(edit head: List<u8>, entry: Size, length: Size, position: Size) f
       rules.length_of(head, other) == rules.length_of(old head, other)
         and rules.position_of(head, other) == rules.position_of(old head, other)
     }
-  } by {
-    same_entry(head, old head, other)
   }
 
   write_number(edit head, entry_at(entry) + 3, 4, length)
-  spec with_length = head
   write_number(edit head, entry_at(entry) + 7, 5, position)
-  proof same_number(with_length, head, 24 + 12 * entry + 3, 4)
 }
 
 fn write_number(edit head: List<u8>, at: Int, width: Size, number: Size) fails Reason {

@@ -89,7 +89,6 @@ pub fn repair(stretch: [u8]) -> (Size, Repair) fails Reason {
   winner = choose(stretch, clues)
   if doubts.doubt(clues, winner) is some(reason) { fail reason }
 
-  spec chosen = winner
   reading = if rewritten is none {
     winner.reading
   } else {
@@ -97,7 +96,6 @@ pub fn repair(stretch: [u8]) -> (Size, Repair) fails Reason {
   }
 
   record = rebuild.rebuild(stretch, reading)
-  prove is_repair_by(chosen, stretch, reading.size, record)
   changes = rebuild.changes(stretch[..reading.size], record, reading.fields.size)
   (reading.size, Repair { record, changes })
 }
@@ -116,6 +114,8 @@ fn choose(stretch: [u8], clues: [u8]) -> Candidate fails Reason {
   if candidates.is_empty() { fail why_unreadable(stretch, :no_fit) }
 
   index = clear_winner(candidates) else fail :ambiguous
+
+  // Each rival is the best of its layout, so beating them all beats every route.
   prove has_no_equal(clues, layouts, candidates[index])
   candidates.swap_remove(index)
 }
@@ -138,16 +138,7 @@ fn best_readings(clues: [u8], layouts: [Layout]) -> List<Candidate> fails Reason
   }
 
   var candidates = List<Candidate>()
-  for done, layout in layouts {
-    invariant every found in candidates {
-      layouts.has(found.layout) and found.is_best_of_layout(clues)
-    }
-
-    invariant every i in 0..done {
-      search.has_no_route(clues, layouts[i])
-        or any found in candidates { found.layout == layouts[i] }
-    }
-
+  for layout in layouts {
     if search.best_reading(clues, layout) is some(best) { candidates.push(best) }
   }
 

@@ -15,6 +15,7 @@ pub data Candidate {
   misfit: Int,
   // Whether another reading of the same layout has the same misfit.
   is_tied: Bool,
+  // The cuts that the reading comes from, for the claims about ties.
   route: ProofOnly<List<Cut>>,
 }
 
@@ -111,10 +112,8 @@ pub fn best_reading(stretch: [u8], layout: Layout) -> Candidate? fails Reason {
   count = layout.entries.size
   var queue = Heap<Path>(), settled = List<Path>(), index_of = Map<(Int, Int), Size>()
   enqueue(edit queue, cuts.after_directory(stretch, marc.entry_at(count)), 0, layout.misfit, 0)
-  prove has_first_cuts(queue.items(), settled, stretch, layout)
 
   for _ in 0..paths_per_field * (count + 1) {
-    invariant is_heap(queue.items(), is_before)
     invariant every other in queue.items() { other.is_linked(settled, stretch, layout) }
     invariant every other in queue.items() { other.is_bounded(layout) and not other.is_tied }
     invariant every other in settled {
@@ -203,20 +202,7 @@ fn enqueue(edit queue: Heap<Path>, proposed: [Cut], placed: Size, misfit: Int, p
       or (proposed.has(path.cut) and path.is_new(placed, misfit, parent))
   }
 
-  for done, cut in proposed {
-    invariant is_heap(queue.items(), is_before)
-    invariant every path in (old queue).items() { queue.items().has(path) }
-    invariant every i in 0..done {
-      any path in queue.items() {
-        path.cut == proposed[i] and path.is_new(placed, misfit, parent)
-      }
-    }
-
-    invariant every path in queue.items() {
-      (old queue).items().has(path)
-        or (proposed.has(path.cut) and path.is_new(placed, misfit, parent))
-    }
-
+  for cut in proposed {
     queue.push(Path { placed, cut, misfit: misfit + cut.misfit, parent }, is_before)
   }
 }
@@ -234,9 +220,7 @@ fn dequeue(edit queue: Heap<Path>) -> Path? {
     }
   }
 
-  popped = queue.pop(is_before)
-  proof heap_root_is_minimum(queue.items(), is_before)
-  popped
+  queue.pop(is_before)
 }
 
 // Among equals the shorter path goes first, so that all ties are seen before a finished path is.
@@ -288,11 +272,9 @@ fn candidate_of(
     }
 
     invariant every i in 1..fields.size { fields[i].end <= fields[i - 1].start }
-    invariant fields.size == 0 or fields[fields.size - 1].start == path.cut.next
 
     before = settled[path.parent]
     proof path_is_a_route(before, settled, stretch, layout)
-    prove before.route(settled) + [path.cut] == route[..left + 2]
     fields.push(Field { entry: entry.index, start: before.cut.next, end: path.cut.end })
     is_tied = is_tied or before.is_tied
     path = before

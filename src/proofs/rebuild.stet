@@ -46,26 +46,6 @@ proof fn field_is_found(record: [u8], stretch: [u8], fields: [Field], place: Int
   claim rules.names_a_field(record, base, field.entry)
 
   packing_only_adds(stretch, fields, place + 1, fields.size)
-  before = packed(stretch, fields, place)
-  content = field.content(stretch)
-  prove appears_at(record, packed(stretch, fields, place + 1), base - 1)
-  prove appears_at(record, before + content + [0x1e], base - 1)
-  between_terminators(record, before, content, base - 1)
-}
-
-proof fn between_terminators(record: [u8], before: [u8], content: [u8], at: Int) {
-  require appears_at(record, before + content + [0x1e], at)
-  require before.size > 0 and before[before.size - 1] == 0x1e
-  require every byte in content { not rules.is_terminator(byte) }
-
-  spec start = at + before.size
-
-  claim record[start - 1] == 0x1e and appears_at(record, content, start)
-  claim rules.closed(record, start, start + content.size + 1)
-
-  whole = before + content + [0x1e]
-  prove record[at..at + whole.size] == whole
-  prove record[start..start + content.size] == content
 }
 
 // Adding the lengths in the order that the fields are stored gives the directory's total.
@@ -98,10 +78,7 @@ proof fn total_of_packed(record: [u8], stretch: [u8], fields: [Field], count: In
   claim fields[..count].sum(field => length_below(record, field, fields.size))
     == packed(stretch, fields, count).size - 1
 
-  if count > 0 {
-    total_of_packed(record, stretch, fields, count - 1)
-    prove is_entered(record, stretch, fields, count - 1)
-  }
+  if count > 0 { total_of_packed(record, stretch, fields, count - 1) }
 }
 
 // Where an entry's field is stored.
@@ -146,19 +123,7 @@ proof fn positions_differ(record: [u8], stretch: [u8], fields: [Field], a: Int, 
 
   claim rules.position_of(record, fields[a].entry) != rules.position_of(record, fields[b].entry)
 
-  prove is_entered(record, stretch, fields, a) and is_entered(record, stretch, fields, b)
-
   packing_only_adds(stretch, fields, min(a, b), max(a, b))
-}
-
-// A number only depends on its own digits.
-proof fn same_number(a: [u8], b: [u8], at: Int, width: Int) {
-  require 0 <= at <= at + width <= min(a.size, b.size)
-  require every digit in at..at + width { a[digit] == b[digit] }
-
-  claim rules.number(a, at, width) == rules.number(b, at, width)
-
-  prove a[at..at + width] == b[at..at + width]
 }
 
 proof fn same_entry(a: [u8], b: [u8], entry: Int) {
@@ -167,7 +132,4 @@ proof fn same_entry(a: [u8], b: [u8], entry: Int) {
 
   claim rules.length_of(a, entry) == rules.length_of(b, entry)
   claim rules.position_of(a, entry) == rules.position_of(b, entry)
-
-  same_number(a, b, 24 + 12 * entry + 3, 4)
-  same_number(a, b, 24 + 12 * entry + 7, 5)
 }

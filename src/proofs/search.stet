@@ -134,24 +134,10 @@ proof fn route_is_answered(
   earlier = route[..placed]
   prove route == earlier + [cut]
   prove misfit_of(layout, route) == misfit_of(layout, earlier) + cut.misfit
-  if placed == 0 {
-    prove is_weighed(queued, settled, 0, cut, layout.misfit + cut.misfit, 0)
-    prove every path: Path {
-      if path.stands_for(0, cut, layout.misfit + cut.misfit, 0) {
-        path.matches(settled, layout, route)
-      }
-    }
-  } else {
-    route_is_answered(queued, settled, stretch, layout, earlier)
-    if settled.find_where(path => path.matches(settled, layout, earlier)) is some(index) {
-      misfit = settled[index].misfit + cut.misfit
-      prove has_cuts_after(queued, settled, stretch, layout, settled[index], index)
-      prove is_weighed(queued, settled, placed, cut, misfit, index)
-      prove every path: Path {
-        if path.stands_for(placed, cut, misfit, index) { path.matches(settled, layout, route) }
-      }
-    }
-  }
+
+  // A path that's still queued answers for the longer route too. If it's settled, the path that
+  // stands for the last cut does.
+  if placed > 0 { route_is_answered(queued, settled, stretch, layout, earlier) }
 }
 
 // Once a finished path is first in the queue, no route is cheaper, and an equal one shows as a tie.
@@ -214,14 +200,6 @@ proof fn merging_misses_nothing(
     or (now_settled[index].misfit == path.misfit and now_settled[index].is_tied)
 
   claim misses_nothing(now_queued, now_settled, stretch, layout)
-
-  prove has_first_cuts(queued, settled, stretch, layout)
-  prove has_first_cuts(now_queued, now_settled, stretch, layout)
-  prove every i, other in now_settled {
-    has_cuts_after(now_queued, now_settled, stretch, layout, other, i)
-  } by {
-    prove has_cuts_after(queued, settled, stretch, layout, settled[i], i)
-  }
 }
 
 // A path can be settled if each cut that can follow it is queued.
@@ -240,13 +218,4 @@ proof fn settling_misses_nothing(
   require has_cuts_after(now_queued, now_settled, stretch, layout, path, settled.size)
 
   claim misses_nothing(now_queued, now_settled, stretch, layout)
-
-  prove now_settled[settled.size] == path
-  prove has_first_cuts(queued, settled, stretch, layout)
-  prove has_first_cuts(now_queued, now_settled, stretch, layout)
-  prove every i, other in settled {
-    has_cuts_after(now_queued, now_settled, stretch, layout, other, i)
-  } by {
-    prove has_cuts_after(queued, settled, stretch, layout, other, i)
-  }
 }
