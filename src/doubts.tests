@@ -1,5 +1,5 @@
 import ./repair { repair }
-import ./samples { spliced, stored_in }
+import ./samples { sharing_terminator, spliced, stored_in, swapped }
 
 // Returns the record with one column of its directory blanked in each of the entries.
 fn blanked(record: [u8], column: Column, entries: [Int]) -> List<u8> {
@@ -32,4 +32,48 @@ test "one lost position doesn't silence those that say the fields are out of ord
   fields: List<Str> = ["001a", "003DLC", "1001 $aBrontë, Emily.", "24510$aPoems."]
   damaged = blanked(stored_in(fields, [0, 1, 3, 2], in_characters: true), :positions, [1])
   expect repair(damaged) fails :unsure_order
+}
+
+// No two of these have one length, in bytes or in characters, so each text has just one owner.
+const distinct_fields: List<Str> = [
+  "001ocm0123",
+  "008850101s1847    enk",
+  "1001 $aBrontë, Emily Jane.",
+  "24510$aLes Hauts de Hurlevent : édition abrégée",
+  "CAT  $aLondon",
+]
+
+fn all_orders(count: Size) -> List<List<Int>> {
+  var orders: List<List<Int>> = [[]]
+  for index in 0..count {
+    orders =
+      orders.flat_map(order => List.filled_by(index + 1, at => order[..at] + [index] + order[at..]))
+  }
+
+  orders
+}
+
+test "while its lengths or its positions are left, no record has text put under another tag" {
+  set_time_limit(120s)
+  all: List<Int> = [0, 1, 2, 3, 4]
+  second: List<Int> = [1]
+  (column, entries) =
+    each((Column.positions, all), (Column.lengths, all), (Column.positions, second))
+  in_characters = each(false, true)
+  is_shared = each(false, true)
+  var repairs = 0
+  for order in all_orders(5) {
+    written = blanked(stored_in(distinct_fields, order, in_characters), column, entries)
+    record = if is_shared { sharing_terminator(written) } else { written }
+
+    // It may have a hand edit or a stray terminator too.
+    for (before, after) in [("Jane", "Jane"), ("Jane", "Janet"), ("s18", "s1^8")] {
+      (_, repaired) = repair(swapped(record, before, after)) catch _ { continue }
+      fields = distinct_fields.map(field => field.replace(before, after.replace("^", "")))
+      expect repaired.record == stored_in(fields.map(field => field[..]), order)
+      repairs += 1
+    }
+  }
+
+  expect repairs > 0
 }
