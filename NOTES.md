@@ -20,7 +20,8 @@
 - Any other damaged record is recognized by its leader's codes and its first entry, of which one sign may be spoiled. One that has lost its leader is quarantined.
 - Tags are never guessed. A directory that has lost a byte or an entry, or has a tag that isn't letters and digits, can't be rebuilt.
 - A repair keeps the order of the entries, and the order that the fields are stored in.
-- The directory's order stands in for lost positions. If a record was stored out of order and has lost both its positions and its lengths, fields of the same form can end up under each other's tags. Its changes then show that every length was rewritten.
+- The directory's order stands in for lost positions. If a record was stored out of order and has lost both its positions and its lengths, fields of the same form can end up under each other's tags. So can two that have lost their positions, if each one's length fits the other, or no terminator parts them.
+- A record is quarantined if the numbers that its best repair overrules point to another order of the fields, as when an entry has another field's length or position.
 - A printable byte in a terminator's place may be text, so it's never overwritten, and the record is quarantined. An export that has `^` for each terminator has to be translated before it's pushed.
 - A control character in a terminator's place, such as a line feed, is taken for a spoiled terminator and replaced. Elsewhere in a field it's kept.
 - The record terminator is taken to close the last field if a field terminator opens that field, and an entry has its length, counting that byte, and ends where the record's length does. The record is then judged as if it had both terminators, so a control character that the length counts as text is kept. The field's length is only read as characters if the record's length is true in characters.

@@ -35,8 +35,10 @@ fn fit(declared: Distance?, text: [u8]) -> Fit {
 
 pub fn has_its_length(entry: Entry, text: [u8]) -> Bool { fit(entry.length, text) != :wrong }
 
+pub fn has_its_room(entry: Entry, text: [u8]) -> Bool { fit(entry.room, text) != :wrong }
+
 pub fn is_vouched_for(entry: Entry, text: [u8]) -> Bool {
-  has_its_length(entry, text) or fit(entry.room, text) != :wrong
+  has_its_length(entry, text) or has_its_room(entry, text)
 }
 
 pub fn fits_exactly(entry: Entry, text: [u8]) -> Bool {
@@ -45,7 +47,7 @@ pub fn fits_exactly(entry: Entry, text: [u8]) -> Bool {
 
 pub fn characters_in(text: [u8]) -> Int { text.count(byte => not is_continuation(byte)) }
 
-fn is_continuation(byte: u8) -> Bool { byte is 0x80..=0xbf }
+pub fn is_continuation(byte: u8) -> Bool { byte is 0x80..=0xbf }
 
 // Returns the ways to get from the directory's last entry to the first field.
 pub fn after_directory(stretch: [u8], end: Size) -> List<Cut> {

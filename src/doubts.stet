@@ -2,8 +2,8 @@
 // wrong tag.
 
 import ./cuts
-import ./directory { Entry }
-import ./marc
+import ./directory { Entry, Form }
+import ./marc { Number, field_terminator }
 import ./reason { Reason }
 import ./search { Candidate }
 
@@ -14,7 +14,9 @@ pub fn doubt(stretch: [u8], candidate: Candidate) -> Reason? {
   fields = candidate.reading.fields
   placed = List.filled_by(fields.size, i => Placed {
     entry: candidate.layout.entries[i],
+    position: marc.field_position(stretch, fields[i].entry),
     text: stretch[fields[i].start..fields[i].end],
+    next_byte: stretch.get(fields[i].end),
   })
 
   if placed.any(is_unlike_tag) { return :unlike_tag }
@@ -22,11 +24,32 @@ pub fn doubt(stretch: [u8], candidate: Candidate) -> Reason? {
     if look_spliced(placed[i - 1], placed[i]) { return :different_text }
   }
 
-  if skips_a_field(stretch, placed) { :unsure_order } else { none }
+  if has_other_order(placed) { :unsure_order } else { none }
 }
 
-// An entry, and the text that the repair gives it.
-data Placed { entry: Entry, text: [u8] }
+// What a directory's numbers count.
+type Unit = bytes | characters
+
+fn Unit.counts(self, byte: u8) -> Bool {
+  not marc.is_terminator(byte) and (self is :bytes or not cuts.is_continuation(byte))
+}
+
+fn Unit.length_of(self, text: [u8]) -> Int { text.count(byte => @counts(byte)) + 1 }
+
+// An entry with its declared position, the text that the repair gives it, and the byte after that.
+data Placed { entry: Entry, position: Number?, text: [u8], next_byte: u8? }
+
+fn Placed.is_closed(self) -> Bool { @next_byte == field_terminator }
+
+fn Placed.fits(self, unit: Unit) -> Bool {
+  length = unit.length_of(@text)
+  @entry.length == length or @entry.room == length
+}
+
+// Says whether the positions leave the entry just the room that its length or its text needs.
+fn Placed.is_in_sequence(self) -> Bool {
+  (@entry.room is not none and @entry.room == @entry.length) or cuts.has_its_room(@entry, @text)
+}
 
 // Catalogs do have misshapen fields, but it takes an exact number to believe in one.
 fn is_unlike_tag(field: Placed) -> Bool {
@@ -64,19 +87,28 @@ fn could_be_recoded(field: Placed, growth: Int) -> Bool {
   -most <= growth <= most
 }
 
+// Only a few orders of the fields are weighed, so the winner may just be the best of the wrong
+// ones. Says whether a clue that it overrules points to another.
+fn has_other_order(placed: [Placed]) -> Bool {
+  if skips_a_field(placed) { return true }
+  if placed.all(field => field.is_in_sequence()) { return false }
+  positions_run_backward(placed) or moves_a_terminator(placed) or likely_units(placed).any(unit => {
+    position_fits_another(placed, unit) or length_fits_another(placed, unit)
+  })
+}
+
 // Says whether the directory, at a point where it still agrees with the repair, has another field
-// coming next. Then the fields are in an order that wasn't among those tried.
-fn skips_a_field(stretch: [u8], placed: [Placed]) -> Bool {
-  positions = Set.of(placed.filter_map(field => marc.field_position(stretch, field.entry.index)))
+// coming next.
+fn skips_a_field(placed: [Placed]) -> Bool {
+  positions = Set.of(placed.filter_map(field => field.position))
   var expected: Int? = 0
   for field in placed {
-    position = marc.field_position(stretch, field.entry.index)
-    if expected is some(at) and position != at and positions.has(at) { return true }
+    if expected is some(at) and field.position != at and positions.has(at) { return true }
 
     // An entry's end only counts if a neighbor confirms its position, and the text its length.
-    was_expected = position == expected
+    was_expected = field.position == expected
     expected = none
-    if position is some(at)
+    if field.position is some(at)
         and field.entry.length is some(length)
         and cuts.has_its_length(field.entry, field.text)
         and (was_expected or field.entry.room == length) {
@@ -85,4 +117,81 @@ fn skips_a_field(stretch: [u8], placed: [Placed]) -> Bool {
   }
 
   false
+}
+
+// Says whether two entries that lack their fields' lengths have positions in the opposite order.
+fn positions_run_backward(placed: [Placed]) -> Bool {
+  // After the first field's, a position of zero is one that was never filled in.
+  is_zero_taken = placed.first() is some(first) and first.position == 0
+  positions = placed.filter_map(field => {
+    is_unfilled = is_zero_taken and field.position == 0
+    if is_unfilled or cuts.has_its_length(field.entry, field.text) { none } else { field.position }
+  })
+
+  not positions.is_sorted()
+}
+
+// The lengths add up alike in any order, so they can be made to fit a wrong one by taking a
+// terminator out, and then putting one in or overruling a length.
+fn moves_a_terminator(placed: [Placed]) -> Bool {
+  placed.any(field => not field.is_in_sequence() and field.text.has(field_terminator))
+    and any i, field in placed {
+      is_supplied = i + 1 < placed.size and not field.is_closed()
+      not field.is_in_sequence()
+        and (is_supplied or not cuts.has_its_length(field.entry, field.text))
+    }
+}
+
+// Returns the unit that the directory seems to count in, or both if it doesn't show.
+fn likely_units(placed: [Placed]) -> List<Unit> {
+  in_bytes = support_for(placed, :bytes)
+  in_characters = support_for(placed, :characters)
+  if in_bytes == in_characters { return [:bytes, :characters] }
+  if in_bytes > in_characters { [:bytes] } else { [:characters] }
+}
+
+// Returns how many entries have the length of some field in that unit, and how many fit their own.
+fn support_for(placed: [Placed], unit: Unit) -> (Size, Size) {
+  lengths = Set.of(placed.map(field => unit.length_of(field.text)))
+  (
+    placed.count(field => field.entry.length is some(length) and lengths.has(length)),
+    placed.count(field => field.fits(unit)),
+  )
+}
+
+// Says whether a field begins where its own entry doesn't say, and one that's out of sequence does.
+fn position_fits_another(placed: [Placed], unit: Unit) -> Bool {
+  var claimed = Set<Int>(), start = 0
+  for field in placed {
+    if not field.is_in_sequence() and field.position is some(at) and at > 0 { claimed.add(at) }
+  }
+
+  for field in placed {
+    if start > marc.max_record_size { break }  // No position can say more.
+    if field.position != start and claimed.has(start) { return true }
+    start += unit.length_of(field.text)
+  }
+
+  false
+}
+
+// Says whether an entry that's out of sequence doesn't describe its own field, but has the length
+// and the form of one that another such entry could spare.
+fn length_fits_another(placed: [Placed], unit: Unit) -> Bool {
+  var wanted = Set<(Form, Int)>(), spare = Set<(Form, Int)>()
+  for field in placed {
+    if field.is_in_sequence() { continue }
+    entry = field.entry
+    length = unit.length_of(field.text)
+    is_described = entry.length == length and entry.form.suits(field.text)
+    if not is_described and entry.length is some(declared) { wanted.add((entry.form, declared)) }
+
+    // A tag with letters suits any text, so it has less of a hold on its field.
+    if is_described and entry.form != :either { continue }
+    for form in Form.all {
+      if form.suits(field.text) { spare.add((form, length)) }
+    }
+  }
+
+  wanted.has_any(spare)
 }

@@ -75,5 +75,6 @@ test "while its lengths or its positions are left, no record has text put under 
     }
   }
 
-  expect repairs > 0
+  // It takes the last field's length to recognize a shared terminator.
+  expect repairs > 0 or (is_shared and column is :lengths)
 }
