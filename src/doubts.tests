@@ -1,5 +1,5 @@
 import ./repair { repair }
-import ./samples { sharing_terminator, spliced, stored_in, swapped }
+import ./samples { raw, record_of, sharing_terminator, spliced, stored_in, swapped }
 
 // Returns the record with one column of its directory blanked in each of the entries.
 fn blanked(record: [u8], column: Column, entries: [Int]) -> List<u8> {
@@ -77,4 +77,24 @@ test "while its lengths or its positions are left, no record has text put under 
 
   // It takes the last field's length to recognize a shared terminator.
   expect repairs > 0 or (is_shared and column is :lengths)
+}
+
+test "a record that shares its last terminator isn't closed a byte before its text ends" {
+  shared = sharing_terminator(record_of(["001a", "260  $c1851"]))
+  expect repair(shared[..shared.size - 2]) fails :cut_short
+}
+
+test "a length that counts characters isn't read as bytes to close a record that was cut short" {
+  record = stored_in(["1001 $aBrontë", "260  $aOrléans,$c1851"], [0, 1], in_characters: true)
+  expect repair(record[..record.size - 3]) fails :cut_short
+}
+
+test "a record isn't closed in the middle of a character" {
+  record = stored_in(["001a", "260  $aТверь"], [0, 1], in_characters: true)
+  expect repair(record[..record.size - 7]) fails :cut_short
+}
+
+test "the blanks that end a last field aren't dropped as padding by shifting the field" {
+  record = record_of(["24510$aOde", "008850101 eng "])
+  expect repair(record[..record.size - 2].replace(raw("^"), "\n")) fails :terminator_or_text
 }
