@@ -1,3 +1,4 @@
+import ./reason { Reason }
 import ./repair { repair }
 import ./samples { raw, record_of, sharing_terminator, spliced, stored_in, swapped }
 
@@ -97,4 +98,46 @@ test "a record isn't closed in the middle of a character" {
 test "the blanks that end a last field aren't dropped as padding by shifting the field" {
   record = record_of(["24510$aOde", "008850101 eng "])
   expect repair(record[..record.size - 2].replace(raw("^"), "\n")) fails :terminator_or_text
+}
+
+// The first field shows whether the record counts bytes or characters.
+fn ending_with(field: Str, in_characters: Bool) -> List<u8> {
+  stored_in(["1001 $aЧехов, Антон", "24510$aLa Cerisaie, comédie", field], [0, 1, 2], in_characters)
+}
+
+const last_fields: List<Str> = [
+  "260  $c1851",
+  "260  $aOrléans, 1851",
+  "651 0$aМосква",
+  "CAT東京 𝄞 1922",
+  "003DLC",
+  "008eng  ",
+]
+
+test "no record is repaired once its text is cut, whatever it counts and however it ended" {
+  set_time_limit(120s)
+  whole = ending_with(each(last_fields), each(false, true))
+  for record in [whole, sharing_terminator(whole)] {
+    for size in 36..whole.size - 2 {
+      for padding in ["", "\r\n", "    "] {
+        expect repair(record[..size] + raw(padding)) fails Reason
+      }
+    }
+  }
+}
+
+test "a record that has all its text is restored without its last two terminators" {
+  field = each(last_fields.filter(field => not field.ends_with(" ")))
+  whole = ending_with(field, each(false, true))
+  expect repair(whole[..whole.size - 2]).1.record == ending_with(field, false)
+}
+
+test "no stray record terminator cuts off the end of a last field" {
+  field = each(last_fields)
+  whole = ending_with(field, each(false, true))
+  shared = sharing_terminator(each(whole, blanked(whole, :positions, [0, 1, 2])))
+  for at in shared.size - field.size + 2..shared.size - 1 {
+    (_, repaired) = repair(spliced(shared, at, 0, "]")) catch _ { continue }
+    expect repaired.record == ending_with(field, false)
+  }
 }
