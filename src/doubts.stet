@@ -1,8 +1,9 @@
 // The best repair can still be a bad one. These are the signs that it would put text under the
-// wrong tag.
+// wrong tag, or pass off part of a record as the whole.
 
 import ./cuts
 import ./directory { Entry, Form }
+import ./framing
 import ./marc { Number, field_terminator }
 import ./reason { Reason }
 import ./search { Candidate }
@@ -20,6 +21,7 @@ pub fn doubt(stretch: [u8], candidate: Candidate) -> Reason? {
   })
 
   if placed.any(is_unlike_tag) { return :unlike_tag }
+  if doubt_about_end(placed, stretch[candidate.reading.size..]) is some(reason) { return reason }
   for i in 1..placed.size {
     if look_spliced(placed[i - 1], placed[i]) { return :different_text }
   }
@@ -41,9 +43,10 @@ data Placed { entry: Entry, position: Number?, text: [u8], next_byte: u8? }
 
 fn Placed.is_closed(self) -> Bool { @next_byte == field_terminator }
 
+// The room only speaks for an entry that doesn't have its field's length in either unit.
 fn Placed.fits(self, unit: Unit) -> Bool {
   length = unit.length_of(@text)
-  @entry.length == length or @entry.room == length
+  if cuts.has_its_length(@entry, @text) { @entry.length == length } else { @entry.room == length }
 }
 
 // Says whether the positions leave the entry just the room that its length or its text needs.
@@ -54,6 +57,42 @@ fn Placed.is_in_sequence(self) -> Bool {
 // Catalogs do have misshapen fields, but it takes an exact number to believe in one.
 fn is_unlike_tag(field: Placed) -> Bool {
   not cuts.fits_exactly(field.entry, field.text) and not field.entry.form.suits(field.text)
+}
+
+// Without its last field terminator, a record has only numbers to say that its text is all there.
+// It isn't enough for one of them to fit, if another clue says that the text went on.
+fn doubt_about_end(placed: [Placed], rest: [u8]) -> Reason? {
+  last = try placed.last()
+  if last.is_closed() { return none }
+  if last.next_byte == marc.record_terminator {
+    splits_a_character = last.text.trim_partial_char() != last.text
+      and rest.first() is some(byte)
+      and cuts.is_continuation(byte)
+    may_be_stray = splits_a_character or (mixes_units(placed) and not rest.all(framing.is_padding))
+    return if may_be_stray { :no_fit } else { none }
+  }
+
+  // The room is one short if the record shared its last terminator, so it can't overrule the
+  // length.
+  is_short = last.entry.length is some(length) and length > last.text.size + 1
+  if is_short or mixes_units(placed) or stops_in_a_character(last.text) { return :cut_short }
+
+  // With no terminator on either side, the field may lie further on, and end in those blanks.
+  is_adrift = placed.get(placed.size - 2) is some(before) and not before.is_closed()
+  if is_adrift and last.next_byte == ' ' { :terminator_or_text } else { none }
+}
+
+// A count of characters also fits the start of its field, if it's read as bytes. Says whether a
+// field was ended by reading it so, though another shows that the directory counts characters.
+fn mixes_units(placed: [Placed]) -> Bool {
+  placed.any(field => not field.is_closed() and field.fits(:bytes) and not field.fits(:characters))
+    and placed.any(field => field.fits(:characters) and not field.fits(:bytes))
+}
+
+// It takes a whole character before the partial one to show that the text is UTF-8.
+fn stops_in_a_character(text: [u8]) -> Bool {
+  whole = text.trim_partial_char()
+  whole.size < text.size and not whole.is_ascii() and whole.utf8() is not none
 }
 
 // One field may have been edited, and a conversion may change them all alike, or by their accents.
