@@ -141,3 +141,10 @@ test "no stray record terminator cuts off the end of a last field" {
     expect repaired.record == ending_with(field, false)
   }
 }
+
+test "Chekhov's name and the end of Tolstoy's record aren't made one book" {
+  chekhov =
+    record_of(["1001 $aЧехов, Антон Павлович", "24510$aЧайка", "260  $aМосква", "650 0$aПьеса"])
+  joined = swapped(chekhov, "Чайка^  $aМосква^ 0$aПьеса", "Война и мир^  $aТула^ 0$aЭпопея")
+  expect repair(joined) fails :different_text
+}
