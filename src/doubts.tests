@@ -1,3 +1,4 @@
+import random
 import ./reason { Reason }
 import ./repair { repair }
 import ./samples { raw, record_of, sharing_terminator, spliced, stored_in, swapped }
@@ -147,4 +148,50 @@ test "Chekhov's name and the end of Tolstoy's record aren't made one book" {
     record_of(["1001 $aЧехов, Антон Павлович", "24510$aЧайка", "260  $aМосква", "650 0$aПьеса"])
   joined = swapped(chekhov, "Чайка^  $aМосква^ 0$aПьеса", "Война и мир^  $aТула^ 0$aЭпопея")
   expect repair(joined) fails :different_text
+}
+
+const alphabets: List<Str> = ["aeiou", "éèàçô", "авеикмно", "αβγδε", "東京都北海道"]
+
+// Returns a field that has the whole alphabet, and then a field for each count of letters.
+fn written_in(alphabet: Str, counts: [Int], edit rng: random.Rng) -> List<Text> {
+  letters = alphabet.char_list()
+  var fields: List<Text> = ["1001 $a{alphabet}"]
+  for count in counts {
+    var field = "500  $a"
+    for _ in 0..count { field.push_char(letters[rng.below(letters.size)]) }
+    fields.push(field)
+  }
+
+  fields
+}
+
+// Returns the leader and the directory of one record, followed by the fields of another.
+fn with_stale_directory(described: [Text], stored: [Text], in_characters: Bool) -> List<u8> {
+  order = List.filled_by(stored.size, index => index)
+  base = 25 + 12 * stored.size
+  stored_in(described.map(field => field[..]), order, in_characters)[..base]
+    + record_of(stored.map(field => field[..]))[base..]
+}
+
+test "two records that have run together are quarantined in any script" (seed: u8) {
+  var rng = random.new(Int(seed))
+  for alphabet in alphabets {
+    first = written_in(alphabet, [30, 30, 30], edit rng)
+    second = written_in(alphabet, [30, 31 + rng.below(9), 29 - rng.below(9)], edit rng)
+    for in_characters in [false, true] {
+      expect repair(with_stale_directory(first, second, in_characters)) fails :different_text
+    }
+  }
+}
+
+test "a record is still repaired when a conversion has widened any one of its letters" (seed: u8) {
+  var rng = random.new(Int(seed))
+  for alphabet in alphabets {
+    converted = written_in(alphabet, [12, 12, 12], edit rng)
+    for letter in alphabet.chars {
+      original = converted.map(field => field.replace("{letter}", "?"))
+      expect repair(with_stale_directory(original, converted, false)).1.record
+        == record_of(converted.map(field => field[..]))
+    }
+  }
 }
