@@ -22,9 +22,7 @@ pub fn doubt(stretch: [u8], candidate: Candidate) -> Reason? {
 
   if placed.any(is_unlike_tag) { return :unlike_tag }
   if doubt_about_end(placed, stretch[candidate.reading.size..]) is some(reason) { return reason }
-  for i in 1..placed.size {
-    if look_spliced(placed[i - 1], placed[i]) { return :different_text }
-  }
+  if looks_spliced(placed) { return :different_text }
 
   if has_other_order(placed) { :unsure_order } else { none }
 }
@@ -98,11 +96,17 @@ fn stops_in_a_character(text: [u8]) -> Bool {
 // One field may have been edited, and a conversion may change them all alike, or by their accents.
 // But when a lost block joins the start of one record to the end of another, each field from there
 // on is off by its own amount.
-fn look_spliced(first: Placed, second: Placed) -> Bool {
-  first_growth = growth(first) else return false
-  second_growth = growth(second) else return false
-  first_growth != second_growth
-    and not (could_be_recoded(first, first_growth) and could_be_recoded(second, second_growth))
+fn looks_spliced(placed: [Placed]) -> Bool {
+  var uneven = List<(Placed, Int)>()
+  for i in 1..placed.size {
+    first = growth(placed[i - 1]) else continue
+    second = growth(placed[i]) else continue
+    if first != second { uneven.extend([(placed[i - 1], first), (placed[i], second)]) }
+  }
+
+  if uneven.is_empty() { return false }
+  known = growth_by_character(placed)
+  uneven.any(((field, grown)) => not could_be_recoded(field, grown, known))
 }
 
 // Returns how much longer the text is than the directory says. It's none unless the directory has
@@ -114,16 +118,45 @@ fn growth(field: Placed) -> Int? {
   if opinions.all(size => size == declared) { field.text.size + 1 - declared } else { none }
 }
 
-// Says whether a change of character set could have changed the text's size by that much. A byte
-// of a one-byte set may have been three in UTF-8.
-fn could_be_recoded(field: Placed, growth: Int) -> Bool {
+// How many bytes a character has gained in a conversion.
+type Gain = Int where 0 <= it <= 3
+
+// A conversion treats a character alike in every field. So the fields that the directory still
+// describes, in bytes or in characters, show how many bytes each of their characters has gained.
+fn growth_by_character(placed: [Placed]) -> Map<Char, Gain> {
+  var known = Map<Char, Gain>()
+  for field in placed {
+    if not cuts.is_vouched_for(field.entry, field.text) { continue }
+    is_unchanged = cuts.fits_exactly(field.entry, field.text)
+    for character in outside_ascii(field.text) {
+      known[character] = if is_unchanged { 0 } else { character.utf8_size() - 1 }
+    }
+  }
+
+  known
+}
+
+// Says whether a change of character set could have changed the text's size by that much. A
+// character that isn't known may have gained or lost as many bytes as it has in UTF-8.
+fn could_be_recoded(field: Placed, growth: Int, known: Map<Char, Gain>) -> Bool {
   // Unless the positions confirm the order, it may just as well be another entry's text.
   if field.entry.length != field.entry.room { return false }
 
-  text = field.text
-  outside_ascii = text.count(byte => byte >= 0x80)
-  most = if text.utf8() is none { 2 * outside_ascii } else { outside_ascii }
-  -most <= growth <= most
+  characters = outside_ascii(field.text)
+  least = characters.sum(character => known.get(character) else (-character.utf8_size()))
+  most = characters.sum(character => known.get(character) else character.utf8_size())
+  least <= growth <= most
+}
+
+// Text that isn't UTF-8 is taken to have a character in each byte.
+fn outside_ascii(text: [u8]) -> List<Char> {
+  characters = if text.utf8() is some(decoded) {
+    decoded.char_list()
+  } else {
+    text.map(byte => Char(byte))
+  }
+
+  characters.filter(character => character.utf8_size() > 1)
 }
 
 // Only a few orders of the fields are weighed, so the winner may just be the best of the wrong
