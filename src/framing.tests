@@ -22,3 +22,8 @@ test "a base address that begins with 2 doesn't make a second leader, one byte o
 test "text that happens to have a leader's codes isn't one" {
   expect not looks_like_record("the sea (a22 poems, 450 London 1922 history")
 }
+
+test "a tag in small letters, with a length of 22, isn't a leader" {
+  record = record_of(["001a", "cat  $aCataloged in 1999", "24510$aOde", "500  $aA note"])
+  expect stretch_size(record) == record.size
+}
