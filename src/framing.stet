@@ -38,7 +38,21 @@ pub fn looks_like_record(bytes: [u8]) -> Bool {
     marc.looks_like_entry(head[leader_size..]),
   ]
 
-  signs.count(sign => not sign) <= 1 and not head.any(marc.is_terminator)
+  signs.count(sign => not sign) <= 1
+    and not head.any(marc.is_terminator)
+    and not is_in_directory(head)
+}
+
+// A tag with letters can stand where a leader has its type of record. Says whether two whole
+// entries begin with that tag.
+fn is_in_directory(head: [u8]) -> Bool {
+  require head.size == marc.entry_at(1)
+
+  any start in 4..=6 {
+    head[start..start + 2 * marc.entry_size].chunks(marc.entry_size).all(entry => {
+      marc.is_tag(entry.first_items(3)) and entry.last_items(9).all(byte => byte.is_digit())
+    })
+  }
 }
 
 // Says whether a byte is one that tapes, transfers and editors leave between records.
