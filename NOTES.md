@@ -29,7 +29,7 @@
 - A terminator is only supplied or removed where the directory confirms the size of the fields that it touches. Spare terminators beside a real one are always removed.
 - A field that doesn't have its tag's form (no subfields in 00X, and otherwise two indicators and a subfield) is repaired only if a terminator comes before it, and the directory has its exact size.
 - One field that's longer or shorter than its entry says is repaired, as a hand edit. No clue tells that from text that was lost inside one field, or a lost block that joins the last fields of two records.
-- Two neighboring fields that contradict the directory by different amounts are quarantined, unless a change of character set could explain both. It has to treat each character as it did in the fields that the directory still describes.
+- Two neighboring fields that contradict the directory by different amounts are quarantined, unless a change of character set could explain both. It has to treat each character as it did in the record's first fields, as far as the directory still describes them.
 - A record that stops inside its text is quarantined, unless what's left of its last field happens to have just the declared length (see the open questions).
 - A record that has lost its last two terminators is quarantined if its last field is shorter than its length, stops in the middle of a UTF-8 character, or fits only in bytes where another field fits only in characters. So is one whose last field has no terminator before it, and a blank after it.
 - Line breaks and padding between records are quarantined with a reason of their own, so that a loader can ignore them. After a quarantined record they're part of its stretch.

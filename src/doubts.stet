@@ -121,12 +121,13 @@ fn growth(field: Placed) -> Int? {
 // How many bytes a character has gained in a conversion.
 type Gain = Int where 0 <= it <= 3
 
-// A conversion treats a character alike in every field. So the fields that the directory still
-// describes, in bytes or in characters, show how many bytes each of their characters has gained.
+// A lost block spares the fields before it. So those that the directory still describes, in bytes
+// or in characters, show how many bytes each of their characters has gained. A later field is no
+// evidence, since MARC-8's escapes can make up for its letters by chance.
 fn growth_by_character(placed: [Placed]) -> Map<Char, Gain> {
   var known = Map<Char, Gain>()
   for field in placed {
-    if not cuts.is_vouched_for(field.entry, field.text) { continue }
+    if not cuts.is_vouched_for(field.entry, field.text) { break }
     is_unchanged = cuts.fits_exactly(field.entry, field.text)
     for character in outside_ascii(field.text) {
       known[character] = if is_unchanged { 0 } else { character.utf8_size() - 1 }

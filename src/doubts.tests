@@ -195,3 +195,13 @@ test "a record is still repaired when a conversion has widened any one of its le
     }
   }
 }
+
+test "a later field that kept its size by chance doesn't speak against a conversion" {
+  // In MARC-8 a Russian word has a byte for each letter, and six for the escapes around it.
+  converted: List<Text> = [
+    "1001 $aТолстой", "24510$aВоскресение", "260  $aМосква", "651 0$aТоледо", "651 0$aТайшет",
+  ]
+  marc_8 = converted.map(field => field[..7] + "?".repeat(field[7..].char_count() + 6))
+  expect repair(with_stale_directory(marc_8, converted, false)).1.record
+    == record_of(converted.map(field => field[..]))
+}
