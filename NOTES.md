@@ -1,7 +1,12 @@
 # Notes
 
 ## Open questions
-- Should a leader that's quoted inside a field be able to split a damaged record? Today it can, and the pieces go to quarantine, since it looks just like a record that was cut short and followed by another. Sound records aren't split, and nor are rule 8's if they're repaired without weighing (see below).
+- Should a leader that's quoted inside a field be able to split a damaged record? Today it can, and the pieces go to quarantine, since it looks just like a record that was cut short and followed by another. Sound records aren't split, and nor are rule 8's if they're repaired without weighing (see below). Its others are, so rule 8 doesn't hold for one that counts characters and quotes a leader. If a whole record is quoted without its terminators, it comes out as a repaired record of its own.
+- Should a record that has lost both of its last terminators always be quarantined? Today it's repaired if its last field has the declared length. A record that was cut short can have that by chance: a tape label or a scrap of the next record may make up the missing bytes, or the length may count characters with no other field to show it. Refusing them all would send every record of an export that trims its endings for review.
+- Should a record that has lost its positions be quarantined if two of its fields have one length and form? Today the directory's order decides, which is wrong if they were stored the other way around. Refusing would stop many records that are in order.
+- Should a hand edit be quarantined? Today one field of the wrong size is repaired. A lost block that joins two records looks the same, if it joins their last fields or the later ones happen to fit.
+- Should a record that has line feeds for its terminators be quarantined if its text has also changed size? Today it may be repaired with a line feed kept as text, or with its control fields and letter tags' fields shifted by a byte or two.
+- Should the lengths settle the order when two entries both say that they're first? Today that can tie, and the record is quarantined. Making another order cheaper would risk more text under wrong tags.
 
 ## Rules that must always hold
 1. A sound record comes out byte for byte, whatever damage lies around it.

@@ -39,7 +39,7 @@ Findings trail the pushes by up to `salvager_lookahead` bytes (226 KiB), so a sm
 
 ## How it decides
 
-A field's end has three witnesses: its length, the next field's position, and its terminator. Each way of cutting the record is charged for the clues that it overrules ([src/weights.stet](src/weights.stet)), and the cheapest wins. If two are cheapest, or the winner looks as if it would put text under the wrong tag, the record is quarantined. The best fit isn't always the truth, so keep each repair's original. [NOTES.md](NOTES.md) has the details, and the damage that no clue can reveal.
+A field's end has three witnesses: its length, the next field's position, and its terminator. Each way of cutting the record is charged for the clues that it overrules ([src/weights.stet](src/weights.stet)), and the cheapest wins. If two are cheapest, or the winner looks as if it would put text under the wrong tag, join two records or close one early, the record is quarantined. The best fit isn't always the truth, so keep each repair's original. [NOTES.md](NOTES.md) has the details, and the damage that no clue can reveal.
 
 Some old exports close the last field with the record terminator alone, and count that byte in the field's length. Such a record's repair supplies the missing terminator. If it has other damage too, it's weighed as if it had both ([src/closing.stet](src/closing.stet)).
 
@@ -50,7 +50,7 @@ For any export of up to 64 PiB. The claims are on `push` and `next` in [salvager
 - Each byte that's pushed comes back in exactly one finding, in order and with its true offset. After `finish`, none is held back.
 - Each finding depends only on the export's bytes from there on, so the sizes of the pushes make no difference.
 - A stretch is called sound exactly when it begins with a sound record, and then it's that record, byte for byte. No repaired or quarantined stretch swallows the start of a sound record.
-- A repaired record is sound. It keeps the leader's codes, the tags, and all the text in its order.
+- A repaired record is sound. It keeps the leader's codes, the tags, and all the text of its stretch, in order. That the stretch is one whole record, and not part of one or parts of two, is only tested.
 - A record that would be sound, but for its record terminator standing in for its last field terminator, is restored exactly. That's for one whose numbers count bytes, whose codes and tags aren't spoiled, in which no sound record begins, and after which the next terminator, if any, is a field terminator some way on, as the next record's is.
 - Any other repair is made only if it's strictly cheaper than every other series of the proposed cuts, in every proposed order of the fields. So a tie among those is never repaired. Which cuts and orders are proposed, what each costs, and how a shared terminator is allowed for in weighing them, is only tested.
 - In such a repair, each tag gets just the bytes that the winning cuts give it, tabs and other control characters included, less stray terminators. Between fields, only terminators are dropped, and one control character where a field terminator is missing. That the winner is the record's true reading is only tested.
@@ -63,4 +63,6 @@ For any export of up to 64 PiB. The claims are on `push` and `next` in [salvager
 - 20,000 generated records with one kind of damage each are restored exactly, through the C loader. With heavy damage, a separate parser checks that no text changes and no sound record is lost. No real library's export was at hand to try.
 - 10,000 more have their fields shuffled, tabs in their text, and one spoiled number or terminator. All are restored exactly, but for seven ties.
 - Generated records whose last field is closed by the record terminator are restored exactly, in any order of fields and with numbers in bytes or characters. With damaged entries, edits or strays in the earlier fields, they get the verdict that they would with both terminators.
+- In all 120 orders of five fields of different lengths, no text is put under another tag while the lengths or the positions are left.
+- Records that are cut anywhere in their text are quarantined, in bytes or characters and with either ending. So are joined records in five scripts. [NOTES.md](NOTES.md) has the coincidences that still let such a record through.
 - The reasons, the summary of changes, the largest records and the C callers are tested.
