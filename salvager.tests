@@ -217,3 +217,73 @@ test "a sound record comes out even if the bytes before it would make a whole re
   expect salvage(outer).last()
     == Finding { offset: outer.size - inner.size, original: inner, verdict: :sound }
 }
+
+const moby_head = moby[..60]
+
+// Returns the bytes of a record in which `~` is that character.
+fn closed_by(text: Str, stand_in: u8 = '\n') -> List<u8> {
+  raw(text).map(byte => if byte == '~' { stand_in } else { byte })
+}
+
+fn only_repair(bytes: [u8]) -> Repair {
+  [:repaired(repaired)] = verdicts(bytes) else panic("it should be one repaired record")
+  repaired
+}
+
+const moby_edited = "00107nam a2200061 a 4500001000900000100002100009245001500030"
+  + "^67026020^1 $aMelville, Herman^10$aMoby Dick.^]"
+
+test "a line feed that closes a field isn't kept to make up for a lost period" {
+  damaged = "{moby_head}~67026020~1 $aMelville, Herman~10$aMoby Dick.~]"
+  expect only_repair(closed_by(damaged, each('\n', 0))) == Repair {
+    record: raw(moby_edited),
+    changes: Changes {
+      record_length: true,
+      base_address: false,
+      field_lengths: 1,
+      field_positions: 1,
+      terminators: true,
+    },
+  }
+
+  expect salvage(closed_by(damaged)).map(finding => finding.original) == [closed_by(damaged)]
+}
+
+test "control fields that are closed by line feeds aren't shifted to fit their lengths" {
+  damaged = "00119nam a2200073 a 4500001000900000003000400009005001700013245001500030"
+    + "~670260~D~19990101120000.0~10$aMoby Dick.~]"
+  wanted = "00115nam a2200073 a 4500001000700000003000200007005001700009245001500026"
+    + "^670260^D^19990101120000.0^10$aMoby Dick.^]"
+  expect only_repair(closed_by(damaged)).record == raw(wanted)
+}
+
+test "a field that's closed by a line feed may have grown" {
+  damaged = "{moby_head}~67026020~1 $aMelville, Herman.~10$aMoby Dick..~]"
+  wanted = "00109nam a2200061 a 4500001000900000100002200009245001600031"
+    + "^67026020^1 $aMelville, Herman.^10$aMoby Dick..^]"
+  expect only_repair(closed_by(damaged)).record == raw(wanted)
+}
+
+test "a line feed after the last field's is padding" {
+  damaged = "{moby_head}~67026020~1 $aMelville, Herman~10$aMoby Dick.~~"
+  [:repaired(repaired), :quarantined(:padding), :sound] = verdicts(closed_by(damaged + moby))
+    else panic("it should be a repaired record, padding and a sound record")
+  expect repaired.record == raw(moby_edited)
+}
+
+test "line feeds don't hide that the directory describes other text" {
+  damaged = "{moby_head}~67026020~1 $aMelville, H.~10$aMoby Dick; or, The whale.~]"
+  expect verdicts(closed_by(damaged)) == [:quarantined(:different_text)]
+}
+
+test "a record with a line feed too many or too few is repaired by its lengths" {
+  more = "{moby_head}~67026020~1 $aMelville,~Herman.~10$aMoby Dick.~]"
+  fewer = "{moby_head}~67026020~1 $aMelville, Herman.10$aMoby Dick.~]"
+  expect only_repair(closed_by(more)).record == swapped(raw(moby), ", ", ",\n")
+  expect only_repair(closed_by(fewer)).record == raw(moby)
+}
+
+test "it's quarantined if a length makes text of the line feed that closes a field" {
+  damaged = "{moby_head}~67026020~1 $aMelville,~Herman~10$aMoby Dick.~]"
+  expect verdicts(closed_by(damaged)) == [:quarantined(:terminator_or_text)]
+}
