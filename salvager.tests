@@ -287,3 +287,29 @@ test "it's quarantined if a length makes text of the line feed that closes a fie
   damaged = "{moby_head}~67026020~1 $aMelville,~Herman~10$aMoby Dick.~]"
   expect verdicts(closed_by(damaged)) == [:quarantined(:terminator_or_text)]
 }
+
+test "line feeds aren't taken for terminators if the repair would then cut elsewhere" {
+  damaged = "{moby_head}~670260201 $aMelville, Herman.~~10$aMoby Dick.~]"
+  expect only_repair(raw(damaged.replace("~", "^"))).record == raw(moby)
+  expect verdicts(closed_by(damaged)) == [:quarantined(:terminator_or_text)]
+}
+
+test "a line break after a record doesn't make up for a line feed that it has lost" {
+  damaged = each(
+    "~67026020~1 $aMelville, Herman.10$aMoby Dick.~]~",
+    "~67026020~1 $aMelville, Herman.10$aMoby Dick.~]TAPE 7~",
+    "~67026020~1 $aMelville, Herman.10$aMoby Dick.~~",
+    "~67026020~1 $aMelville, Herman.~10$aMoby Dick.]~",
+    "~67026020~1 $aMelville, Herman.~10$aMoby Dick.\r~",
+  )
+
+  [:repaired(repaired), :quarantined(_)] = verdicts(closed_by(moby_head + damaged))
+    else panic("it should be a repaired record, and what follows it")
+  expect repaired.record == raw(moby)
+}
+
+test "a last field may be empty or end in a tab, with no record terminator after its line feed" {
+  whole = record_of(["001a", each("500", "500  $a\t")])
+  expect verdicts(whole[..whole.size - 1].replace(raw("^"), "\n"))
+    == verdicts(whole[..whole.size - 1])
+}

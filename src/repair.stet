@@ -6,9 +6,10 @@ import ./directory { Layout }
 import ./doubts
 import ./marc
 import ./reason { Reason }
-import ./rebuild { Changes }
+import ./rebuild { Changes, Reading }
 import ./rules
 import ./search { Candidate }
+import ./stand_ins
 
 pub data Repair {
   // The record to load. It's sound.
@@ -83,6 +84,24 @@ pub fn repair(stretch: [u8]) -> (Size, Repair) fails Reason {
 
   claim if succeeds { is_best_repair(stretch, result.0, result.1.record) }
 
+  // A record that has stand-ins for its field terminators is weighed as if it had real ones.
+  restored = stand_ins.with_terminators(stretch)
+  bytes: [u8] = if restored is some(real) { real } else { stretch }
+  (reading, record) = weigh(bytes)
+  count = reading.fields.size
+  if restored is not none and not stand_ins.keeps_cuts(bytes, record, count) {
+    fail :terminator_or_text
+  }
+
+  (
+    reading.size,
+    Repair { record, changes: rebuild.changes(stretch[..reading.size], record, count) },
+  )
+}
+
+// Returns the reading that fits best, and the record that it gives, unless there's a doubt about
+// it.
+fn weigh(stretch: [u8]) -> (Reading, List<u8>) fails Reason {
   // A record whose last field shares the record terminator is weighed as if it had its own.
   rewritten = closing.with_both_terminators(stretch)
   clues: [u8] = if rewritten is some(bytes) { bytes } else { stretch }
@@ -96,8 +115,7 @@ pub fn repair(stretch: [u8]) -> (Size, Repair) fails Reason {
   }
 
   record = rebuild.rebuild(stretch, reading)
-  changes = rebuild.changes(stretch[..reading.size], record, reading.fields.size)
-  (reading.size, Repair { record, changes })
+  (reading, record)
 }
 
 // Returns the reading of the clues that fits better than any other.

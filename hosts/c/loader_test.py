@@ -106,6 +106,23 @@ class LoaderTest(unittest.TestCase):
         self.assertTrue(tied and quarantine == tied)
         self.assertTrue(records == wanted)
 
+    def test_line_feeds_for_terminators_are_put_right_though_a_field_has_changed_size(self):
+        rng = random.Random(6)
+        export, wanted = bytearray(), bytearray()
+        for _ in range(20_000):
+            fields = random_fields(rng)
+            base = 25 + 12 * len(fields)
+            head = record(fields)[:base]
+            index = rng.randrange(len(fields))
+            tag, text = fields[index]
+            fields[index] = tag, rng.choice([text[:-1], text + b"."])
+            export += (head + record(fields)[base:-1]).replace(FT, b"\n")
+            export += rng.choice([RT, RT + b"\n", RT + b"\r\n", b"\n", b""])
+            wanted += record(fields)
+        code, _, records, _ = self.load(export)
+        self.assertEqual(code, 0)
+        self.assertTrue(records == wanted)
+
     def test_heavy_damage_costs_no_text_and_no_sound_record(self):
         rng = random.Random(2)
         export, sound_at = bytearray(), {}

@@ -1,0 +1,69 @@
+// Recognizes a record whose field terminators have all become one other control character, such as
+// a line feed. That character is their stand-in.
+
+import ./framing
+import ./marc { entry_at, entry_size, field_terminator, record_terminator }
+
+// Says whether a byte is a control character that can be taken for a spoiled terminator.
+pub fn can_stand_in(byte: u8) -> Bool { not marc.is_text(byte) and not marc.is_terminator(byte) }
+
+// If the stretch begins with a record that has no field terminator, but just one stand-in for its
+// directory and one for each field, returns the stretch with real ones in their places.
+pub fn with_terminators(stretch: [u8]) -> List<u8>? {
+  count = try entry_count(stretch)
+  stand_in = stretch[entry_at(count)]
+  if not can_stand_in(stand_in) or stretch[..entry_at(count)].has(stand_in) { return none }
+
+  var last_start = 0, end = entry_at(count) + 1
+  for _ in 0..count {
+    last_start = end
+    end += try stretch[end..].find(stand_in) + 1
+  }
+
+  // What follows the record terminator isn't the record's, and nor is padding before it.
+  (rest, after) = stretch[end..].cut(record_terminator)
+  text_at = rest.find_where(byte => not framing.is_padding(byte)) else rest.size
+  if stretch[..end + rest.size].has(field_terminator) or rest[text_at..].has(stand_in) {
+    return none
+  }
+
+  is_ended = text_at == rest.size and after is not none
+  if not is_ended and ends_in_padding(stretch, last_start, end, count - 1) { return none }
+  replaced(stretch[..end], stand_in) + stretch[end..]
+}
+
+// No tag begins with a control character, so the first in such a place may close the directory.
+fn entry_count(stretch: [u8]) -> Size? {
+  var are_entries = true
+  for count in 1..(stretch.size - 1) / entry_size - 1 {
+    end = entry_at(count)
+    are_entries = are_entries and marc.looks_like_entry(stretch[end - entry_size..end])
+    if marc.is_text(stretch[end]) { continue }
+    return if are_entries or marc.base_address(stretch) == end + 1 { count } else { none }
+  }
+
+  none
+}
+
+// A line break or a tape's fill can make up for a stand-in that's missing. Says whether the one
+// that seems to close the last field comes after the record's end instead.
+fn ends_in_padding(stretch: [u8], start: Size, end: Size, entry: Size) -> Bool {
+  require 0 < start < end <= stretch.size
+
+  (stretch[start] == record_terminator or not marc.is_text(stretch[end - 2]))
+    and marc.field_length(stretch, entry) != end - start
+}
+
+fn replaced(bytes: [u8], stand_in: u8) -> List<u8> {
+  bytes.map(byte => if byte == stand_in { field_terminator } else { byte })
+}
+
+// Says whether the repaired record is cut at each of the stretch's field terminators, and nowhere
+// else.
+pub fn keeps_cuts(restored: [u8], record: [u8], count: Size) -> Bool {
+  require entry_at(count) < record.size and entry_at(count) <= restored.size
+
+  restored[entry_at(count)..]
+    .filter(byte => byte != record_terminator)
+    .starts_with(record[entry_at(count)..record.size - 1])
+}
