@@ -313,3 +313,18 @@ test "a last field may be empty or end in a tab, with no record terminator after
   expect verdicts(whole[..whole.size - 1].replace(raw("^"), "\n"))
     == verdicts(whole[..whole.size - 1])
 }
+
+test "with a line feed too many or too few, the positions alone don't vouch for a field" {
+  damaged = each(
+    "{moby_head}~67026020~1 $aMelville,~Herman.~10$aMoby Dick.~]",
+    "{moby_head}~67026020~1 $aMelville, Herman.10$aMoby Dick.~]",
+  )
+
+  expect verdicts(swapped(closed_by(damaged), "1000022", "1000000"))
+    == [:quarantined(:terminator_or_text)]
+}
+
+test "a record that has a field terminator may keep a line feed in a field that has lost its own" {
+  damaged = "{moby_head}~67026020^1 $aMelville,~Herman.10$aMoby Dick.^]"
+  expect only_repair(closed_by(damaged)).record == swapped(raw(moby), ", ", ",\n")
+}

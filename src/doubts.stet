@@ -6,7 +6,9 @@ import ./directory { Entry, Form }
 import ./framing
 import ./marc { Number, field_terminator }
 import ./reason { Reason }
+import ./rebuild { Field }
 import ./search { Candidate }
+import ./stand_ins
 
 // Returns why a person should look at the repair, if there's a reason.
 pub fn doubt(stretch: [u8], candidate: Candidate) -> Reason? {
@@ -23,8 +25,9 @@ pub fn doubt(stretch: [u8], candidate: Candidate) -> Reason? {
   if placed.any(is_unlike_tag) { return :unlike_tag }
   if doubt_about_end(placed, stretch[candidate.reading.size..]) is some(reason) { return reason }
   if looks_spliced(placed) { return :different_text }
+  if has_other_order(placed) { return :unsure_order }
 
-  if has_other_order(placed) { :unsure_order } else { none }
+  if may_misread_stand_ins(stretch, fields, placed) { :terminator_or_text } else { none }
 }
 
 // What a directory's numbers count.
@@ -91,6 +94,25 @@ fn mixes_units(placed: [Placed]) -> Bool {
 fn stops_in_a_character(text: [u8]) -> Bool {
   whole = text.trim_partial_char()
   whole.size < text.size and not whole.is_ascii() and whole.utf8() is not none
+}
+
+// Where a record has too many stand-ins for its field terminators, or too few, only the lengths
+// tell them from text. A field that has shrunk can still reach its length, by taking in its
+// stand-in.
+fn may_misread_stand_ins(stretch: [u8], fields: [Field], placed: [Placed]) -> Bool {
+  require fields.size == placed.size
+
+  stand_in = stretch.get(marc.entry_at(fields.size)) else return false
+  last = fields.last() else return false
+  if not stand_ins.can_stand_in(stand_in)
+      or stretch.first_items(last.end + 1).has(field_terminator) {
+    return false
+  }
+
+  any i, field in placed {
+    is_closed = field.next_byte == stand_in and fields.get(i + 1)?.start != fields[i].end
+    not cuts.has_its_length(field.entry, field.text) or (field.text.has(stand_in) and not is_closed)
+  }
 }
 
 // One field may have been edited, and a conversion may change them all alike, or by their accents.
