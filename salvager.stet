@@ -11,6 +11,7 @@ import ./src/marc
 import ./src/reason { Reason }
 import ./src/repair { Repair }
 import ./src/rules
+import ./src/stand_ins
 
 // One stretch of the export, and what became of it.
 pub data Finding {
@@ -191,6 +192,10 @@ fn judge(bytes: [u8]) -> (Int, Verdict) {
   if closing.whole_record(bytes) is some(record) {
     proof closing.whole_record_keeps_text(bytes, record)
     return (record.size - 1, :repaired(Repair { record, changes: repair.terminator_supplied }))
+  }
+
+  if stand_ins.whole_record(bytes) is some(record) {
+    return (record.size, :repaired(Repair { record, changes: repair.terminators_replaced }))
   }
 
   stretch = bytes[..framing.stretch_size(bytes)]

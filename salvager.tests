@@ -328,3 +328,27 @@ test "a record that has a field terminator may keep a line feed in a field that 
   damaged = "{moby_head}~67026020^1 $aMelville,~Herman.10$aMoby Dick.^]"
   expect only_repair(closed_by(damaged)).record == swapped(raw(moby), ", ", ",\n")
 }
+
+test "a record that would be sound with real terminators comes out, however odd it is" {
+  whole = each(
+    spliced(book(), 48, 1, "?"),
+    spliced(spliced(book(), 5, 7, "0000000"), 20, 4, "    "),
+    record_of(["001a", "500  $aIt was 00041nam a2200037 a 4500001000300000id"]),
+  )
+
+  changes = Changes {
+    record_length: false,
+    base_address: false,
+    field_lengths: 0,
+    field_positions: 0,
+    terminators: true,
+  }
+
+  expect verdicts(whole.replace(raw("^"), "\n") + book())
+    == [:repaired(Repair { record: whole, changes }), :sound]
+}
+
+test "an escape or a subfield delimiter in each terminator's place may be text" {
+  damaged = "{moby_head}~67026020~1 $aMelville, Herman.~10$aMoby Dick.~]"
+  expect verdicts(closed_by(damaged, each(0x1b, 0x1f))) == [:quarantined(:terminator_or_text)]
+}

@@ -26,6 +26,9 @@ pub const terminator_supplied = Changes {
   terminators: true,
 }
 
+// What changes when a whole record gets real field terminators for its stand-ins.
+pub const terminators_replaced = Changes { ..terminator_supplied, record_length: false }
+
 // Every other way to cut the record, in any of those layouts, fits worse than the winner's.
 spec fn has_no_equal(clues: [u8], layouts: [Layout], winner: Candidate) -> Bool {
   layouts.has(winner.layout)

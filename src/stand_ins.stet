@@ -7,6 +7,18 @@ import ./marc { entry_at, entry_size, field_terminator, record_terminator }
 // Says whether a byte is a control character that can be taken for a spoiled terminator.
 pub fn can_stand_in(byte: u8) -> Bool { not marc.is_text(byte) and not marc.is_terminator(byte) }
 
+// If the bytes begin with such a record, and it has no other damage, returns the sound record. All
+// its clues agree, so there's nothing to weigh.
+pub fn whole_record(bytes: [u8]) -> List<u8>? {
+  original = try bytes.slice(0, try marc.record_length(bytes))
+  stand_in = try original.get(try marc.base_address(bytes) - 1)
+  if not can_stand_in(stand_in) or original.last() != record_terminator { return none }
+  if original.has(field_terminator) { return none }
+
+  record = replaced(original, stand_in)
+  if marc.is_sound(record) { record } else { none }
+}
+
 // If the stretch begins with a record that has no field terminator, but just one stand-in for its
 // directory and one for each field, returns the stretch with real ones in their places.
 pub fn with_terminators(stretch: [u8]) -> List<u8>? {
