@@ -308,6 +308,11 @@ test "a line break after a record doesn't make up for a line feed that it has lo
   expect repaired.record == raw(moby)
 }
 
+test "a stray record terminator doesn't make padding of the last field's line feed" {
+  damaged = "{moby_head}~67026020~1 $aMelville, Herman~{each("]10$aMoby", "10$aMo]by")} Dick.~"
+  expect only_repair(closed_by(damaged)).record == raw(moby_edited)
+}
+
 test "a last field may be empty or end in a tab, with no record terminator after its line feed" {
   whole = record_of(["001a", each("500", "500  $a\t")])
   expect verdicts(whole[..whole.size - 1].replace(raw("^"), "\n"))

@@ -40,7 +40,7 @@ pub fn with_terminators(stretch: [u8]) -> List<u8>? {
   }
 
   is_ended = text_at == rest.size and after is not none
-  if not is_ended and ends_in_padding(stretch, last_start, end, count - 1) { return none }
+  if not is_ended and is_past_end(stretch, last_start, end, count - 1) { return none }
   replaced(stretch[..end], stand_in) + stretch[end..]
 }
 
@@ -57,12 +57,19 @@ fn entry_count(stretch: [u8]) -> Size? {
   none
 }
 
-// A line break or a tape's fill can make up for a stand-in that's missing. Says whether the one
-// that seems to close the last field comes after the record's end instead.
-fn ends_in_padding(stretch: [u8], start: Size, end: Size, entry: Size) -> Bool {
+// A line break or a tape's fill can make up for a stand-in that's missing. The last field seems to
+// run from `start` to `end`, with no record terminator after it. Says whether its stand-in lies
+// past the record's end instead.
+fn is_past_end(stretch: [u8], start: Size, end: Size, entry: Size) -> Bool {
   require 0 < start < end <= stretch.size
 
-  (stretch[start] == record_terminator or not marc.is_text(stretch[end - 2]))
+  // A record that has lost one ends a byte short of its length.
+  if stretch[start] == record_terminator and marc.record_length(stretch) == start + 2 {
+    return true
+  }
+
+  framing.is_padding(stretch[end - 1])
+    and not marc.is_text(stretch[end - 2])
     and marc.field_length(stretch, entry) != end - start
 }
 
