@@ -357,3 +357,12 @@ test "an escape or a subfield delimiter in each terminator's place may be text" 
   damaged = "{moby_head}~67026020~1 $aMelville, Herman.~10$aMoby Dick.~]"
   expect verdicts(closed_by(damaged, each(0x1b, 0x1f))) == [:quarantined(:terminator_or_text)]
 }
+
+test "a title that comes after many blanks isn't called padding" {
+  scrap = raw("{" ".repeat(40)}10$aTypee.^]")
+  expect salvage(concat([raw(moby), scrap, raw(moby)])) == [
+    Finding { offset: 0, original: raw(moby), verdict: :sound },
+    Finding { offset: 108, original: scrap, verdict: :quarantined(:no_leader) },
+    Finding { offset: 160, original: raw(moby), verdict: :sound },
+  ]
+}

@@ -45,6 +45,12 @@ class LoaderTest(unittest.TestCase):
         code, _, records, quarantine = self.load((ODE + b"\r\n") * 3)
         self.assertEqual((code, records, quarantine), (0, ODE * 3, b"\r\n" * 3))
 
+    def test_a_title_among_blanks_needs_review(self):
+        moby = record([(b"001", b"67026020"), (b"100", b"1 \x1faMelville, Herman."), (b"245", b"10\x1faMoby Dick.")])
+        scrap = b" " * 40 + b"10\x1faTypee." + FT + RT
+        ledger = ["0\t108\tsound", "108\t52\tquarantined\tno record begins here", "160\t108\tsound"]
+        self.assertEqual(self.load(moby + scrap + moby), (1, ledger, moby * 2, scrap))
+
     def test_no_file_is_overwritten(self):
         (self.folder / "export").write_bytes(ODE)
         self.assertEqual(self.run_loader("export", "export", "quarantine").returncode, 2)
