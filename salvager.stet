@@ -114,13 +114,14 @@ export fn Salvager.next(edit self) -> Finding? {
     rules.sound(repaired.record) and rules.keeps_text(finding.original, repaired.record)
   }
 
-  // Unless it only gives a whole record its last field terminator, a repair is made only if no
-  // other fits as well, and it keeps each field whole.
+  // Unless it only gives a whole record its field terminators, a repair is made only if no other
+  // fits as well, and it keeps each field whole.
   claim if result is some(finding) and finding.verdict is :repaired(repaired) {
     window = before.first_items(lookahead)
     stretch = window[..framing.stretch_size(window)]
     size = finding.original.size
     (repaired.record.size == size + 1 and rules.shares_terminator(window, repaired.record))
+      or (repaired.record.size == size and rules.has_stand_ins(window, repaired.record))
       or repair.is_best_repair(stretch, size, repaired.record)
   }
 
@@ -135,6 +136,17 @@ export fn Salvager.next(edit self) -> Finding? {
     }
   } by {
     prove rules.shares_terminator(before.first_items(lookahead), whole)
+  }
+
+  // So is one whose field terminators have all become one control character.
+  claim every whole: List<u8> {
+    if result is some(finding) and rules.has_stand_ins(before, whole) {
+      finding.original.size == whole.size
+        and finding.verdict is :repaired(repaired)
+        and repaired.record == whole
+    }
+  } by {
+    prove rules.has_stand_ins(before.first_items(lookahead), whole)
   }
 
   // The finding depends only on the rest of the export, and not on how much of that has been
@@ -179,12 +191,19 @@ fn judge(bytes: [u8]) -> (Int, Verdict) {
 
   claim if result.1 is :repaired(repaired) {
     (repaired.record.size == result.0 + 1 and rules.shares_terminator(bytes, repaired.record))
+      or (repaired.record.size == result.0 and rules.has_stand_ins(bytes, repaired.record))
       or repair.is_best_repair(bytes[..framing.stretch_size(bytes)], result.0, repaired.record)
   }
 
   claim every whole: List<u8> {
     if rules.shares_terminator(bytes, whole) and rules.ends_plainly(bytes, whole.size - 1) {
       result.0 == whole.size - 1 and result.1 is :repaired(repaired) and repaired.record == whole
+    }
+  }
+
+  claim every whole: List<u8> {
+    if rules.has_stand_ins(bytes, whole) {
+      result.0 == whole.size and result.1 is :repaired(repaired) and repaired.record == whole
     }
   }
 
@@ -195,6 +214,7 @@ fn judge(bytes: [u8]) -> (Int, Verdict) {
   }
 
   if stand_ins.whole_record(bytes) is some(record) {
+    proof stand_ins.whole_record_is_a_repair(bytes, record)
     return (record.size, :repaired(Repair { record, changes: repair.terminators_replaced }))
   }
 

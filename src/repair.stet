@@ -54,8 +54,19 @@ spec fn wins(clues: [u8], winner: Candidate) -> Bool {
 }
 
 // The record is made from the first `size` bytes of the stretch, and has the fields of the one
-// reading that fits better than all the others.
+// reading that fits better than all the others. If it was weighed with field terminators in place
+// of stand-ins, it's cut at just those.
 pub spec fn is_best_repair(stretch: [u8], size: Int, record: [u8]) -> Bool {
+  opaque
+
+  if stretch.size > 1 << 48 { return false }
+  restored = stand_ins.with_terminators(stretch)
+    else return is_winner(stretch, size, record) and not rules.has_one_stand_in_each(stretch)
+
+  is_winner(restored, size, record) and rules.is_cut_at_stand_ins(stretch, record)
+}
+
+spec fn is_winner(stretch: [u8], size: Int, record: [u8]) -> Bool {
   opaque
 
   any winner: Candidate { is_repair_by(winner, stretch, size, record) }
@@ -91,20 +102,26 @@ pub fn repair(stretch: [u8]) -> (Size, Repair) fails Reason {
   restored = stand_ins.with_terminators(stretch)
   bytes: [u8] = if restored is some(real) { real } else { stretch }
   (reading, record) = weigh(bytes)
-  count = reading.fields.size
-  if restored is not none and not stand_ins.keeps_cuts(bytes, record, count) {
-    fail :terminator_or_text
+  if restored is not none {
+    if not stand_ins.keeps_cuts(stretch, record) { fail :terminator_or_text }
+    proof stand_ins.keeps_text(stretch[..reading.size], bytes[..reading.size], record)
   }
 
-  (
-    reading.size,
-    Repair { record, changes: rebuild.changes(stretch[..reading.size], record, count) },
-  )
+  changes = rebuild.changes(stretch[..reading.size], record, reading.fields.size)
+  (reading.size, Repair { record, changes })
 }
 
 // Returns the reading that fits best, and the record that it gives, unless there's a doubt about
 // it.
 fn weigh(stretch: [u8]) -> (Reading, List<u8>) fails Reason {
+  claim if succeeds and result is (reading, record) {
+    marc.entry_at(reading.fields.size) <= min(reading.size, record.size)
+      and reading.size <= stretch.size
+      and rules.sound(record)
+      and rules.keeps_text(stretch[..reading.size], record)
+      and is_winner(stretch, reading.size, record)
+  }
+
   // A record whose last field shares the record terminator is weighed as if it had its own.
   rewritten = closing.with_both_terminators(stretch)
   clues: [u8] = if rewritten is some(bytes) { bytes } else { stretch }

@@ -95,6 +95,48 @@ pub spec fn ends_plainly(bytes: [u8], end: Int) -> Bool {
     }
 }
 
+// A control character that's neither text nor a terminator.
+pub spec fn can_stand_in(byte: u8) -> Bool { not is_text(byte) and not is_terminator(byte) }
+
+// The bytes begin with `whole`, a sound record, except that its field terminators have all become
+// one such character, which it has nowhere else.
+pub spec fn has_stand_ins(bytes: [u8], whole: [u8]) -> Bool {
+  stand_in = bytes.get(number(whole, 12, 5) - 1) else return false
+  whole.size <= bytes.size and sound(whole) and can_stand_in(stand_in) and every at, byte in whole {
+    byte != stand_in and bytes[at] == if byte == 0x1e { stand_in } else { byte }
+  }
+}
+
+// The bytes begin with a record that has one such character where its base address says that the
+// directory ends, one after each field, and no other. Its only terminator is the record terminator
+// that follows the last. Its lengths and positions may be anything.
+pub spec fn has_one_stand_in_each(bytes: [u8]) -> Bool {
+  end = number(bytes, 12, 5) - 1
+  last = (bytes.find_where(byte => is_terminator(byte)) else 0) - 1
+  36 <= end < last
+    and end % 12 == 0
+    and (every at in 0..end { is_text(bytes[at]) })
+    and can_stand_in(bytes[end])
+    and bytes[end + 1..last + 1].count(byte => byte == bytes[end]) == (end - 24) / 12
+    and bytes[last] == bytes[end]
+    and bytes[last + 1] == 0x1d
+}
+
+pub spec fn replacing(bytes: [u8], stand_in: u8) -> [u8] {
+  bytes.map(byte => if byte == stand_in { u8(0x1e) } else { byte })
+}
+
+// The original's directory is closed by such a character, and the record's fields are just what
+// lies between one of those and the next, less stray record terminators.
+pub spec fn is_cut_at_stand_ins(original: [u8], record: [u8]) -> Bool {
+  end = number(record, 12, 5) - 1
+  0 <= end < min(original.size, record.size)
+    and can_stand_in(original[end])
+    and record[end..record.size - 1].is_prefix_of(
+      replacing(original[end..], original[end]).filter(byte => byte != 0x1d)
+    )
+}
+
 // The bytes that MARC allows in a field: all but the control characters, apart from the subfield
 // delimiter and the escape.
 pub spec fn is_text(byte: u8) -> Bool { byte >= 0x1f or byte == 0x1b }
@@ -146,4 +188,17 @@ pub proof fn terminators_are_not_text(bytes: [u8]) {
   claim text_of(bytes.filter(byte => byte != 0x1d and byte != 0x1e)) == text_of(bytes)
 
   if bytes.size > 0 { terminators_are_not_text(bytes[..bytes.size - 1]) }
+}
+
+// The bytes are alike, except that `b` may have a field terminator where `a` has a stand-in.
+pub spec fn restores(a: [u8], b: [u8]) -> Bool {
+  a.size == b.size
+    and every at in 0..a.size { a[at] == b[at] or (can_stand_in(a[at]) and b[at] == 0x1e) }
+}
+
+pub proof fn stand_ins_are_not_text(a: [u8], b: [u8]) {
+  require restores(a, b)
+  claim text_of(a) == text_of(b)
+
+  if a.size > 0 { stand_ins_are_not_text(a[..a.size - 1], b[..b.size - 1]) }
 }

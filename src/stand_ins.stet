@@ -1,8 +1,11 @@
 // Recognizes a record whose field terminators have all become one other control character, such as
 // a line feed. That character is their stand-in.
 
+part proofs/stand_ins
+
 import ./framing
 import ./marc { entry_at, entry_size, field_terminator, record_terminator }
+import ./rules
 
 // Says whether a byte is a control character that can be taken for a spoiled terminator.
 pub fn can_stand_in(byte: u8) -> Bool { not marc.is_text(byte) and not marc.is_terminator(byte) }
@@ -10,6 +13,11 @@ pub fn can_stand_in(byte: u8) -> Bool { not marc.is_text(byte) and not marc.is_t
 // If the bytes begin with such a record, and it has no other damage, returns the sound record. All
 // its clues agree, so there's nothing to weigh.
 pub fn whole_record(bytes: [u8]) -> List<u8>? {
+  claim if result is some(record) { rules.has_stand_ins(bytes, record) }
+  claim every whole: List<u8> {
+    if rules.has_stand_ins(bytes, whole) { result == whole }
+  }
+
   original = try bytes.slice(0, try marc.record_length(bytes))
   stand_in = try original.get(try marc.base_address(bytes) - 1)
   if not can_stand_in(stand_in) or original.last() != record_terminator { return none }
@@ -22,18 +30,35 @@ pub fn whole_record(bytes: [u8]) -> List<u8>? {
 // If the stretch begins with a record that has no field terminator, but just one stand-in for its
 // directory and one for each field, returns the stretch with real ones in their places.
 pub fn with_terminators(stretch: [u8]) -> List<u8>? {
+  claim if result is some(restored) { rules.restores(stretch, restored) }
+  claim if rules.has_one_stand_in_each(stretch) { result is not none }
+
   count = try entry_count(stretch)
   stand_in = stretch[entry_at(count)]
   if not can_stand_in(stand_in) or stretch[..entry_at(count)].has(stand_in) { return none }
 
   var last_start = 0, end = entry_at(count) + 1
-  for _ in 0..count {
+  for done in 0..count {
+    invariant entry_at(count) < end <= stretch.size and stretch[end - 1] == stand_in
+    invariant stretch[entry_at(count) + 1..end].count(byte => byte == stand_in) == done
+
+    prove if rules.has_one_stand_in_each(stretch) { stretch[end..].has(stand_in) } by {
+      another_stand_in_follows(stretch, entry_at(count), end)
+    }
+
     last_start = end
     end += try stretch[end..].find(stand_in) + 1
   }
 
+  prove if rules.has_one_stand_in_each(stretch) {
+    stretch.get(end) == 0x1d and not stretch[..end].has(0x1e)
+  } by {
+    stand_ins_are_counted(stretch, entry_at(count), end)
+  }
+
   // What follows the record terminator isn't the record's, and nor is padding before it.
   (rest, after) = stretch[end..].cut(record_terminator)
+  prove if rules.has_one_stand_in_each(stretch) { rest.size == 0 and after is not none }
   text_at = rest.find_where(byte => not framing.is_padding(byte)) else rest.size
   if stretch[..end + rest.size].has(field_terminator) or rest[text_at..].has(stand_in) {
     return none
@@ -46,6 +71,11 @@ pub fn with_terminators(stretch: [u8]) -> List<u8>? {
 
 // No tag begins with a control character, so the first in such a place may close the directory.
 fn entry_count(stretch: [u8]) -> Size? {
+  claim if result is some(count) { 36 <= entry_at(count) < stretch.size }
+  claim if rules.has_one_stand_in_each(stretch) {
+    result is some(count) and entry_at(count) + 1 == rules.number(stretch, 12, 5)
+  }
+
   var are_entries = true
   for count in 1..(stretch.size - 1) / entry_size - 1 {
     end = entry_at(count)
@@ -74,15 +104,20 @@ fn is_past_end(stretch: [u8], start: Size, end: Size, entry: Size) -> Bool {
 }
 
 fn replaced(bytes: [u8], stand_in: u8) -> List<u8> {
+  claim result == rules.replacing(bytes, stand_in)
+
   bytes.map(byte => if byte == stand_in { field_terminator } else { byte })
 }
 
-// Says whether the repaired record is cut at each of the stretch's field terminators, and nowhere
-// else.
-pub fn keeps_cuts(restored: [u8], record: [u8], count: Size) -> Bool {
-  require entry_at(count) < record.size and entry_at(count) <= restored.size
+// Says whether the repaired record is cut at each of the stretch's stand-ins, and nowhere else.
+pub fn keeps_cuts(stretch: [u8], record: [u8]) -> Bool {
+  claim result == rules.is_cut_at_stand_ins(stretch, record)
 
-  restored[entry_at(count)..]
-    .filter(byte => byte != record_terminator)
-    .starts_with(record[entry_at(count)..record.size - 1])
+  end = (marc.base_address(record) else return false) - 1
+  stand_in = stretch.get(end) else return false
+  fields = record.slice(end, record.size - 1) else return false
+  can_stand_in(stand_in)
+    and replaced(stretch[end..], stand_in)
+      .filter(byte => byte != record_terminator)
+      .starts_with(fields)
 }
