@@ -114,6 +114,11 @@ export fn Salvager.next(edit self) -> Finding? {
     rules.sound(repaired.record) and rules.keeps_text(finding.original, repaired.record)
   }
 
+  // Loaders ignore padding, so no stretch that holds any text has that reason.
+  claim if result is some(finding) and finding.verdict is :quarantined(reason) {
+    (reason is :padding) == rules.is_padding(finding.original)
+  }
+
   // Unless it only gives a whole record its field terminators, a repair is made only if no other
   // fits as well, and it keeps each field whole.
   claim if result is some(finding) and finding.verdict is :repaired(repaired) {
@@ -187,6 +192,10 @@ fn judge(bytes: [u8]) -> (Int, Verdict) {
 
   claim if result.1 is :repaired(repaired) {
     rules.sound(repaired.record) and rules.keeps_text(bytes[..result.0], repaired.record)
+  }
+
+  claim if result.1 is :quarantined(reason) {
+    (reason is :padding) == rules.is_padding(bytes[..result.0])
   }
 
   claim if result.1 is :repaired(repaired) {

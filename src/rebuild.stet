@@ -62,6 +62,7 @@ pub fn rebuild(stretch: [u8], reading: Reading) -> List<u8> fails Reason {
   require reading.fields.all(field => field.start <= field.end <= reading.size)
   proved require reading.lies_in(stretch) and covers_entries(reading.fields)
 
+  claim never fails :padding
   claim if succeeds {
     rules.sound(result) and keeps_fields(stretch, reading, result)
   }

@@ -91,6 +91,7 @@ spec fn is_repair_by(winner: Candidate, stretch: [u8], size: Int, record: [u8]) 
 // Repairs the record that the stretch begins with. It also returns how much of the stretch that
 // record covers.
 pub fn repair(stretch: [u8]) -> (Size, Repair) fails Reason {
+  claim never fails :padding
   claim if succeeds { 0 < result.0 <= stretch.size }
   claim if succeeds {
     rules.sound(result.1.record) and rules.keeps_text(stretch[..result.0], result.1.record)
@@ -114,6 +115,7 @@ pub fn repair(stretch: [u8]) -> (Size, Repair) fails Reason {
 // Returns the reading that fits best, and the record that it gives, unless there's a doubt about
 // it.
 fn weigh(stretch: [u8]) -> (Reading, List<u8>) fails Reason {
+  claim never fails :padding
   claim if succeeds and result is (reading, record) {
     marc.entry_at(reading.fields.size) <= min(reading.size, record.size)
       and reading.size <= stretch.size
@@ -140,6 +142,7 @@ fn weigh(stretch: [u8]) -> (Reading, List<u8>) fails Reason {
 
 // Returns the reading of the clues that fits better than any other.
 fn choose(stretch: [u8], clues: [u8]) -> Candidate fails Reason {
+  claim never fails :padding
   claim if succeeds {
     wins(clues, result)
       and directory.lists_directory(result.layout.entries, clues)
@@ -162,6 +165,7 @@ fn choose(stretch: [u8], clues: [u8]) -> Candidate fails Reason {
 fn best_readings(clues: [u8], layouts: [Layout]) -> List<Candidate> fails Reason {
   proved require every layout in layouts { directory.lists_directory(layout.entries, clues) }
 
+  claim never fails :padding
   claim if succeeds {
     every found in result {
       directory.lists_directory(found.layout.entries, clues) and found.reads(clues)

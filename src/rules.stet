@@ -141,6 +141,13 @@ pub spec fn is_cut_at_stand_ins(original: [u8], record: [u8]) -> Bool {
 // delimiter and the escape.
 pub spec fn is_text(byte: u8) -> Bool { byte >= 0x1f or byte == 0x1b }
 
+// What a loader may ignore: NULs, tabs, line feeds, carriage returns, 0x1A, blanks and terminators.
+pub spec fn is_padding(bytes: [u8]) -> Bool {
+  every byte in bytes {
+    byte is 0x00 | 0x09 | 0x0a | 0x0d | 0x1a | 0x20 | 0x1d | 0x1e
+  }
+}
+
 pub spec fn text_of(bytes: [u8]) -> [u8] { bytes.filter(byte => is_text(byte)) }
 
 // That byte of a leader or a directory is a digit of a length or a position.

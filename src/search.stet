@@ -99,6 +99,7 @@ const paths_per_field = 32
 pub fn best_reading(stretch: [u8], layout: Layout) -> Candidate? fails Reason {
   require marc.entry_at(layout.entries.size) <= stretch.size
 
+  claim never fails :padding
   claim if succeeds and result is some(best) { best.layout == layout and best.reads(stretch) }
 
   claim if succeeds {
