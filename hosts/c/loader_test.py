@@ -187,12 +187,13 @@ class LoaderTest(unittest.TestCase):
             sound = record(fields)
             damaged = [record(fields, characters), sound.replace(FT, b""), sound[:-9] + FT + sound[-9:]]
             damaged += [sharing_terminator(sound), sharing_terminator(record(fields, characters))]
-            self.assertTrue(self.load(sound + b"".join(damaged))[2] == sound * 6)
+            damaged += [sound.replace(FT, b"\n"), (b"00000" + record(fields, characters)[5:]).replace(FT, b"\n")]
+            self.assertTrue(self.load(sound + b"".join(damaged))[2] == sound * 8)
 
         # The second has 99,999 bytes and says so, which leaves no room for one more terminator.
         outgrown = record(longest)[:-2] + b"x" + FT + RT
         full = record(longest).replace(b"5059862", b"5059863")[:-2] + b"x" + RT
-        for too_long in outgrown, full:
+        for too_long in outgrown, full, outgrown.replace(FT, b"\n"):
             _, ledger, records, _ = self.load(too_long + ODE)
             self.assertIn("longer than MARC's digits can say", ledger[0])
             self.assertEqual(records, ODE)
