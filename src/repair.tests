@@ -293,3 +293,8 @@ test "an empty field isn't moved to the end of a record that has all its termina
   sound = record_of(["001", "003id"])
   expect mended(spliced(sound, 31, 5, "00004")) == sound
 }
+
+test "fields aren't shifted to reach a later record terminator that the lengths also fit" {
+  shared = sharing_terminator(samples.stored_in(["CAT.", "001", "001é"], [1, 0, 2]))
+  expect repair(shared + raw("x]")) fails :no_fit
+}
