@@ -298,3 +298,19 @@ test "fields aren't shifted to reach a later record terminator that the lengths 
   shared = sharing_terminator(samples.stored_in(["CAT.", "001", "001é"], [1, 0, 2]))
   expect repair(shared + raw("x]")) fails :no_fit
 }
+
+test "a scrap that ends in a record terminator never changes a whole record's text" {
+  set_time_limit(120s)
+  order = each([0, 1, 2], [0, 2, 1], [1, 0, 2], [1, 2, 0], [2, 0, 1], [2, 1, 0])
+  texts: List<Str> = ["", "a", "\t ", "é", "東"]
+  for first in texts {
+    for second in texts {
+      for third in texts {
+        whole = samples.stored_in(["CAT{first}", "001{second}", "003{third}"], order)
+        for scrap in ["x]", "xy]"] {
+          expect (mended(sharing_terminator(whole) + raw(scrap)) catch _ { continue }) == whole
+        }
+      }
+    }
+  }
+}
