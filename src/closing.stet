@@ -72,8 +72,12 @@ fn has_sound_start(bytes: [u8], end: Size) -> Bool {
 // moved.
 pub fn with_both_terminators(stretch: [u8]) -> List<u8>? fails Reason {
   declared = try marc.record_length(stretch)
-  end = try possible_ends(stretch).first_where(end => closes_last_field(stretch, declared, end))
+  ends = possible_ends(stretch).filter(end => closes_last_field(stretch, declared, end))
+  end = try ends.first()
   if declared == marc.max_record_size { fail :too_long }
+
+  // If the lengths fit an earlier one too, nothing says whether the text between is the record's.
+  if ends.any(other => cuts.skip_terminators(stretch, other) < end) { fail :no_fit }
 
   terminators = stretch[end..cuts.skip_terminators(stretch, end)]
   concat([(declared + 1).zero_pad(5), stretch[5..end], [field_terminator], terminators])
