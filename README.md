@@ -43,6 +43,16 @@ A field's end has three witnesses: its length, the next field's position, and it
 
 Some old exports close the last field with the record terminator alone, and count that byte in the field's length. Such a record's repair supplies the missing terminator. If it has other damage too, it's weighed as if it had both ([src/closing.stet](src/closing.stet)).
 
+Others have a line feed, or some other control character, in place of every field terminator. If a record has just one for the directory and one for each field, it gets the repair or the reason that it would with real ones, and is never cut anywhere else. With more or fewer, it's only repaired if every field has its declared length ([src/stand_ins.stet](src/stand_ins.stet)).
+
+## What it can get wrong
+
+- A leader that's quoted in a field can split a damaged record, and the pieces go to quarantine. A whole record that's quoted without its terminators can come out as a record of its own.
+- A record that has lost both of its last terminators is repaired if its last field has the declared length. One that was cut short can have that length by chance.
+- If a record has lost its positions, the directory's order decides between fields of one length and form. If they were stored the other way around, they trade tags.
+- One field of the wrong size is repaired as a hand edit. Text that was lost inside a field looks the same, and so can two records whose last fields were joined. So does a record with line feeds for terminators that was cut short in its last field, if a line feed follows it.
+- Two entries that both say they're first may tie. The record is then quarantined, though its lengths might show a person the order.
+
 ## What's proved
 
 For any export of up to 64 PiB. The claims are on `push` and `next` in [salvager.stet](salvager.stet), and "sound" and "text" are defined in [src/rules.stet](src/rules.stet).
@@ -52,17 +62,20 @@ For any export of up to 64 PiB. The claims are on `push` and `next` in [salvager
 - A stretch is called sound exactly when it begins with a sound record, and then it's that record, byte for byte. No repaired or quarantined stretch swallows the start of a sound record.
 - A repaired record is sound. It keeps the leader's codes, the tags, and all the text of its stretch, in order. That the stretch is one whole record, and not part of one or parts of two, is only tested.
 - A record that would be sound, but for its record terminator standing in for its last field terminator, is restored exactly. That's for one whose numbers count bytes, whose codes and tags aren't spoiled, in which no sound record begins, and after which the next terminator, if any, is a field terminator some way on, as the next record's is.
-- Any other repair is made only if it's strictly cheaper than every other series of the proposed cuts, in every proposed order of the fields. So a tie among those is never repaired. Which cuts and orders are proposed, what each costs, and how a shared terminator is allowed for in weighing them, is only tested.
+- So is a record that would be sound, but for one control character that stands for all its field terminators and is nowhere else in it. That's any control character but the escape, the subfield delimiter and the record terminator.
+- Any other repair is made only if it's strictly cheaper than every other series of the proposed cuts, in every proposed order of the fields. So a tie among those is never repaired. Which cuts and orders are proposed, what each costs, and how a shared terminator or line feeds for terminators are allowed for in weighing them, is only tested.
 - In such a repair, each tag gets just the bytes that the winning cuts give it, tabs and other control characters included, less stray terminators. Between fields, only terminators are dropped, and one control character where a field terminator is missing. That the winner is the record's true reading is only tested.
+- A quarantined stretch is called padding exactly when it holds nothing but NULs, tabs, line feeds, carriage returns, 0x1A, blanks and terminators.
 - The library never panics, and each call of `next` ends. That doesn't cover running out of memory, how long a call takes, or the C loader's own code.
 
 ## What's checked or tested
 
-- Two things are checked as a record is weighed. An order that's worked out from lengths is dropped unless it uses each entry once, and a winner that would drop anything else between fields is quarantined. `next` checks the limit of 64 PiB, and aborts past it.
+- Three things are checked as a record is weighed. An order that's worked out from lengths is dropped unless it uses each entry once. A winner that would drop anything else between fields is quarantined. So is one that isn't cut at just the line feeds, or the like, that stand for its terminators. It's proved that this check is made of every weighed record that has one for its directory and each field, a true base address, no other control character before its fields, and no terminator but the one after its last field. `next` checks the limit of 64 PiB, and aborts past it.
 - That other kinds of damage are repaired at all, and that the search makes up no ties, is only tested. The search is compared with trying every path, on records of up to nine fields in any order.
 - 20,000 generated records with one kind of damage each are restored exactly, through the C loader. With heavy damage, a separate parser checks that no text changes and no sound record is lost. No real library's export was at hand to try.
 - 10,000 more have their fields shuffled, tabs in their text, and one spoiled number or terminator. All are restored exactly, but for seven ties.
 - Generated records whose last field is closed by the record terminator are restored exactly, in any order of fields and with numbers in bytes or characters. With damaged entries, edits or strays in the earlier fields, they get the verdict that they would with both terminators.
+- 20,000 generated records with line feeds for terminators, and one field a byte longer or shorter, are restored exactly through the C loader. Smaller ones, with each control character and other damage too, get the verdict that they would with real terminators. The rule for more or fewer is only tested.
 - In all 120 orders of five fields of different lengths, no text is put under another tag while the lengths or the positions are left.
 - Records that are cut anywhere in their text are quarantined, in bytes or characters and with either ending. So are joined records in five scripts. [NOTES.md](NOTES.md) has the coincidences that still let such a record through.
-- The reasons, the summary of changes, the largest records and the C callers are tested.
+- The reasons other than padding, the summary of changes, the largest records and the C callers are tested.
