@@ -62,7 +62,7 @@ For any export of up to 64 PiB. The claims are on `push` and `next` in [salvager
 - A stretch is called sound exactly when it begins with a sound record, and then it's that record, byte for byte. No repaired or quarantined stretch swallows the start of a sound record.
 - A repaired record is sound. It keeps the leader's codes, the tags, and all the text of its stretch, in order. That the stretch is one whole record, and not part of one or parts of two, is only tested.
 - A record that would be sound, but for its record terminator standing in for its last field terminator, is restored exactly. That's for one whose numbers count bytes, whose codes and tags aren't spoiled, in which no sound record begins, and after which the next terminator, if any, is a field terminator some way on, as the next record's is.
-- So is a record that would be sound, but for one control character that stands for all its field terminators and is nowhere else in it. That's any control character but the escape, the subfield delimiter and the record terminator.
+- So is a record that would be sound, but for one control character that stands for all its field terminators and is nowhere else in it. That's any control character but the escape, the subfield delimiter and the record terminator. For both kinds, finding where the record begins after other damage is only tested.
 - Any other repair is made only if it's strictly cheaper than every other series of the proposed cuts, in every proposed order of the fields. So a tie among those is never repaired. Which cuts and orders are proposed, what each costs, and how a shared terminator or line feeds for terminators are allowed for in weighing them, is only tested.
 - In such a repair, each tag gets just the bytes that the winning cuts give it, tabs and other control characters included, less stray terminators. Between fields, only terminators are dropped, and one control character where a field terminator is missing. That the winner is the record's true reading is only tested.
 - A quarantined stretch is called padding exactly when it holds nothing but NULs, tabs, line feeds, carriage returns, 0x1A, blanks and terminators.

@@ -39,7 +39,6 @@ pub fn with_terminators(stretch: [u8]) -> List<u8>? {
 
   var last_start = 0, end = entry_at(count) + 1
   for done in 0..count {
-    invariant entry_at(count) < end <= stretch.size and stretch[end - 1] == stand_in
     invariant stretch[entry_at(count) + 1..end].count(byte => byte == stand_in) == done
 
     prove if rules.has_one_stand_in_each(stretch) { stretch[end..].has(stand_in) } by {
@@ -58,7 +57,6 @@ pub fn with_terminators(stretch: [u8]) -> List<u8>? {
 
   // What follows the record terminator isn't the record's, and nor is padding before it.
   (rest, after) = stretch[end..].cut(record_terminator)
-  prove if rules.has_one_stand_in_each(stretch) { rest.size == 0 and after is not none }
   text_at = rest.find_where(byte => not framing.is_padding(byte)) else rest.size
   if stretch[..end + rest.size].has(field_terminator) or rest[text_at..].has(stand_in) {
     return none

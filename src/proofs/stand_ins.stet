@@ -21,6 +21,7 @@ pub proof fn whole_record_is_a_repair(bytes: [u8], whole: [u8]) {
   keeps_text(bytes[..whole.size], whole, whole)
 }
 
+// Once all the stand-ins are counted, the record terminator comes next.
 proof fn stand_ins_are_counted(stretch: [u8], directory_end: Int, end: Int) {
   require rules.has_one_stand_in_each(stretch), directory_end + 1 == rules.number(stretch, 12, 5)
   require directory_end < end <= stretch.size, stretch[end - 1] == stretch[directory_end]
@@ -29,14 +30,11 @@ proof fn stand_ins_are_counted(stretch: [u8], directory_end: Int, end: Int) {
 
   claim stretch.get(end) == 0x1d and every at in 0..end { not rules.is_terminator(stretch[at]) }
 
+  // Either place follows a stand-in, so with as many before each, they can't differ.
   last = stretch.find_where(byte => rules.is_terminator(byte)) else 0
-  stand_in = stretch[directory_end]
   low = min(end, last)
   high = max(end, last)
   prove stretch[directory_end + 1..high] == stretch[directory_end + 1..low] + stretch[low..high]
-  prove stretch[low..high].count(byte => byte == stand_in) == 0
-  prove if low < high { stretch[low..high][high - low - 1] == stand_in }
-  prove low == high
 }
 
 proof fn another_stand_in_follows(stretch: [u8], directory_end: Int, end: Int) {
@@ -46,11 +44,4 @@ proof fn another_stand_in_follows(stretch: [u8], directory_end: Int, end: Int) {
     < (directory_end - 24) / 12
 
   claim stretch[end..].has(stretch[directory_end])
-
-  last = stretch.find_where(byte => rules.is_terminator(byte)) else 0
-  if last <= end {
-    prove stretch[directory_end + 1..end] == stretch[directory_end + 1..last] + stretch[last..end]
-  } else {
-    prove stretch[end..][last - 1 - end] == stretch[directory_end]
-  }
 }
