@@ -1,7 +1,7 @@
 # Notes
 
 ## Open questions
-- Should a record with stand-ins (see below) be quarantined if it has no record terminator and its last field is too short? Today it's repaired as a hand edit, as it would be with real terminators. But one that was cut short in its last field looks just the same, if padding of that character follows it.
+- Should rules 8 and 9 bind a reviewer too? I took them to be about what the library does unasked, since a ruling may overrule a repair, and the ticket lists every reason to refuse one. So a ruling can put text under another tag, or a stand-in (see below) in a field. A proposal can too, and the sheet shows it.
 
 ## Rules that must always hold
 1. A sound record comes out byte for byte, whatever damage lies around it.
@@ -17,6 +17,8 @@
    - It's quarantined if it counts characters and a field outside ASCII lacks its tag's form, or if its repair would be too long for MARC's digits.
 9. A whole record whose field terminators all became one control character, found nowhere else in it, never comes back with that character in its text or with text moved to a neighboring field.
 10. A stretch that's called padding holds no catalog text.
+11. No ruling, however mistaken, gives an unsound record, or loses, repeats or changes any catalog text.
+12. Every proposal's ruling is accepted, and gives just the record that was shown.
 
 ## Other rules
 - Records have the layout that MARC 21 and UNIMARC share: a 24-byte leader, and directory entries with a 3-byte tag, a 4-digit length and a 5-digit position.
@@ -36,15 +38,30 @@
 - That count leaves out padding after the last field's stand-in, and whatever follows the record terminator. With no record terminator after it, a padding character that follows another control character is padding too, unless the last entry's length says that it closes the field.
 - If a record has more stand-ins or fewer, it's repaired only if each field has its entry's length, in bytes or characters, and no field that lacks its closing character holds one.
 - A record that's quarantined under those rules alone has the reason `terminator_or_text`.
+- A record with stand-ins that would otherwise be repaired is quarantined as `cut_short` if no record terminator closes it, and the field that's stored last has fewer bytes than its entry says. A stray record terminator in its text doesn't close it.
 - The record terminator is taken to close the last field if a field terminator opens that field, and an entry has its length, counting that byte, and ends where the record's length does. The record is then judged as if it had both terminators, so a control character that the length counts as text is kept. The field's length is only read as characters if the record's length is true in characters.
 - A terminator is only supplied or removed where the directory confirms the size of the fields that it touches. Spare terminators beside a real one are always removed.
 - A field that doesn't have its tag's form (no subfields in 00X, and otherwise two indicators and a subfield) is repaired only if a terminator comes before it, and the directory has its exact size.
 - One field that's longer or shorter than its entry says is repaired, as a hand edit. No clue tells that from text that was lost inside one field, or a lost block that joins the last fields of two records.
 - Two neighboring fields that contradict the directory by different amounts are quarantined, unless a change of character set could explain both. It has to treat each character as it did in the record's first fields, as far as the directory still describes them.
-- A record that has lost both of its last terminators is repaired if its last field has the declared length. One that was cut short can have that by chance, if junk makes up the missing bytes or the length counts characters with no other field to show it. Any other that stops inside its text is quarantined, but for the open question's.
+- A record that has lost both of its last terminators is repaired if its last field has the declared length. One that was cut short can have that by chance, if junk makes up the missing bytes or the length counts characters with no other field to show it. Any other that stops inside its text is quarantined.
 - A record that has lost its last two terminators is still quarantined if its last field is shorter than its length, stops in the middle of a UTF-8 character, or fits only in bytes where another field fits only in characters. So is one whose last field has no terminator before it, and a blank after it.
 - Line breaks and padding between records are quarantined with a reason of their own, so that a loader can ignore them. It only goes to a stretch of nothing but NULs, tabs, line feeds, carriage returns, 0x1A, blanks and terminators. After a quarantined record, padding is part of its stretch.
 - An export can have up to 64 PiB, since offsets stop at 2^56.
 - No finding covers more than 128 KiB. Longer damage comes back in pieces.
 - A field over 9,999 bytes, or a record over 99,999, is quarantined and not split.
 - A record is quarantined if comparing its repairs takes more than 32 search steps for each field.
+
+## Rulings and proposals
+- A ruling says how many of a stretch's first bytes the record covers, and gives each entry a range, in the directory's order. Each entry gets its range's bytes, less terminators. Bytes past those covered come back quarantined, as padding or because no record begins there.
+- Fields are stored in the order of their starts. Among those with one start, the empty ones go first, in the directory's order.
+- A ruling is refused for the first of these that applies: a sound record begins in the stretch; the directory can't be read with that many entries; it covers more than the stretch, or a range overlaps another or lies outside the covered bytes after the directory; covered text is in no range; a field or the record would be too long.
+- The directory is read as it is for a repair, so a ruling can't mend a spoiled tag. It ends with its last entry, and a range may take in its terminator.
+- An empty range overlaps one that it's strictly inside. It may stand at either end of one, or at the end of the covered bytes.
+- A stretch's proposals are the repairs that fit best, despite any doubt, and then the plain reading. Any that would be refused, or that repeats an earlier one's record, is left out, and the next best doesn't take its place.
+- Eight of the best are given at most, and "more" means that a ninth would have been given. The plain reading doesn't count toward the eight.
+- No repair fits best if there were too many to compare, or if a shared terminator's lengths fit two ends.
+- The plain reading covers the stretch through its first record terminator, if any. What follows the directory is cut at each run of terminators, carriage returns and line feeds. If that leaves one piece for each entry, they go in the directory's order.
+- The loader's sheet has each quarantined stretch but padding, with its proposals, or else its runs of text. Any control character but the escape and the subfield delimiter ends a run.
+- A ruled record takes its place among the records, as `reviewed`, even in place of a repair. A ruling that's refused, or at whose offset no finding begins, changes nothing, and the loader exits with 1. No finding begins at the bytes that another ruling leaves over.
+- A malformed line, or two rulings for one offset, stops the loader with 2 before it makes a file. A line with no range, or with a number of 2^63 or more, is malformed. Spare blanks, tabs and carriage returns around its words are allowed.
