@@ -271,6 +271,31 @@ test "a line feed after the last field's is padding" {
   expect repaired.record == raw(moby_edited)
 }
 
+const moby_cut_short = "{moby_head}~67026020~1 $aMelville, Herman.~10$aMoby~"
+
+test "with line feeds and no record terminator, a last field that's too short was cut short" {
+  expect salvage(closed_by(moby_cut_short + moby)) == [
+    Finding { offset: 0, original: closed_by(moby_cut_short), verdict: :quarantined(:cut_short) },
+    Finding { offset: 101, original: raw(moby), verdict: :sound },
+  ]
+}
+
+test "that holds wherever the field was cut, with any padding, and despite an earlier stray" {
+  whole = closed_by(moby.replace("^", "~").replace("Herman", each("Herman", "Her]man")))
+  padding = each("\n", "\n\n", "\n\u{0} ")
+  for lost in 1..=11 {
+    expect verdicts(concat([whole[..whole.size - 2 - lost], padding])) == [:quarantined(:cut_short)]
+  }
+}
+
+test "it's still a hand edit with a record terminator, with real terminators, or in characters" {
+  edited = record_of(["00167026020", "1001 $aMelville, Herman.", "24510$aMoby"])
+  expect only_repair(closed_by(moby_cut_short + "]")).record == edited
+  expect only_repair(raw(moby_cut_short.replace("~", "^"))).record == edited
+  expect only_repair(closed_by(moby_cut_short.replace("Moby", "Moby éék"))).record
+    == swapped(raw(moby), "Dick.", "éék")
+}
+
 test "line feeds don't hide that the directory describes other text" {
   damaged = "{moby_head}~67026020~1 $aMelville, H.~10$aMoby Dick; or, The whale.~]"
   expect verdicts(closed_by(damaged)) == [:quarantined(:different_text)]

@@ -206,7 +206,7 @@ fn is_closed(stretch: [u8], end: Size, is_empty: Bool) -> Bool {
     >= if is_empty { 2 } else { 1 }
 }
 
-fn terminators_around(stretch: [u8], at: Size) -> [u8] {
+pub fn terminators_around(stretch: [u8], at: Size) -> [u8] {
   require at <= stretch.size
 
   before = stretch[..at].find_last_where(byte => not is_terminator(byte)) else -1

@@ -6,7 +6,7 @@ import ./directory { Entry, Form }
 import ./framing
 import ./marc { Number, field_terminator }
 import ./reason { Reason }
-import ./rebuild { Field }
+import ./rebuild { Field, Reading }
 import ./search { Candidate }
 import ./stand_ins
 
@@ -113,6 +113,17 @@ fn may_misread_stand_ins(stretch: [u8], fields: [Field], placed: [Placed]) -> Bo
     is_closed = field.next_byte == stand_in and fields.get(i + 1)?.start != fields[i].end
     not cuts.has_its_length(field.entry, field.text) or (field.text.has(stand_in) and not is_closed)
   }
+}
+
+// The stand-in that closes the last field may be padding after a record that was cut short. Says
+// whether it looks so: the field has too few bytes, and no record terminator closes the record.
+pub fn may_end_in_padding(restored: [u8], reading: Reading) -> Bool {
+  require reading.size <= restored.size
+
+  last = reading.fields.last() else return false
+  marc.field_length(restored, last.entry) is some(length)
+    and length > last.end - last.start + 1
+    and not cuts.terminators_around(restored, reading.size).has(marc.record_terminator)
 }
 
 // One field may have been edited, and a conversion may change them all alike, or by their accents.

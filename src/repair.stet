@@ -105,6 +105,7 @@ pub fn repair(stretch: [u8]) -> (Size, Repair) fails Reason {
   (reading, record) = weigh(bytes)
   if restored is not none {
     if not stand_ins.keeps_cuts(stretch, record) { fail :terminator_or_text }
+    if doubts.may_end_in_padding(bytes, reading) { fail :cut_short }
     proof stand_ins.keeps_text(stretch[..reading.size], bytes[..reading.size], record)
   }
 

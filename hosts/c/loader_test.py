@@ -114,7 +114,7 @@ class LoaderTest(unittest.TestCase):
 
     def test_line_feeds_for_terminators_are_put_right_though_a_field_has_changed_size(self):
         rng = random.Random(6)
-        export, wanted = bytearray(), bytearray()
+        export, wanted, cut_short = bytearray(), bytearray(), []
         for _ in range(20_000):
             fields = random_fields(rng)
             base = 25 + 12 * len(fields)
@@ -122,11 +122,16 @@ class LoaderTest(unittest.TestCase):
             index = rng.randrange(len(fields))
             tag, text = fields[index]
             fields[index] = tag, rng.choice([text[:-1], text + b"."])
-            export += (head + record(fields)[base:-1]).replace(FT, b"\n")
-            export += rng.choice([RT, RT + b"\n", RT + b"\r\n", b"\n", b""])
-            wanted += record(fields)
-        code, _, records, _ = self.load(export)
-        self.assertEqual(code, 0)
+            ending = rng.choice([RT, RT + b"\n", RT + b"\r\n", b"\n", b""])
+            data = (head + record(fields)[base:-1]).replace(FT, b"\n") + ending
+            if index == len(fields) - 1 and len(fields[index][1]) < len(text) and RT not in ending:
+                cut_short.append(f"{len(export)}\t{len(data)}\tquarantined\tthe record stops before its declared end")
+            else:
+                wanted += record(fields)
+            export += data
+        code, ledger, records, _ = self.load(export)
+        self.assertEqual(code, 1)
+        self.assertEqual([line for line in ledger if "quarantined" in line and "only line" not in line], cut_short)
         self.assertTrue(records == wanted)
 
     def test_heavy_damage_costs_no_text_and_no_sound_record(self):
