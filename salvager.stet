@@ -11,6 +11,7 @@ import ./src/marc
 import ./src/reason { Reason }
 import ./src/repair { Repair }
 import ./src/rules
+import ./src/rulings { Refusal, Ruled, Ruling }
 import ./src/stand_ins
 
 // One stretch of the export, and what became of it.
@@ -175,6 +176,14 @@ export fn Salvager.next(edit self) -> Finding? {
 // Says what a reason means, in words for the person who reviews the stretch.
 export fn explain(reason: Reason) -> Str { reason.explanation }
 
+// Reads a finding's original as a reviewer has ruled. It needs neither the export nor its salvager.
+export fn apply_ruling(original: [u8], ruling: Ruling) -> Ruled fails Refusal {
+  rulings.apply(original, ruling)
+}
+
+// Says why a ruling was refused, in words for the person who wrote it.
+export fn explain_refusal(refusal: Refusal) -> Str { refusal.explanation }
+
 // Says whether the bytes are one record whose lengths, directory and terminators all agree.
 export fn is_sound(record: [u8]) -> Bool { marc.is_sound(record) }
 
@@ -228,9 +237,7 @@ fn judge(bytes: [u8]) -> (Int, Verdict) {
   }
 
   stretch = bytes[..framing.stretch_size(bytes)]
-  if stretch.all(byte => framing.is_padding(byte) or marc.is_terminator(byte)) {
-    return (stretch.size, :quarantined(:padding))
-  }
+  if framing.is_all_padding(stretch) { return (stretch.size, :quarantined(:padding)) }
 
   if not framing.looks_like_record(stretch) { return (stretch.size, :quarantined(:no_leader)) }
   (size, repaired) = repair.repair(stretch) catch reason {

@@ -1,5 +1,7 @@
 import ./src/rebuild { Changes }
-import ./src/samples { book, book_fields, raw, record_of, spliced, stored_in, swapped }
+import ./src/samples {
+  book, book_fields, moby, moby_head, raw, record_of, spliced, stored_in, swapped,
+}
 
 // Pushes an export in pieces of the given size, as a loader would, and returns all the findings.
 fn salvage(bytes: [u8], piece_size: Int = 4096) -> List<Finding> {
@@ -112,9 +114,6 @@ test "an export longer than the lookahead gives the same findings however it's p
 const moby_shared = "00107nam a2200061 a 4500001000900000100002200009245001500031"
   + "^67026020^1 $aMelville, Herman.^10$aMoby Dick.]"
 
-const moby = "00108nam a2200061 a 4500001000900000100002200009245001500031"
-  + "^67026020^1 $aMelville, Herman.^10$aMoby Dick.^]"
-
 fn moby_repaired() -> Verdict {
   :repaired(Repair {
     record: raw(moby),
@@ -217,8 +216,6 @@ test "a sound record comes out even if the bytes before it would make a whole re
   expect salvage(outer).last()
     == Finding { offset: outer.size - inner.size, original: inner, verdict: :sound }
 }
-
-const moby_head = moby[..60]
 
 // Returns the bytes of a record in which `~` is that character.
 fn closed_by(text: Str, stand_in: u8 = '\n') -> List<u8> {

@@ -37,7 +37,9 @@ pub fn whole_record(bytes: [u8]) -> List<u8>? {
   record =
     concat([(size + 1).zero_pad(5), bytes[5..size - 1], [field_terminator, record_terminator]])
   if not marc.is_sound(record) or not has_usual_head(record) { return none }
-  if has_sound_start(bytes, size) { none } else { record }
+
+  // If the last field is empty, those before it may spell a sound record, which has to come out.
+  if marc.has_sound_start(bytes, size) { none } else { record }
 }
 
 // A spoiled code or tag is other damage, though the numbers all agree.
@@ -52,19 +54,6 @@ fn has_usual_head(record: [u8]) -> Bool {
     and every at in marc.leader_size..base - 1 {
       at % marc.entry_size >= 3 or record[at].is_digit() or record[at].is_letter()
     }
-}
-
-// If the last field is empty, those before it may spell a sound record, which has to come out.
-fn has_sound_start(bytes: [u8], end: Size) -> Bool {
-  require end <= bytes.size
-
-  claim result == any at in 0..end { rules.begins_sound(bytes[at..]) }
-
-  for at in 0..end {
-    if marc.sound_size(bytes[at..]) is not none { return true }
-  }
-
-  false
 }
 
 // If the stretch begins with such a record, returns it as it's usually written: with a terminator

@@ -57,3 +57,8 @@ fn is_in_directory(head: [u8]) -> Bool {
 
 // Says whether a byte is one that tapes, transfers and editors leave between records.
 pub fn is_padding(byte: u8) -> Bool { byte is 0 | '\t' | '\n' | '\r' | 0x1a | ' ' }
+
+// Says whether there's nothing in the bytes but padding and spare terminators.
+pub fn is_all_padding(bytes: [u8]) -> Bool {
+  bytes.all(byte => is_padding(byte) or marc.is_terminator(byte))
+}

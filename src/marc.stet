@@ -68,6 +68,19 @@ pub fn sound_size(bytes: [u8]) -> Int? {
   if is_sound(try bytes.slice(0, size)) { size } else { none }
 }
 
+// Says whether a sound record begins in the first `end` bytes.
+pub fn has_sound_start(bytes: [u8], end: Size) -> Bool {
+  require end <= bytes.size
+
+  claim result == any at in 0..end { rules.begins_sound(bytes[at..]) }
+
+  for at in 0..end {
+    if sound_size(bytes[at..]) is not none { return true }
+  }
+
+  false
+}
+
 // A record is sound if its lengths, its directory and its terminators all agree. The fields may be
 // stored in any order, but each byte of them has to belong to exactly one entry.
 pub fn is_sound(record: [u8]) -> Bool {

@@ -60,3 +60,14 @@ pub fn swapped(bytes: [u8], before: Str, after: Str) -> List<u8> {
 pub fn spliced(bytes: [u8], at: Int, count: Int, text: Str) -> List<u8> {
   concat([bytes[..at], raw(text), bytes[at + count..]])
 }
+
+// A leader and a directory, without its terminator.
+pub const moby_head = "00108nam a2200061 a 4500001000900000100002200009245001500031"
+
+pub const moby = "{moby_head}^67026020^1 $aMelville, Herman.^10$aMoby Dick.^]"
+
+// Two neighboring fields have been edited, so it's quarantined.
+pub const whale = "{moby_head}^67026020^1 $aMelville, H.^10$aMoby Dick; or, The whale.^]"
+
+pub const whale_mended = "00118nam a2200061 a 4500001000900000100001700009245003000026"
+  + "^67026020^1 $aMelville, H.^10$aMoby Dick; or, The whale.^]"
