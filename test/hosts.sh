@@ -9,4 +9,6 @@ for program in api_test loader; do
 done
 
 dist/api_test
-LOADER="$PWD/dist/loader" python3 -B hosts/c/loader_test.py
+export LOADER="$PWD/dist/loader"
+python3 -B hosts/c/loader_test.py
+python3 -B hosts/c/review_test.py

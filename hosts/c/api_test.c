@@ -75,9 +75,26 @@ static void test_empty_and_late_pushes(void) {
   salvager_drop_Salvager(&salvager);
 }
 
+static void test_a_ruling_needs_no_salvager(void) {
+  salvager_Bytes original = bytes_of("00000nam a2200049 a 4500001000000000245000000000" FIELDS "\r\n");
+  salvager_Range ranges[] = {{.start = 49, .size = 3}, {.start = 53, .size = 7}};
+  salvager_Ruling ruling = {.covered = 62, .ranges = {ranges, 2, 0}};
+  salvager_RuledOrRefusal ruled = salvager_apply_ruling(original, &ruling);
+  assert(ruled.kind == salvager_RuledOrRefusal_ok && equals(ruled.ok.repair.record, SOUND));
+  assert(ruled.ok.rest.is_some && equals(ruled.ok.rest.value.original, "\r\n"));
+  assert(ruled.ok.rest.value.reason == salvager_Reason_padding);
+  salvager_drop_Ruled(&ruled.ok);
+
+  // A wild number is refused, and doesn't abort the caller.
+  ranges[0] = (salvager_Range){.start = INT64_MIN, .size = INT64_MAX};
+  ruled = salvager_apply_ruling(original, &ruling);
+  assert(ruled.kind == salvager_RuledOrRefusal_failed && ruled.failed == salvager_Refusal_out_of_place);
+}
+
 int main(void) {
   assert(salvager_is_sound(bytes_of(SOUND)) && !salvager_is_sound(bytes_of(SOUND "\n")));
   test_findings_outlive_their_salvager();
   test_a_repair_comes_with_its_original();
   test_empty_and_late_pushes();
+  test_a_ruling_needs_no_salvager();
 }

@@ -1,5 +1,7 @@
 // A small loader. It salvages one export into two new files, and prints a ledger that has a line
-// for each stretch: its offset, its size, its verdict and any details, with tabs between them.
+// for each stretch: its offset, its size, its verdict and any details, with tabs between them. It
+// can also take a reviewer's rulings.
+#define _POSIX_C_SOURCE 200809L
 #include <errno.h>
 #include <inttypes.h>
 #include <stdio.h>
@@ -15,8 +17,23 @@ typedef struct {
   FILE *stream;
 } File;
 
+// A line of a sheet, which rules on the finding at `offset`.
+typedef struct {
+  size_t number;
+  int64_t offset;
+  salvager_Ruling ruling;
+} RulingLine;
+
+// A sheet's ruling lines, in the order of their offsets. The export has passed the first `done`.
+typedef struct {
+  const char *name;
+  RulingLine *lines;
+  size_t count, done;
+} Rulings;
+
 typedef struct {
   File records, quarantine;
+  Rulings rulings;
   bool needs_review;
 } Loader;
 
@@ -31,6 +48,8 @@ static File open_file(const char *name, const char *mode) {
   return (File){name, stream};
 }
 
+static salvager_Bytes bytes_of(salvager_U8List list) { return (salvager_Bytes){list.data, list.size}; }
+
 static void write_bytes(File file, salvager_U8List bytes) {
   if (fwrite(bytes.data, 1, bytes.size, file.stream) != bytes.size) give_up(file.name);
 }
@@ -40,10 +59,99 @@ static void close_file(File file) {
   if (fclose(file.stream) != 0 || has_failed) give_up(file.name);
 }
 
+// Makes room for one more item in an array that has `count`. The room doubles each time it's full.
+static void *grown(void *items, size_t count, size_t item_size) {
+  if ((count & (count - 1)) != 0) return items;
+  items = realloc(items, (count ? 2 * count : 1) * item_size);
+  if (!items) give_up("memory");
+  return items;
+}
+
+static void complain(const Rulings *rulings, size_t line_number, const char *why, size_t size) {
+  fprintf(stderr, "loader: %s: line %zu: %.*s\n", rulings->name, line_number, (int)size, why);
+}
+
+static void reject_sheet(const Rulings *rulings, size_t line_number, const char *why) {
+  complain(rulings, line_number, why, strlen(why));
+  exit(EXIT_TROUBLE);
+}
+
+static char *skip_blanks(char *at) { return at + strspn(at, " \t\r\n"); }
+
+// Reads a run of digits, and moves past it.
+static bool parse_number(char **at, int64_t *number) {
+  if (**at < '0' || **at > '9') return false;
+  errno = 0;
+  *number = strtoll(*at, at, 10);
+  return errno == 0;
+}
+
+// Reads OFFSET COVERED START+SIZE ..., which has to reach `end`.
+static bool parse_ruling(char *at, const char *end, RulingLine *line) {
+  if (!parse_number(&at, &line->offset)) return false;
+  at = skip_blanks(at);
+  if (!parse_number(&at, &line->ruling.covered)) return false;
+
+  salvager_RangeList *ranges = &line->ruling.ranges;
+  while ((at = skip_blanks(at)) < end) {
+    salvager_Range range;
+    if (!parse_number(&at, &range.start) || *at++ != '+' || !parse_number(&at, &range.size)) return false;
+    ranges->data = grown(ranges->data, ranges->size, sizeof range);
+    ranges->data[ranges->size++] = range;
+  }
+  return ranges->size > 0;
+}
+
+static int compare_lines(const void *first, const void *second) {
+  const RulingLine *a = first, *b = second;
+  if (a->offset != b->offset) return a->offset < b->offset ? -1 : 1;
+  return (a->number > b->number) - (a->number < b->number);
+}
+
+static Rulings read_rulings(const char *name) {
+  File sheet = open_file(name, "rb");
+  Rulings rulings = {.name = name};
+  char *text = NULL;
+  size_t capacity = 0;
+  ssize_t size;
+  for (size_t number = 1; (size = getline(&text, &capacity, sheet.stream)) >= 0; number++) {
+    char *start = skip_blanks(text), *end = text + size;
+    if (start == end || *start == '#') continue;
+
+    RulingLine line = {.number = number};
+    if (!parse_ruling(start, end, &line)) reject_sheet(&rulings, number, "expected OFFSET COVERED START+SIZE ...");
+    rulings.lines = grown(rulings.lines, rulings.count, sizeof line);
+    rulings.lines[rulings.count++] = line;
+  }
+  if (!feof(sheet.stream)) give_up(name);
+  free(text);
+  close_file(sheet);
+
+  if (rulings.count > 0) qsort(rulings.lines, rulings.count, sizeof *rulings.lines, compare_lines);
+  for (size_t i = 1; i < rulings.count; i++) {
+    if (rulings.lines[i].offset == rulings.lines[i - 1].offset) {
+      reject_sheet(&rulings, rulings.lines[i].number, "an earlier line rules on the same offset");
+    }
+  }
+  return rulings;
+}
+
+static void free_rulings(Rulings rulings) {
+  for (size_t i = 0; i < rulings.count; i++) free(rulings.lines[i].ruling.ranges.data);
+  free(rulings.lines);
+}
+
 static void print_changes(salvager_Changes changes) {
   printf("record_length=%d base_address=%d field_lengths=%" PRId64 " field_positions=%" PRId64 " terminators=%d\n",
          changes.record_length, changes.base_address, changes.field_lengths, changes.field_positions,
          changes.terminators);
+}
+
+static void keep_quarantined(Loader *loader, salvager_U8List original, salvager_Reason reason) {
+  salvager_Str why = salvager_explain(reason);
+  write_bytes(loader->quarantine, original);
+  printf("quarantined\t%.*s\n", (int)why.size, why.data);
+  if (reason != salvager_Reason_padding) loader->needs_review = true;
 }
 
 static void keep(Loader *loader, const salvager_Finding *finding) {
@@ -58,33 +166,76 @@ static void keep(Loader *loader, const salvager_Finding *finding) {
       printf("repaired\t");
       print_changes(finding->verdict.repaired.changes);
       break;
-    case salvager_Verdict_quarantined: {
-      salvager_Str why = salvager_explain(finding->verdict.quarantined);
-      write_bytes(loader->quarantine, finding->original);
-      printf("quarantined\t%.*s\n", (int)why.size, why.data);
-      if (finding->verdict.quarantined != salvager_Reason_padding) loader->needs_review = true;
+    case salvager_Verdict_quarantined:
+      keep_quarantined(loader, finding->original, finding->verdict.quarantined);
       break;
-    }
   }
+}
+
+static void keep_ruled(Loader *loader, const RulingLine *line, const salvager_Ruled *ruled) {
+  write_bytes(loader->records, ruled->repair.record);
+  printf("%" PRId64 "\t%" PRId64 "\treviewed\t", line->offset, line->ruling.covered);
+  print_changes(ruled->repair.changes);
+  if (ruled->rest.is_some) {
+    salvager_Rest rest = ruled->rest.value;
+    printf("%" PRId64 "\t%zu\t", line->offset + line->ruling.covered, rest.original.size);
+    keep_quarantined(loader, rest.original, rest.reason);
+  }
+}
+
+// Returns the next ruling line, if its offset is no later than that.
+static const RulingLine *next_line(Rulings *rulings, int64_t offset) {
+  if (rulings->done == rulings->count || rulings->lines[rulings->done].offset > offset) return NULL;
+  return &rulings->lines[rulings->done++];
+}
+
+static void report_unmatched(Loader *loader, const RulingLine *line) {
+  const char *why = "no finding begins at its offset";
+  complain(&loader->rulings, line->number, why, strlen(why));
+  loader->needs_review = true;
+}
+
+// Keeps what a ruling makes of the finding, or else the finding as it is.
+static void load(Loader *loader, const salvager_Finding *finding) {
+  const RulingLine *line;
+  while ((line = next_line(&loader->rulings, finding->offset)) && line->offset < finding->offset) {
+    report_unmatched(loader, line);
+  }
+
+  if (line) {
+    salvager_RuledOrRefusal ruled = salvager_apply_ruling(bytes_of(finding->original), &line->ruling);
+    if (ruled.kind == salvager_RuledOrRefusal_ok) {
+      keep_ruled(loader, line, &ruled.ok);
+      salvager_drop_Ruled(&ruled.ok);
+      return;
+    }
+
+    salvager_Str why = salvager_explain_refusal(ruled.failed);
+    complain(&loader->rulings, line->number, why.data, why.size);
+    loader->needs_review = true;
+  }
+  keep(loader, finding);
 }
 
 static void drain(Loader *loader, salvager_Salvager *salvager) {
   salvager_FindingOrNone next;
   while ((next = salvager_Salvager_next(salvager)).is_some) {
-    keep(loader, &next.value);
+    load(loader, &next.value);
     salvager_drop_Finding(&next.value);
   }
 }
 
 int main(int argc, char **argv) {
-  if (argc != 4) {
-    fputs("usage: loader EXPORT RECORDS QUARANTINE\n", stderr);
+  if (argc != 4 && argc != 5) {
+    fputs("usage: loader EXPORT RECORDS QUARANTINE [RULINGS]\n", stderr);
     return EXIT_TROUBLE;
   }
 
-  // With "x", a slip in the arguments can't overwrite the only copy of an export.
   File export = open_file(argv[1], "rb");
   Loader loader = {.needs_review = false};
+  if (argc == 5) loader.rulings = read_rulings(argv[4]);
+
+  // With "x", a slip in the arguments can't overwrite the only copy of an export.
   loader.records = open_file(argv[2], "wbx");
   loader.quarantine = open_file(argv[3], "wbx");
 
@@ -102,6 +253,10 @@ int main(int argc, char **argv) {
   salvager_Salvager_finish(&salvager);
   drain(&loader, &salvager);
   salvager_drop_Salvager(&salvager);
+
+  const RulingLine *line;
+  while ((line = next_line(&loader.rulings, INT64_MAX))) report_unmatched(&loader, line);
+  free_rulings(loader.rulings);
 
   close_file(loader.records);
   close_file(loader.quarantine);
