@@ -8,6 +8,7 @@ must not panic
 import ./src/closing
 import ./src/framing
 import ./src/marc
+import ./src/proposals { Proposals }
 import ./src/reason { Reason }
 import ./src/repair { Repair }
 import ./src/rules
@@ -180,6 +181,9 @@ export fn explain(reason: Reason) -> Str { reason.explanation }
 export fn apply_ruling(original: [u8], ruling: Ruling) -> Ruled fails Refusal {
   rulings.apply(original, ruling)
 }
+
+// Suggests rulings for a quarantined finding's original, each with the record that it gives.
+export fn propose(original: [u8]) -> Proposals { proposals.propose(original) }
 
 // Says why a ruling was refused, in words for the person who wrote it.
 export fn explain_refusal(refusal: Refusal) -> Str { refusal.explanation }

@@ -1,0 +1,49 @@
+// Suggests rulings for a quarantined stretch, so that a reviewer only has to choose.
+
+import ./marc { entry_at }
+import ./rulings { Range, Ruling }
+
+// A ruling that will be accepted, and the record that it gives.
+pub data Proposal { ruling: Ruling, record: List<u8> }
+
+pub data Proposals { list: List<Proposal> }
+
+pub fn propose(stretch: [u8]) -> Proposals {
+  var list = List<Proposal>()
+  if plain_reading(stretch) is some(ruling) { offer(edit list, stretch, ruling) }
+  Proposals { list }
+}
+
+// Adds the ruling, unless it's refused or repeats a record.
+fn offer(edit list: List<Proposal>, stretch: [u8], ruling: Ruling) {
+  ruled = rulings.apply(stretch, ruling) catch _ { return }
+  record = take ruled.repair.record
+  if not list.any(earlier => earlier.record == record) { list.push(Proposal { ruling, record }) }
+}
+
+// Goes by the terminators and line breaks, whatever the lengths and positions say.
+fn plain_reading(stretch: [u8]) -> Ruling? {
+  covered = if stretch.find(marc.record_terminator) is some(end) { end + 1 } else { stretch.size }
+  for count in rulings.entry_counts(stretch) {
+    ranges = runs(stretch[..covered], entry_at(count), is_in_piece)
+    if ranges.size == count { return Ruling { covered, ranges } }
+  }
+
+  none
+}
+
+fn is_in_piece(byte: u8) -> Bool { not marc.is_terminator(byte) and byte is not '\r' | '\n' }
+
+// Returns each longest run of such bytes, from `from` on.
+fn runs(bytes: [u8], from: Int, belongs: fn(u8) -> Bool) -> List<Range> {
+  require from >= 0
+
+  var found = List<Range>(), start = from
+  for at in from..=bytes.size {
+    if at < bytes.size and belongs(bytes[at]) { continue }
+    if at > start { found.push(Range { start, size: at - start }) }
+    start = at + 1
+  }
+
+  found
+}
