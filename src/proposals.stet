@@ -1,17 +1,40 @@
 // Suggests rulings for a quarantined stretch, so that a reviewer only has to choose.
 
 import ./marc { entry_at }
+import ./rebuild { Reading }
+import ./repair
 import ./rulings { Range, Ruling }
 
 // A ruling that will be accepted, and the record that it gives.
 pub data Proposal { ruling: Ruling, record: List<u8> }
 
-pub data Proposals { list: List<Proposal> }
+pub data Proposals {
+  // The repairs that fit best, and then the plain reading.
+  list: List<Proposal>,
+  // Whether more repairs tie for best than are listed.
+  has_more: Bool,
+}
+
+const max_ties = 8
 
 pub fn propose(stretch: [u8]) -> Proposals {
+  // Where no repair can be weighed against the others, none fits best.
+  readings = repair.best_fits(stretch, max_ties + 1) catch _ { [] }
   var list = List<Proposal>()
+  for reading in readings {
+    if list.size <= max_ties { offer(edit list, stretch, ruling_for(reading)) }
+  }
+
+  has_more = list.size > max_ties
+  list.truncate(max_ties)
   if plain_reading(stretch) is some(ruling) { offer(edit list, stretch, ruling) }
-  Proposals { list }
+  Proposals { list, has_more }
+}
+
+fn ruling_for(reading: Reading) -> Ruling {
+  listed = reading.fields.sorted_by(field => field.entry)
+  ranges = listed.map(field => Range { start: field.start, size: field.end - field.start })
+  Ruling { covered: reading.size, ranges }
 }
 
 // Adds the ruling, unless it's refused or repeats a record.

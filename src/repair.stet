@@ -10,6 +10,7 @@ import ./rebuild { Changes, Reading }
 import ./rules
 import ./search { Candidate }
 import ./stand_ins
+import ./ties
 
 pub data Repair {
   // The record to load. It's sound.
@@ -160,6 +161,25 @@ fn choose(stretch: [u8], clues: [u8]) -> Candidate fails Reason {
   // Each rival is the best of its layout, so beating them all beats every route.
   prove has_no_equal(clues, layouts, candidates[index])
   candidates.swap_remove(index)
+}
+
+// Returns the readings that fit best, whatever doubts there are about them. The stretch is weighed
+// as it is for a repair, and each layout gives up to `most`.
+pub fn best_fits(stretch: [u8], most: Size) -> List<Reading> fails Reason {
+  restored = stand_ins.with_terminators(stretch)
+  bytes: [u8] = if restored is some(real) { real } else { stretch }
+  rewritten = closing.with_both_terminators(bytes)
+  clues: [u8] = if rewritten is some(both) { both } else { bytes }
+
+  candidates = best_readings(clues, directory.layouts(clues))
+  least = candidates.map(candidate => candidate.misfit).min()
+  var readings = List<Reading>()
+  for candidate in candidates {
+    if candidate.misfit == least { readings.append(ties.readings(clues, candidate, most)) }
+  }
+
+  if rewritten is none { return readings }
+  readings.map(reading => closing.in_stretch(reading, clues))
 }
 
 // Returns the best reading of each layout that has one.

@@ -227,7 +227,7 @@ fn dequeue(edit queue: Heap<Path>) -> Path? {
 // Among equals the shorter path goes first, so that all ties are seen before a finished path is.
 fn is_before(a: Path, b: Path) -> Bool { (a.misfit, a.placed) < (b.misfit, b.placed) }
 
-fn next_cuts(stretch: [u8], layout: Layout, placed: Size, start: Size) -> List<Cut> {
+pub fn next_cuts(stretch: [u8], layout: Layout, placed: Size, start: Size) -> List<Cut> {
   require placed < layout.entries.size and start <= stretch.size
 
   claim every cut in result { cut.follows(stretch, start) }
