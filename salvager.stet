@@ -12,7 +12,7 @@ import ./src/proposals { Proposals }
 import ./src/reason { Reason }
 import ./src/repair { Repair }
 import ./src/rules
-import ./src/rulings { Refusal, Ruled, Ruling }
+import ./src/rulings { Range, Refusal, Ruled, Ruling }
 import ./src/stand_ins
 
 // One stretch of the export, and what became of it.
@@ -184,6 +184,26 @@ export fn apply_ruling(original: [u8], ruling: Ruling) -> Ruled fails Refusal {
 
 // Suggests rulings for a quarantined finding's original, each with the record that it gives.
 export fn propose(original: [u8]) -> Proposals { proposals.propose(original) }
+
+// Returns where each run of catalog text lies, for a reviewer who has no proposal to choose.
+export fn text_runs(original: [u8]) -> List<Range> { proposals.text_runs(original) }
+
+// Returns the bytes as UTF-8 that's safe to show on one line. Each byte of a control character, and
+// each that isn't UTF-8, is written in hexadecimal, as in <1f>.
+export fn visible(bytes: [u8]) -> Text {
+  var text = "", at = 0
+  while at < bytes.size {
+    if bytes.decode_char(at) is some((character, size)) and not character.is_unsafe_to_print() {
+      text.push_char(character)
+      at += size
+    } else {
+      text.add("<{bytes[at].hex(2)}>")
+      at += 1
+    }
+  }
+
+  text
+}
 
 // Says why a ruling was refused, in words for the person who wrote it.
 export fn explain_refusal(refusal: Refusal) -> Str { refusal.explanation }

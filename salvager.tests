@@ -388,3 +388,9 @@ test "a title that comes after many blanks isn't called padding" {
     Finding { offset: 160, original: raw(moby), verdict: :sound },
   ]
 }
+
+test "control characters, and bytes that aren't UTF-8, are made visible" {
+  expect visible(raw("1 $aBrontë\r\n\u{0}\u{7f}\u{85}^"))
+    == "1 <1f>aBrontë<0d><0a><00><7f><c2><85><1e>"
+  expect visible(concat(["Bront", [0xeb], ", E."])) == "Bront<eb>, E."
+}

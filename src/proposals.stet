@@ -57,6 +57,9 @@ fn plain_reading(stretch: [u8]) -> Ruling? {
 
 fn is_in_piece(byte: u8) -> Bool { not marc.is_terminator(byte) and byte is not '\r' | '\n' }
 
+// Where there's no proposal, a reviewer can put a ruling together from these.
+pub fn text_runs(stretch: [u8]) -> List<Range> { runs(stretch, 0, marc.is_text) }
+
 // Returns each longest run of such bytes, from `from` on.
 fn runs(bytes: [u8], from: Int, belongs: fn(u8) -> Bool) -> List<Range> {
   require from >= 0

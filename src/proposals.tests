@@ -41,6 +41,12 @@ test "padding and junk have no proposal" {
   expect proposed(each("", "\r\n", "{" ".repeat(36)}^ ^]", "TAPE 7")).is_empty()
 }
 
+test "a run of text ends at any control character but an escape or a subfield delimiter" {
+  expect text_runs(raw(moby[..80])) == ruling_of("80 0+60 61+8 70+10").ranges
+  expect text_runs(raw("^]a$\u{1b} é\t\r\nb\u{0}")) == ruling_of("13 2+6 11+1").ranges
+  expect text_runs([]).is_empty()
+}
+
 test "the repair that fits best is proposed despite a doubt, and only once" {
   expect repair.repair(raw(whale)) fails :different_text
   expect propose(raw(whale + each("", "TAPE 7")))

@@ -1,6 +1,6 @@
 // A small loader. It salvages one export into two new files, and prints a ledger that has a line
 // for each stretch: its offset, its size, its verdict and any details, with tabs between them. It
-// can also take a reviewer's rulings.
+// can also print a sheet of what's quarantined, and take that back with a reviewer's rulings.
 #define _POSIX_C_SOURCE 200809L
 #include <errno.h>
 #include <inttypes.h>
@@ -32,6 +32,8 @@ typedef struct {
 } Rulings;
 
 typedef struct {
+  // With --review it only prints a sheet, and has no files or rulings.
+  bool is_reviewing;
   File records, quarantine;
   Rulings rulings;
   bool needs_review;
@@ -217,27 +219,89 @@ static void load(Loader *loader, const salvager_Finding *finding) {
   keep(loader, finding);
 }
 
+// Prints a line of the sheet for a field, or for a run of text, which has no tag.
+static void print_range(salvager_Range range, const uint8_t *tag, const uint8_t *text, size_t size) {
+  printf("#   %" PRId64 "+%" PRId64 " ", range.start, range.size);
+  if (tag) printf("%.3s ", (const char *)tag);  // A ruling is only accepted for letters and digits.
+  salvager_Text shown = salvager_visible((salvager_Bytes){text, size});
+  printf("\"%.*s\"\n", (int)shown.size, shown.size ? shown.data : "");
+  salvager_drop_Text(&shown);
+}
+
+static size_t number_at(const uint8_t *digits, int width) {
+  size_t number = 0;
+  for (int i = 0; i < width; i++) number = 10 * number + (size_t)(digits[i] - '0');
+  return number;
+}
+
+// The tags and texts are read from the record, which is sound, so they're just what would be loaded.
+static void print_proposal(int64_t offset, const salvager_Proposal *proposal) {
+  salvager_RangeList ranges = proposal->ruling.ranges;
+  printf("#%" PRId64 " %" PRId64, offset, proposal->ruling.covered);
+  for (size_t i = 0; i < ranges.size; i++) printf(" %" PRId64 "+%" PRId64, ranges.data[i].start, ranges.data[i].size);
+  putchar('\n');
+
+  const uint8_t *record = proposal->record.data, *fields = record + number_at(record + 12, 5);
+  for (size_t i = 0; i < ranges.size; i++) {
+    const uint8_t *entry = record + 24 + 12 * i;
+    print_range(ranges.data[i], entry, fields + number_at(entry + 7, 5), number_at(entry + 3, 4) - 1);
+  }
+}
+
+static void print_text_runs(salvager_Bytes original) {
+  salvager_RangeList runs = salvager_text_runs(original);
+  for (size_t i = 0; i < runs.size; i++) {
+    print_range(runs.data[i], NULL, original.data + runs.data[i].start, (size_t)runs.data[i].size);
+  }
+  salvager_drop_RangeList(&runs);
+}
+
+// Prints the finding's part of the sheet, if it needs review.
+static void review(Loader *loader, const salvager_Finding *finding) {
+  if (finding->verdict.kind != salvager_Verdict_quarantined) return;
+  if (finding->verdict.quarantined == salvager_Reason_padding) return;
+  if (loader->needs_review) puts("# ");
+  loader->needs_review = true;
+
+  salvager_Str why = salvager_explain(finding->verdict.quarantined);
+  printf("# Offset %" PRId64 ", size %zu: %.*s\n", finding->offset, finding->original.size, (int)why.size, why.data);
+
+  salvager_Proposals proposals = salvager_propose(bytes_of(finding->original));
+  for (size_t i = 0; i < proposals.list.size; i++) print_proposal(finding->offset, &proposals.list.data[i]);
+  if (proposals.has_more) puts("# More repairs tie for best than are shown.");
+  if (proposals.list.size == 0) {
+    puts("# There's no proposal. These are its runs of text:");
+    print_text_runs(bytes_of(finding->original));
+  }
+  salvager_drop_Proposals(&proposals);
+}
+
 static void drain(Loader *loader, salvager_Salvager *salvager) {
   salvager_FindingOrNone next;
   while ((next = salvager_Salvager_next(salvager)).is_some) {
-    load(loader, &next.value);
+    if (loader->is_reviewing) {
+      review(loader, &next.value);
+    } else {
+      load(loader, &next.value);
+    }
     salvager_drop_Finding(&next.value);
   }
 }
 
 int main(int argc, char **argv) {
-  if (argc != 4 && argc != 5) {
-    fputs("usage: loader EXPORT RECORDS QUARANTINE [RULINGS]\n", stderr);
+  Loader loader = {.is_reviewing = argc > 1 && strcmp(argv[1], "--review") == 0};
+  if (loader.is_reviewing ? argc != 3 : argc != 4 && argc != 5) {
+    fputs("usage: loader EXPORT RECORDS QUARANTINE [RULINGS]\n       loader --review EXPORT\n", stderr);
     return EXIT_TROUBLE;
   }
 
-  File export = open_file(argv[1], "rb");
-  Loader loader = {.needs_review = false};
+  File export = open_file(argv[loader.is_reviewing ? 2 : 1], "rb");
   if (argc == 5) loader.rulings = read_rulings(argv[4]);
-
-  // With "x", a slip in the arguments can't overwrite the only copy of an export.
-  loader.records = open_file(argv[2], "wbx");
-  loader.quarantine = open_file(argv[3], "wbx");
+  if (!loader.is_reviewing) {
+    // With "x", a slip in the arguments can't overwrite the only copy of an export.
+    loader.records = open_file(argv[2], "wbx");
+    loader.quarantine = open_file(argv[3], "wbx");
+  }
 
   salvager_Salvager salvager;
   salvager_Salvager_new(&salvager);
@@ -258,8 +322,10 @@ int main(int argc, char **argv) {
   while ((line = next_line(&loader.rulings, INT64_MAX))) report_unmatched(&loader, line);
   free_rulings(loader.rulings);
 
-  close_file(loader.records);
-  close_file(loader.quarantine);
+  if (!loader.is_reviewing) {
+    close_file(loader.records);
+    close_file(loader.quarantine);
+  }
   close_file((File){"standard output", stdout});
   return loader.needs_review ? EXIT_QUARANTINED : EXIT_SUCCESS;
 }

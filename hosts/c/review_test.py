@@ -1,11 +1,14 @@
-"""Has the built loader, whose path is in LOADER, take rulings on exports that are written here."""
+"""Has the built loader, whose path is in LOADER, print sheets and take rulings for exports that are written here."""
 
 import collections
 import os
 import pathlib
+import re
 import subprocess
 import tempfile
 import unittest
+
+from catalog import record
 
 
 def raw(text):
@@ -39,6 +42,67 @@ def load(export, sheet=None):
     run, made = run_loader(files, "export", "records", "quarantine", *([] if sheet is None else ["sheet"]))
     lines = run.stdout.splitlines(), run.stderr.splitlines()
     return Load(run.returncode, *lines, made.get("records"), made.get("quarantine"))
+
+
+def review(export):
+    """Returns the exit code and the sheet."""
+    run, made = run_loader({"export": export}, "--review", "export")
+    assert (run.stderr, made) == ("", {})
+    assert re.fullmatch(r"(#[ 0-9][^\0-\x1f\x7f-\x9f]*\n)*", run.stdout)
+    return run.returncode, run.stdout
+
+
+def ruling_lines(sheet):
+    return re.findall(r"^#(\d.*)", sheet, re.MULTILINE)
+
+
+class SheetTest(unittest.TestCase):
+    def test_a_proposal_is_chosen_by_removing_its_mark(self):
+        export = MOBY + WHALE + b"TAPE 7" + MOBY
+        code, sheet = review(export)
+        lines = [
+            "# Offset 108, size 124: the directory describes other text, so two records may have run together",
+            "#108 118 61+8 70+16 87+29",
+            '#   61+8 001 "67026020"',
+            '#   70+16 100 "1 <1f>aMelville, H."',
+            '#   87+29 245 "10<1f>aMoby Dick; or, The whale."',
+        ]
+        self.assertEqual((code, sheet.splitlines()), (1, lines))
+        self.assertEqual(load(export, sheet), load(export))
+        loaded = load(export, sheet.replace("#108", "108"))
+        self.assertEqual((loaded.code, loaded.records, loaded.quarantine), (1, MOBY + MENDED + MOBY, b"TAPE 7"))
+
+    def test_with_no_proposal_it_shows_the_runs_of_text(self):
+        lines = [
+            "# Offset 0, size 80: the record stops before its declared end",
+            "# There's no proposal. These are its runs of text:",
+            f'#   0+60 "{HEAD.decode()}"',
+            '#   61+8 "67026020"',
+            '#   70+10 "1 <1f>aMelvil"',
+            "# ",
+            "# Offset 188, size 9: no record begins here",
+            "# There's no proposal. These are its runs of text:",
+            '#   0+1 "a"',
+            '#   2+7 "0 1 0+1"',
+        ]
+        self.assertEqual(review(MOBY[:80] + MOBY + b"a\n0 1 0+1"), (1, "\n".join(lines) + "\n"))
+
+    def test_a_field_is_shown_as_it_would_be_loaded(self):
+        _, sheet = review(MOBY.replace(raw("20^1"), raw("201^")).replace(b"y D", b"\xff\nD"))
+        self.assertCountEqual(ruling_lines(sheet), ["0 108 61+8 69+22 92+14", "0 108 61+9 71+20 92+14"])
+        self.assertIn('#   69+22 100 "1 <1f>aMelville, Herman."\n#   92+14 245 "10<1f>aMob<ff><0a>Dick."', sheet)
+        self.assertNotIn("More", sheet)
+
+    def test_it_says_if_more_repairs_tie(self):
+        fields = [(b"001", b"67026020"), (b"100", raw("1 $aMelville, Herman."))] * 4 + [(b"245", raw("10$aOde"))]
+        _, sheet = review(record(fields).replace(raw("20^1"), raw("201^")))
+        self.assertIn("# More repairs tie for best than are shown.\n", sheet)
+
+    def test_it_exits_as_a_load_would(self):
+        self.assertEqual(review(MOBY + b"\r\n" + MOBY[:-1]), (0, ""))
+        for arguments in [], ["missing"], ["."], ["export", "records"], ["export", "records", "quarantine"]:
+            run, made = run_loader({"export": MOBY}, "--review", *arguments)
+            self.assertEqual((run.returncode, made), (2, {}))
 
 
 class RulingsTest(unittest.TestCase):
