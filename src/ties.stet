@@ -102,7 +102,8 @@ fn have_same_fields(clues: [u8], kept: [Way], first: Way, second: Way, placed: S
       return false
     }
 
-    if a.parent == b.parent { break }
+    // The ways that were kept to one byte all differ.
+    if a.start == b.start { return a.parent == b.parent }
     a = kept[a.parent]
     b = kept[b.parent]
   }

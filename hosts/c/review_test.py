@@ -3,12 +3,13 @@
 import collections
 import os
 import pathlib
+import random
 import re
 import subprocess
 import tempfile
 import unittest
 
-from catalog import record
+from catalog import DAMAGES, FT, RT, characters, fields_of, random_fields, record, sharing_terminator
 
 
 def raw(text):
@@ -157,6 +158,107 @@ class RulingsTest(unittest.TestCase):
         for sheet in "missing", ".":
             run, made = run_loader({"export": MOBY}, "export", "records", "quarantine", sheet)
             self.assertEqual((run.returncode, made), (2, {}))
+
+
+def heavily_damaged(rng):
+    fields = random_fields(rng)
+    order = rng.choice([None, rng.sample(range(len(fields)), len(fields))])
+    data = record(fields, rng.choice([len, characters]), order)
+    data = bytearray(rng.choice([data, data, sharing_terminator(data)]))
+    for damage in rng.choices(DAMAGES, k=rng.randrange(3)):
+        damage(rng, data, len(fields))
+    for _ in range(rng.randrange(4)):
+        at = rng.randrange(25 + 12 * len(fields), len(data))
+        data[at : at + rng.randrange(3)] = rng.randbytes(rng.randrange(3))
+    return bytes(data).replace(FT, rng.choice([FT, FT, b"\n", b"\r\n"])) + rng.choice([b"", b"\r\n", b"TAPE 7"])
+
+
+def mistaken(rng, line):
+    """Moves some of a ruling's boundaries, or gives its ranges to other entries."""
+    offset, covered, *ranges = line.split()
+    ranges = [[int(number) for number in word.split("+")] for word in ranges]
+    for span in rng.choices(ranges, k=rng.randrange(3)):
+        earlier = rng.choice([0, 0, 1, 2, -1])
+        span[:] = span[0] - earlier, max(0, span[1] + earlier + rng.choice([0, 0, 1, 2, -1]))
+    if rng.random() < 0.5:
+        rng.shuffle(ranges)
+    covered = int(covered) + rng.choice([0, 0, 0, -1, -2, -3, 1])
+    return f"{offset} {covered} " + " ".join(f"{start}+{size}" for start, size in ranges)
+
+
+def text_of(data):
+    return bytes(byte for byte in data if byte >= 0x1F or byte == 0x1B)
+
+
+class RoundTripTest(unittest.TestCase):
+    def load_and_check(self, export, lines):
+        """Loads with those rulings, and checks that each byte is accounted for and that no text has changed."""
+        loaded = load(export, "\n".join(lines))
+        ranges_at = {int(line.split()[0]): re.findall(r"(\d+)\+(\d+)", line) for line in lines}
+        records, done, quarantined, reviewed = iter(loaded.records.split(RT)), 0, [], 0
+        for line in loaded.ledger:
+            offset, size, verdict = line.split("\t")[:3]
+            self.assertEqual(int(offset), done)
+            original = export[done : done + int(size)]
+            if verdict == "quarantined":
+                quarantined.append(original)
+            elif verdict == "reviewed":
+                self.check_ruled(original, ranges_at[done], next(records) + RT)
+                reviewed += 1
+            else:
+                next(records)
+            done += len(original)
+        self.assertTrue((done, b"".join(quarantined), list(records)) == (len(export), loaded.quarantine, [b""]))
+        self.assertEqual(reviewed + len(loaded.errors), len(lines))
+        return loaded
+
+    def check_ruled(self, original, ranges, ruled):
+        ranges = [(int(start), int(size), 24 + 12 * index) for index, (start, size) in enumerate(ranges)]
+        fields = [(original[at : at + 3], original[start : start + size]) for start, size, at in sorted(ranges)]
+        self.assertEqual(fields_of(ruled), [(tag, text.translate(None, FT + RT)) for tag, text in fields])
+        end = 24 + 12 * len(ranges)
+        self.assertEqual(text_of(ruled[end:]), text_of(original[end:]))
+        self.assertEqual(ruled[5:12] + ruled[17:24], original[5:12] + original[17:24])
+
+    def test_one_proposal_restores_each_record_that_was_recoded_to_latin_1(self):
+        rng = random.Random(7)
+        export, wanted = bytearray(), bytearray()
+        for _ in range(1000):
+            fields = random_fields(rng)
+            export += record(fields).decode().encode("latin-1", "replace")
+            wanted += record([(tag, text.decode().encode("latin-1", "replace")) for tag, text in fields])
+        lines = ruling_lines(review(export)[1])
+        self.assertGreater(len(lines), 500)
+        loaded = self.load_and_check(export, lines)
+        self.assertEqual((loaded.code, loaded.quarantine), (0, b""))
+        self.assertTrue(loaded.records == wanted)
+
+    def test_every_proposal_is_accepted_and_no_mistaken_ruling_costs_text(self):
+        rng = random.Random(8)
+        export = b"".join(heavily_damaged(rng) for _ in range(3000))
+        proposed = collections.defaultdict(list)
+        for line in ruling_lines(review(export)[1]):
+            proposed[line.split()[0]].append(line)
+        for place in range(max(map(len, proposed.values()))):
+            chosen = [lines[place] for lines in proposed.values() if place < len(lines)]
+            self.assertEqual(self.load_and_check(export, chosen).errors, [])
+
+        loaded = self.load_and_check(export, [mistaken(rng, lines[0]) for lines in proposed.values()])
+        self.assertTrue(200 < len(loaded.errors) < len(proposed) - 200)
+
+    def test_the_largest_records(self):
+        longest = record([(b"505", b"0 \x1fa" + b"x" * size) for size in [9994] * 9 + [9857]])
+        most = record([(b"001", b"67026020"), (b"100", b"1 \x1faM.")] * 2498 + [(b"245", b"10\x1faOde")])
+        tied = most.replace(raw("20^1"), raw("201^"))
+        for sound, damaged in (longest, longest.replace(FT, b"\r\n")), (most, most.replace(FT, b"\r\n")), (None, tied):
+            lines = ruling_lines(review(damaged)[1])
+            self.assertIn(len(lines), [1] if sound else [8, 9])
+            loaded = self.load_and_check(damaged, lines[-1:])
+            self.assertEqual(loaded.code, 0)
+            self.assertTrue(sound is None or loaded.records == sound)
+
+        # Each has 2,498 ties. If listing them took quadratic time, this would outlast the loader's timeout.
+        self.assertEqual(review(tied * 10)[1].count("# More repairs tie"), 10)
 
 
 if __name__ == "__main__":
