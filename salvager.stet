@@ -2,6 +2,9 @@
 //
 // Make a Salvager for each export. Push its bytes in pieces of any size, and after each push call
 // `next` until it gives none. At the end of the export call `finish`, and then do that once more.
+//
+// A person can review a quarantined finding later, from its original alone. `propose` suggests
+// rulings on it, and `apply_ruling` writes the record that one gives.
 
 must not panic
 
@@ -179,18 +182,56 @@ export fn explain(reason: Reason) -> Str { reason.explanation }
 
 // Reads a finding's original as a reviewer has ruled. It needs neither the export nor its salvager.
 export fn apply_ruling(original: [u8], ruling: Ruling) -> Ruled fails Refusal {
+  claim terminates
+
+  // However mistaken the ruling is, the record is sound, and it and the rest have all of the text.
+  claim if succeeds {
+    ruling.is_in_place(original)
+      and rules.sound(result.repair.record)
+      and rules.keeps_text(original[..ruling.covered], result.repair.record)
+      and result.keeps_rest(original, ruling.covered)
+  }
+
+  claim if succeeds { ruling.is_followed(original, result.repair.record) }
+
+  // No ruling takes the place of a sound record.
+  claim (fails :sound_record) == any at in 0..original.size { rules.begins_sound(original[at..]) }
+
+  claim if fails :out_of_place { not ruling.is_in_place(original) }
+  claim if fails :text_left_out {
+    ruling.is_in_place(original) and ruling.leaves_out_text(original)
+  }
+
   rulings.apply(original, ruling)
 }
 
 // Suggests rulings for a quarantined finding's original, each with the record that it gives.
-export fn propose(original: [u8]) -> Proposals { proposals.propose(original) }
+export fn propose(original: [u8]) -> Proposals {
+  claim terminates
+
+  // Each ruling is accepted, and gives just the record that's shown with it.
+  claim every proposal in result.list {
+    apply_ruling(original, proposal.ruling) returns _
+      and apply_ruling(original, proposal.ruling).repair.record == proposal.record
+  }
+
+  claim result.list.size <= 9 and result.list.all_distinct(proposal => proposal.record)
+
+  proposals.propose(original)
+}
 
 // Returns where each run of catalog text lies, for a reviewer who has no proposal to choose.
-export fn text_runs(original: [u8]) -> List<Range> { proposals.text_runs(original) }
+export fn text_runs(original: [u8]) -> List<Range> {
+  claim terminates
+
+  proposals.text_runs(original)
+}
 
 // Returns the bytes as UTF-8 that's safe to show on one line. Each byte of a control character, and
 // each that isn't UTF-8, is written in hexadecimal, as in <1f>.
 export fn visible(bytes: [u8]) -> Text {
+  claim terminates
+
   var text = "", at = 0
   while at < bytes.size {
     if bytes.decode_char(at) is some((character, size)) and not character.is_unsafe_to_print() {

@@ -17,7 +17,19 @@ pub data Proposals {
 
 const max_ties = 8
 
+// Each ruling is accepted and gives its record, and no record is repeated.
+spec fn are_faithful(list: [Proposal], stretch: [u8]) -> Bool {
+  stretch.size <= 1 << 48
+    and list.all_distinct(proposal => proposal.record)
+    and every proposal in list {
+      rulings.apply(stretch, proposal.ruling) returns _
+        and rulings.apply(stretch, proposal.ruling).repair.record == proposal.record
+    }
+}
+
 pub fn propose(stretch: [u8]) -> Proposals {
+  claim are_faithful(result.list, stretch) and result.list.size <= max_ties + 1
+
   // Where no repair can be weighed against the others, none fits best.
   readings = repair.best_fits(stretch, max_ties + 1) catch _ { [] }
   var list = List<Proposal>()
@@ -39,6 +51,9 @@ fn ruling_for(reading: Reading) -> Ruling {
 
 // Adds the ruling, unless it's refused or repeats a record.
 fn offer(edit list: List<Proposal>, stretch: [u8], ruling: Ruling) {
+  claim if are_faithful(old list, stretch) { are_faithful(list, stretch) }
+  claim list.size <= old list.size + 1
+
   ruled = rulings.apply(stretch, ruling) catch _ { return }
   record = take ruled.repair.record
   if not list.any(earlier => earlier.record == record) { list.push(Proposal { ruling, record }) }

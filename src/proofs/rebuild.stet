@@ -82,7 +82,7 @@ proof fn total_of_packed(record: [u8], stretch: [u8], fields: [Field], count: In
 }
 
 // Where an entry's field is stored.
-spec fn place_of(fields: [Field], entry: Int) -> Int {
+pub spec fn place_of(fields: [Field], entry: Int) -> Int {
   opaque
 
   claim if covers_entries(fields) and 0 <= entry < fields.size {
