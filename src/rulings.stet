@@ -152,8 +152,6 @@ fn reading_of(ruling: Ruling, stretch: [u8]) -> Reading? {
         and field.end == ruling.ranges[i].end()
     }
 
-    invariant every field in fields { directory_end <= field.start <= field.end <= size }
-
     if not (directory_end <= range.start <= size and 0 <= range.size <= size - range.start) {
       return none
     }
@@ -163,7 +161,6 @@ fn reading_of(ruling: Ruling, stretch: [u8]) -> Reading? {
 
   // An empty field goes before another that has its start.
   fields.sort_by(field => (field.start, field.end))
-  prove has_ranges(fields, ruling.ranges)
   if any i in 1..fields.size { fields[i - 1].end > fields[i].start } { return none }
   proof ranges_lie_apart(fields, ruling.ranges)
   Reading { fields, size }
@@ -184,7 +181,6 @@ fn with_clear_gaps(covered: [u8], ranges: [Range]) -> List<u8>? {
 
   var is_kept = List.filled_by(covered.size, at => at < entry_at(ranges.size))
   for done, range in ranges {
-    invariant is_kept.size == covered.size
     invariant every at in 0..covered.size {
       is_kept[at]
         == (at < 24 + 12 * ranges.size

@@ -117,6 +117,8 @@ pub fn best_reading(stretch: [u8], layout: Layout) -> Candidate? fails Reason {
   for _ in 0..paths_per_field * (count + 1) {
     invariant every other in queue.items() { other.is_linked(settled, stretch, layout) }
     invariant every other in queue.items() { other.is_bounded(layout) and not other.is_tied }
+
+    // Only unfinished paths are settled, since the first finished one ends the search.
     invariant every other in settled {
       other.is_linked(settled, stretch, layout) and other.placed < count
     }
@@ -142,6 +144,8 @@ pub fn best_reading(stretch: [u8], layout: Layout) -> Candidate? fails Reason {
     path = try dequeue(edit queue)
     if path.placed == count {
       has_rival = queue.peek()?.misfit == path.misfit
+
+      // The queue is in order of misfit, so any rival would be next.
       prove has_rival or every other in queued { other == path or other.misfit != path.misfit }
       best = candidate_of(path, has_rival, settled, proof_only(stretch), layout)
       proof path_is_a_route(path, settled, stretch, layout)

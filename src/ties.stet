@@ -47,8 +47,6 @@ pub fn readings(clues: [u8], best: Candidate, most: Size) -> List<Reading> {
     ways = next_ways(clues, layout, placed, kept, first)
     first = kept.size
     for _, rivals in ways.group_by(way => if placed + 1 < count { way.cut.next } else { 0 }) {
-      invariant are_linked(kept, clues, kept.size) and first <= kept.size
-
       kept.append(thinned(clues, kept, rivals, placed + 1, most))
     }
   }
@@ -139,8 +137,6 @@ fn have_same_fields(clues: [u8], kept: [Way], first: Way, second: Way, placed: S
 
   var a = first, b = second
   for _ in 0..placed {
-    invariant a.is_linked(clues, kept.size) and b.is_linked(clues, kept.size)
-
     if a.size != b.size or content(clues, a.start, a.cut) != content(clues, b.start, b.cut) {
       return false
     }

@@ -130,10 +130,7 @@ proof fn route_is_answered(
     or any path in settled { path.matches(settled, layout, route) }
 
   placed = route.size - 1
-  cut = route[placed]
   earlier = route[..placed]
-  prove route == earlier + [cut]
-  prove misfit_of(layout, route) == misfit_of(layout, earlier) + cut.misfit
 
   // A path that's still queued answers for the longer route too. If it's settled, the path that
   // stands for the last cut does.
