@@ -26,6 +26,27 @@ The loader writes two new files, and prints each stretch's offset, size and verd
 
 It exits with 0 if there's nothing but padding in quarantine, 1 if there's something to review, and 2 if it couldn't read or write a file. It never overwrites one.
 
+## Review what's quarantined
+
+    printf '00056nam a2200049 a 4500001000300000003000300003\r\nid\r\nXY\r\n\035' > out/lines.mrc
+    out/loader --review out/lines.mrc > out/sheet.txt
+
+That makes no file of its own, and exits as a load would. The sheet has each quarantined stretch but padding:
+
+    # Offset 0, size 59: no repair fits the lengths, the directory and the terminators
+    #0 59 50+2 54+2
+    #   50+2 001 "id"
+    #   54+2 003 "XY"
+
+A line with a digit after its `#` is a proposed ruling, `OFFSET COVERED START+SIZE ...`. It says how many of the stretch's first bytes the record covers, and where each entry's field lies in the stretch, in the directory's order. The repairs that fit best come first, up to eight, and then the plain reading, which just cuts at terminators and line breaks. With no proposal, the sheet shows each run of text and its range, so that you can write a ruling yourself. Control characters, and bytes that aren't UTF-8, are shown like `<1f>`.
+
+Remove the `#` from each ruling that you choose, and load the export again with the sheet:
+
+    sed 's/^#0 /0 /' out/sheet.txt > out/rulings.txt
+    out/loader out/lines.mrc out/ruled.mrc out/left.bin out/rulings.txt
+
+A ruled record takes its place among the others, and its ledger line says `reviewed`. Bytes past those that it covers stay in quarantine. A ruling may overrule a repair, but not a sound record. If one is refused, or no finding begins at its offset, the loader names its line on standard error, carries on without it, and exits with 1. A malformed line, or two rulings for one offset, exits with 2 before any file is made.
+
 ## Call it
 
 [hosts/c/loader.c](hosts/c/loader.c) is a whole caller to start from, and out/salvager.h describes each type.
@@ -35,7 +56,9 @@ It exits with 0 if there's nothing but padding in quarantine, 1 if there's somet
 3. After each push, call `salvager_Salvager_next` until it gives none. Free each finding with `salvager_drop_Finding`.
 4. At the end, call `salvager_Salvager_finish`, take the remaining findings, and call `salvager_drop_Salvager`.
 
-Findings trail the pushes by up to `salvager_lookahead` bytes (226 KiB), so a small export gives none until it's finished. Memory doesn't grow with the export: the loader needs about 3 MB for one of 100 MB. It reads sound records at about 300 MB/s, and damaged ones at 10 to 30 MB/s. A record that was made to be slow can take a second or two.
+A review needs only a finding's original, at any later time. `salvager_propose` returns its proposals, each a ruling and its record. `salvager_apply_ruling` returns a ruling's record, its changes and any bytes left over, or else a refusal from [src/rulings.stet](src/rulings.stet). `salvager_text_runs` and `salvager_visible` help to show a stretch.
+
+Findings trail the pushes by up to `salvager_lookahead` bytes (226 KiB), so a small export gives none until it's finished. Memory doesn't grow with the export: the loader needs about 3 MB for one of 100 MB. It reads sound records at about 300 MB/s, and damaged ones at 10 to 30 MB/s. A record that was made to be slow can take a few seconds, and its proposals as long again.
 
 ## How it decides
 
@@ -43,19 +66,20 @@ A field's end has three witnesses: its length, the next field's position, and it
 
 Some old exports close the last field with the record terminator alone, and count that byte in the field's length. Such a record's repair supplies the missing terminator. If it has other damage too, it's weighed as if it had both ([src/closing.stet](src/closing.stet)).
 
-Others have a line feed, or some other control character, in place of every field terminator. If a record has just one for the directory and one for each field, it gets the repair or the reason that it would with real ones, and is never cut anywhere else. With more or fewer, it's only repaired if every field has its declared length ([src/stand_ins.stet](src/stand_ins.stet)).
+Others have a line feed, or some other control character, in place of every field terminator. If a record has just one for the directory and one for each field, it gets the repair or the reason that it would with real ones, and is never cut anywhere else. But if it has no record terminator and its last field is too short, it's quarantined as cut short. With more or fewer, it's only repaired if every field has its declared length ([src/stand_ins.stet](src/stand_ins.stet)).
 
 ## What it can get wrong
 
 - A leader that's quoted in a field can split a damaged record, and the pieces go to quarantine. A whole record that's quoted without its terminators can come out as a record of its own.
 - A record that has lost both of its last terminators is repaired if its last field has the declared length. One that was cut short can have that length by chance.
 - If a record has lost its positions, the directory's order decides between fields of one length and form. If they were stored the other way around, they trade tags.
-- One field of the wrong size is repaired as a hand edit. Text that was lost inside a field looks the same, and so can two records whose last fields were joined. So does a record with line feeds for terminators that was cut short in its last field, if a line feed follows it.
+- One field of the wrong size is repaired as a hand edit. Text that was lost inside a field looks the same, and so can two records whose last fields were joined.
 - Two entries that both say they're first may tie. The record is then quarantined, though its lengths might show a person the order.
+- A proposal is offered despite the doubts that stopped its repair, so read its fields first. A mistaken ruling can't lose text, but it can put text under the wrong tag.
 
 ## What's proved
 
-For any export of up to 64 PiB. The claims are on `push` and `next` in [salvager.stet](salvager.stet), and "sound" and "text" are defined in [src/rules.stet](src/rules.stet).
+For any export of up to 64 PiB. The claims are on `push`, `next`, `apply_ruling` and `propose` in [salvager.stet](salvager.stet), and "sound" and "text" are defined in [src/rules.stet](src/rules.stet).
 
 - Each byte that's pushed comes back in exactly one finding, in order and with its true offset. After `finish`, none is held back.
 - Each finding depends only on the export's bytes from there on, so the sizes of the pushes make no difference.
@@ -66,7 +90,10 @@ For any export of up to 64 PiB. The claims are on `push` and `next` in [salvager
 - Any other repair is made only if it's strictly cheaper than every other series of the proposed cuts, in every proposed order of the fields. So a tie among those is never repaired. Which cuts and orders are proposed, what each costs, and how a shared terminator or line feeds for terminators are allowed for in weighing them, is only tested.
 - In such a repair, each tag gets just the bytes that the winning cuts give it, tabs and other control characters included, less stray terminators. Between fields, only terminators are dropped, and one control character where a field terminator is missing. That the winner is the record's true reading is only tested.
 - A quarantined stretch is called padding exactly when it holds nothing but NULs, tabs, line feeds, carriage returns, 0x1A, blanks and terminators.
-- The library never panics, and each call of `next` ends. That doesn't cover running out of memory, how long a call takes, or the C loader's own code.
+- A ruling that's accepted gives a sound record, with the leader's codes, the tags, and all the covered text, once and in order. Each entry has just its range's bytes, less terminators, and the fields are stored in the order of their starts. The bytes past those covered come back unchanged, and are called padding exactly when they are.
+- A ruling is refused for a sound record exactly when one begins in the stretch. It's never refused for its ranges, or for leaving out text, unless that's so. The refusals for the directory and for length, and so that a good ruling is accepted at all, are only tested.
+- Every proposal's ruling is accepted, and gives just the record that comes with it. No two have the same record. That's because each is tried before it's offered. Which rulings are proposed is only tested.
+- The library never panics, and each call of `next`, `apply_ruling` or `propose` ends. That doesn't cover running out of memory, how long a call takes, or the C loader's own code.
 
 ## What's checked or tested
 
@@ -75,7 +102,9 @@ For any export of up to 64 PiB. The claims are on `push` and `next` in [salvager
 - 20,000 generated records with one kind of damage each are restored exactly, through the C loader. With heavy damage, a separate parser checks that no text changes and no sound record is lost. No real library's export was at hand to try.
 - 10,000 more have their fields shuffled, tabs in their text, and one spoiled number or terminator. All are restored exactly, but for seven ties.
 - Generated records whose last field is closed by the record terminator are restored exactly, in any order of fields and with numbers in bytes or characters. With damaged entries, edits or strays in the earlier fields, they get the verdict that they would with both terminators.
-- 20,000 generated records with line feeds for terminators, and one field a byte longer or shorter, are restored exactly through the C loader. Smaller ones, with each control character and other damage too, get the verdict that they would with real terminators. The rule for more or fewer is only tested.
+- 20,000 generated records with line feeds for terminators, and one field a byte longer or shorter, are restored exactly through the C loader, but for those that may be cut short, which are quarantined. Smaller ones, with each control character and other damage too, get the verdict that they would with real terminators. The rule for more or fewer is only tested.
 - In all 120 orders of five fields of different lengths, no text is put under another tag while the lengths or the positions are left.
 - Records that are cut anywhere in their text are quarantined, in bytes or characters and with either ending. So are joined records in five scripts. [NOTES.md](NOTES.md) has the coincidences that still let such a record through.
-- The reasons other than padding, the summary of changes, the largest records and the C callers are tested.
+- 20,000 drawn rulings get the record or the refusal that a plain model gives. The ties that are proposed, and whether there are more, are compared with trying every reading, on records of up to twelve fields.
+- Of 1,000 generated records that were recoded to Latin-1, each that's quarantined has one proposal, which restores it. On 3,000 with heavy damage, every ruling on the sheet is loaded, and so are spoiled copies. A separate parser checks their records.
+- The sheet, the reading of rulings, the reasons other than padding, the summary of changes, the largest records and the C callers are tested.
