@@ -380,6 +380,14 @@ test "an escape or a subfield delimiter in each terminator's place may be text" 
   expect verdicts(closed_by(damaged, each(0x1b, 0x1f))) == [:quarantined(:terminator_or_text)]
 }
 
+test "a record with a two-byte line break for each terminator is left for a reviewer" {
+  damaged = raw(moby.replace("^", "\r\n"))
+  expect verdicts(damaged) == [:quarantined(:no_fit)]
+  [proposal] = propose(damaged).list else panic("it should have one proposal")
+  expect proposal.record == raw(moby)
+  expect apply_ruling(damaged, proposal.ruling).repair.record == raw(moby)
+}
+
 test "a title that comes after many blanks isn't called padding" {
   scrap = raw("{" ".repeat(40)}10$aTypee.^]")
   expect salvage(concat([raw(moby), scrap, raw(moby)])) == [
