@@ -1,7 +1,9 @@
 # Notes
 
 ## Open questions
-- Should rules 8 and 9 bind a reviewer too? I took them to be about what the library does unasked, since a ruling may overrule a repair, and the ticket lists every reason to refuse one. So a ruling can put text under another tag, or a stand-in (see below) in a field. A proposal can too, and the sheet shows it.
+- Should `--accept` load a tie? The ticket makes no exception for one, but rule 3 gives it to a person, and the order of tied proposals means nothing. So it stays in quarantine. So does a record of rule 8 whose lengths fit two ends.
+- Should `--accept` load a proposal that breaks rule 9? The ticket only frees a ruling that a reviewer writes or chooses, and nobody sees this one. So it stays in quarantine.
+- Should `--accept` leave rule 8's misshapen records too? I took that exception to say where the rule promises nothing, so they're accepted. A few that have empty fields then get text under another tag.
 
 ## Rules that must always hold
 1. A sound record comes out byte for byte, whatever damage lies around it.
@@ -19,6 +21,8 @@
 10. A stretch that's called padding holds no catalog text.
 11. No ruling, however mistaken, gives an unsound record, or loses, repeats or changes any catalog text.
 12. Every proposal's ruling is accepted, and gives just the record that was shown.
+13. An accepted record is just the one that the sheet shows first for its stretch.
+14. Sound, repaired and reviewed records come out the same with `--accept` as without it.
 
 ## Other rules
 - Records have the layout that MARC 21 and UNIMARC share: a 24-byte leader, and directory entries with a 3-byte tag, a 4-digit length and a 5-digit position.
@@ -56,6 +60,7 @@
 - A ruling says how many of a stretch's first bytes the record covers, and gives each entry a range, in the directory's order. Each entry gets its range's bytes, less terminators. Bytes past those covered come back quarantined, as padding or because no record begins there.
 - Fields are stored in the order of their starts. Among those with one start, the empty ones go first, in the directory's order.
 - A ruling is refused for the first of these that applies: a sound record begins in the stretch; the directory can't be read with that many entries; it covers more than the stretch, or a range overlaps another or lies outside the covered bytes after the directory; covered text is in no range; a field or the record would be too long.
+- There's no other reason to refuse a ruling that a reviewer writes or chooses, so rules 8 and 9 don't bind one. It can put text under another tag, or a stand-in in a field. A proposal can too, and the sheet shows it.
 - The directory is read as it is for a repair, so a ruling can't mend a spoiled tag. It ends with its last entry, and a range may take in its terminator.
 - An empty range overlaps one that it's strictly inside. It may stand at either end of one, or at the end of the covered bytes.
 - A stretch's proposals are the repairs that fit best, despite any doubt, and then the plain reading. Any that would be refused, or that repeats an earlier one's record, is left out, and the next best doesn't take its place.
@@ -65,3 +70,10 @@
 - The loader's sheet has each quarantined stretch but padding, with its proposals, or else its runs of text. Any control character but the escape and the subfield delimiter ends a run.
 - A ruled record takes its place among the records, as `reviewed`, even in place of a repair. A ruling that's refused, or at whose offset no finding begins, changes nothing, and the loader exits with 1. No finding begins at the bytes that another ruling leaves over.
 - A malformed line, or two rulings for one offset, stops the loader with 2 before it makes a file. A line with no range, or with a number of 2^63 or more, is malformed. Spare blanks, tabs and carriage returns around its words are allowed.
+
+## Accepting in bulk
+- With `--accept`, the loader loads a quarantined stretch by its first proposal, as it would by a ruling. Its ledger line says `accepted`, and it needs no more review. The bytes that it leaves over are quarantined, and never accepted in their turn.
+- A stretch isn't accepted if its reason is `cut_short`, or if a ruling line has its offset, even one that's refused. One that isn't accepted keeps its ledger line, and no later proposal is tried.
+- Nor is a tie accepted (rule 3), even if only one of its repairs is proposed, or if its reason is that no record begins there. A plain reading that differs from the best fit doesn't make a tie, and nor does having too many repairs to compare.
+- A record that has just one stand-in for its directory and each field is only accepted if each field has just the text between two of those, and holds none (rule 9). Other control characters may be dropped, such as the line feed after each carriage return.
+- `--accept` is only an option as the first argument. If `--accept` and `--review` are both given, in any places, the loader prints the usage and exits with 2 before it makes a file.
