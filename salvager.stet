@@ -4,7 +4,8 @@
 // `next` until it gives none. At the end of the export call `finish`, and then do that once more.
 //
 // A person can review a quarantined finding later, from its original alone. `propose` suggests
-// rulings on it, and `apply_ruling` writes the record that one gives.
+// rulings on it, and `apply_ruling` writes the record that one gives. Where nobody will look,
+// `accept` takes the first.
 
 must not panic
 
@@ -218,6 +219,20 @@ export fn propose(original: [u8]) -> Proposals {
   claim result.list.size <= 9 and result.list.all_distinct(proposal => proposal.record)
 
   proposals.propose(original)
+}
+
+// Reads a quarantined finding by its first proposal, with no reviewer. It's none if there's no
+// proposal, if the record was cut short, or if a person has to decide a tie.
+export fn accept(finding: Finding) -> Ruled? {
+  :quarantined(reason) = finding.verdict else return none
+  if reason is :padding | :cut_short | :ambiguous { return none }
+
+  original = finding.original
+  first = try propose(original).list.first()
+
+  // A spoiled leader or a shared terminator can give a tie another reason.
+  if repair.is_tie(original) { return none }
+  apply_ruling(original, first.ruling) catch _ { panic("a proposal's ruling is never refused") }
 }
 
 // Returns where each run of catalog text lies, for a reviewer who has no proposal to choose.

@@ -1,6 +1,7 @@
 import ./src/rebuild { Changes }
 import ./src/samples {
-  book, book_fields, moby, moby_head, raw, record_of, spliced, stored_in, swapped,
+  book, book_fields, moby, moby_head, raw, record_of, sharing_terminator, spliced, stored_in,
+  swapped, whale, whale_mended,
 }
 
 // Pushes an export in pieces of the given size, as a loader would, and returns all the findings.
@@ -401,4 +402,53 @@ test "control characters, and bytes that aren't UTF-8, are made visible" {
   expect visible(raw("1 $aBrontë\r\n\u{0}\u{7f}\u{85}^"))
     == "1 <1f>aBrontë<0d><0a><00><7f><c2><85><1e>"
   expect visible(concat(["Bront", [0xeb], ", E."])) == "Bront<eb>, E."
+}
+
+// Returns the record that's accepted for a stretch that's quarantined for that reason, and has a
+// proposal.
+fn accepted(stretch: [u8], reason: Reason) -> List<u8>? {
+  [finding] = salvage(stretch) else panic("it should be one stretch")
+  if finding.verdict != :quarantined(reason) { panic("its verdict is {finding.verdict}") }
+  if propose(stretch).list.is_empty() { panic("it should have a proposal") }
+  (try accept(finding)).repair.record
+}
+
+fn without_codes(record: [u8]) -> List<u8> { spliced(spliced(record, 10, 2, "  "), 20, 2, "  ") }
+
+test "a quarantined record is accepted by its first proposal" {
+  expect accepted(raw(whale + each("", "TAPE 7")), :different_text) == raw(whale_mended)
+  expect accepted(without_codes(raw(whale)), :no_leader) == without_codes(raw(whale_mended))
+  expect accepted(raw(moby.replace("^", "\r\n")), :no_fit) == raw(moby)
+}
+
+test "nothing is accepted for a sound or repaired record, or without a proposal" {
+  [finding] = salvage(raw(each(moby, moby[..107], "\r\n", "TAPE 7", "{moby_head}^a^b]")))
+    else panic("it should be one stretch")
+  expect accept(finding) is none
+}
+
+test "a record that was cut short isn't accepted" {
+  damaged = "{moby_head}~67026020~1 $aMelville, Herman.~10$aMoby~"
+  expect accepted(closed_by(damaged), :cut_short) is none
+}
+
+test "a tie isn't accepted, even if its leader is spoiled" {
+  tied = each(
+    swapped(raw(moby), "20^1", "201^"),
+    sharing_terminator(swapped(raw(moby), "20^1", "201^")),
+    raw("00068nam a2200049 a 45006500010     6510008     ^ 0$aSea^ 0$aJapan^]"),
+  )
+
+  expect accepted(tied, :ambiguous) is none
+  expect accepted(without_codes(tied), :no_leader) is none
+}
+
+test "nor is a record whose lengths fit two ends" {
+  stale = sharing_terminator(stored_in(["001a", "24510$aétudes"], [0, 1], in_characters: true))
+  expect accepted(swapped(stale, "des", "de]s"), :no_fit) is none
+}
+
+test "a record with too many repairs to compare is accepted by its plain reading" {
+  uniform = record_of(List.filled(300, "009aaa"[..]))
+  expect accepted(uniform.replace(raw("a^"), "a\r\n"), :too_tangled) == uniform
 }

@@ -182,6 +182,17 @@ pub fn best_fits(stretch: [u8], most: Size) -> List<Reading> fails Reason {
   readings.map(reading => closing.in_stretch(reading, clues))
 }
 
+// Says whether two repairs fit equally well, or a shared terminator's lengths fit two ends. The
+// stretch is weighed as it is for a repair, whether or not it looks like a record.
+pub fn is_tie(stretch: [u8]) -> Bool {
+  restored = stand_ins.with_terminators(stretch)
+  bytes: [u8] = if restored is some(real) { real } else { stretch }
+  rewritten = closing.with_both_terminators(bytes) catch reason { return reason is :no_fit }
+  clues: [u8] = if rewritten is some(both) { both } else { bytes }
+  _ = choose(bytes, clues) catch reason { return reason is :ambiguous }
+  false
+}
+
 // Returns the best reading of each layout that has one.
 fn best_readings(clues: [u8], layouts: [Layout]) -> List<Candidate> fails Reason {
   proved require every layout in layouts { directory.lists_directory(layout.entries, clues) }
