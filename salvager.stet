@@ -222,13 +222,18 @@ export fn propose(original: [u8]) -> Proposals {
 }
 
 // Reads a quarantined finding by its first proposal, with no reviewer. It's none if there's no
-// proposal, if the record was cut short, or if a person has to decide a tie.
+// proposal, if the record was cut short, if a person has to decide a tie, or if the proposal would
+// move text across the line feeds, or the like, that stand for the terminators.
 export fn accept(finding: Finding) -> Ruled? {
   :quarantined(reason) = finding.verdict else return none
   if reason is :padding | :cut_short | :ambiguous { return none }
 
   original = finding.original
   first = try propose(original).list.first()
+  if stand_ins.with_terminators(original) is not none
+      and not stand_ins.keeps_text_in_place(original, first.record) {
+    return none
+  }
 
   // A spoiled leader or a shared terminator can give a tie another reason.
   if repair.is_tie(original) { return none }

@@ -452,3 +452,18 @@ test "a record with too many repairs to compare is accepted by its plain reading
   uniform = record_of(List.filled(300, "009aaa"[..]))
   expect accepted(uniform.replace(raw("a^"), "a\r\n"), :too_tangled) == uniform
 }
+
+test "a record with line feeds for terminators is accepted only if it's cut at those" {
+  stand_in = each(u8('\n'), 0)
+  expect accepted(closed_by(whale.replace("^", "~"), stand_in), :different_text)
+    == raw(whale_mended)
+
+  moved = "{moby_head}~670260201 $aMelville, Herman.~~10$aMoby Dick.~]"
+  expect accepted(closed_by(moved, stand_in), :terminator_or_text) is none
+}
+
+test "with a line feed too many, the first proposal is accepted though it keeps some" {
+  damaged = "{moby_head}~67026020~1 $aMelville,~Herman~10$aMoby Dick.~]"
+  expect accepted(closed_by(damaged), :terminator_or_text)
+    == swapped(raw(moby), ", Herman.", ",\nHerman\n")
+}

@@ -119,3 +119,18 @@ pub fn keeps_cuts(stretch: [u8], record: [u8]) -> Bool {
       .filter(byte => byte != record_terminator)
       .starts_with(fields)
 }
+
+// Says whether each of the record's fields has just the text between two of the stretch's
+// stand-ins, and holds none. Unlike a repair, a ruling may drop other control characters.
+pub fn keeps_text_in_place(stretch: [u8], record: [u8]) -> Bool {
+  end = (marc.base_address(record) else return false) - 1
+  stand_in = stretch.get(end) else return false
+  fields = record.slice(end, record.size - 1) else return false
+  can_stand_in(stand_in)
+    and not fields.has(stand_in)
+    and text_and_cuts(replaced(stretch[end..], stand_in)).starts_with(text_and_cuts(fields))
+}
+
+fn text_and_cuts(bytes: [u8]) -> List<u8> {
+  bytes.filter(byte => marc.is_text(byte) or byte == field_terminator)
+}

@@ -1,5 +1,5 @@
 import random
-import ../salvager { Salvager, Verdict }
+import ../salvager { Finding, Salvager, Verdict }
 import ./samples { raw, spliced, stored_in }
 
 // Those that MARC allows in a field are left out, and so are the terminators.
@@ -63,11 +63,13 @@ fn texts(record: [u8]) -> List<List<u8>> {
   pieces[1..pieces.size - 1]
 }
 
-fn first_verdict(bytes: [u8]) -> Verdict {
+fn first_verdict(bytes: [u8]) -> Verdict { first_finding(bytes).verdict }
+
+fn first_finding(bytes: [u8]) -> Finding {
   var reader = Salvager.new()
   reader.push(bytes) catch _ { panic("the export isn't finished") }
   reader.finish()
-  reader.next()?.verdict else panic("the export isn't empty")
+  reader.next() else panic("the export isn't empty")
 }
 
 // What may come between a record and the next one.
@@ -91,6 +93,19 @@ test "a character that stands for every field terminator is never text, and no t
     after = raw(one_of(followers, edit rng))
     if first_verdict(standing_in(record, stand_in) + after) is :repaired(repaired) {
       expect texts(repaired.record) == texts(record)
+    }
+  }
+}
+
+test "that holds too if the record is quarantined and then accepted" (seed: u16) {
+  set_time_limit(120s)
+  var rng = random.new(Int(seed))
+  for stand_in in controls {
+    var record = edited(drawn_record(edit rng), edit rng)
+    if rng.below(2) == 0 { record = spoiled(record, edit rng) }
+    after = raw(one_of(followers, edit rng))
+    if salvager.accept(first_finding(standing_in(record, stand_in) + after)) is some(accepted) {
+      expect texts(accepted.repair.record) == texts(record)
     }
   }
 }
