@@ -12,3 +12,4 @@ dist/api_test
 export LOADER="$PWD/dist/loader"
 python3 -B hosts/c/loader_test.py
 python3 -B hosts/c/review_test.py
+python3 -B hosts/c/accept_test.py

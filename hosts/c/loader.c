@@ -1,6 +1,7 @@
 // A small loader. It salvages one export into two new files, and prints a ledger that has a line
 // for each stretch: its offset, its size, its verdict and any details, with tabs between them. It
-// can also print a sheet of what's quarantined, and take that back with a reviewer's rulings.
+// can also print a sheet of what's quarantined, and take that back with a reviewer's rulings, or
+// accept the first proposals without a review.
 #define _POSIX_C_SOURCE 200809L
 #include <errno.h>
 #include <inttypes.h>
@@ -34,6 +35,8 @@ typedef struct {
 typedef struct {
   // With --review it only prints a sheet, and has no files or rulings.
   bool is_reviewing;
+  // With --accept, a quarantined finding that has no ruling line is loaded by its first proposal.
+  bool is_accepting;
   File records, quarantine;
   Rulings rulings;
   bool needs_review;
@@ -174,13 +177,15 @@ static void keep(Loader *loader, const salvager_Finding *finding) {
   }
 }
 
-static void keep_ruled(Loader *loader, const RulingLine *line, const salvager_Ruled *ruled) {
+static void keep_ruled(Loader *loader, const salvager_Finding *finding, const salvager_Ruled *ruled,
+                       const char *verdict) {
+  size_t covered = finding->original.size - (ruled->rest.is_some ? ruled->rest.value.original.size : 0);
   write_bytes(loader->records, ruled->repair.record);
-  printf("%" PRId64 "\t%" PRId64 "\treviewed\t", line->offset, line->ruling.covered);
+  printf("%" PRId64 "\t%zu\t%s\t", finding->offset, covered, verdict);
   print_changes(ruled->repair.changes);
   if (ruled->rest.is_some) {
     salvager_Rest rest = ruled->rest.value;
-    printf("%" PRId64 "\t%zu\t", line->offset + line->ruling.covered, rest.original.size);
+    printf("%" PRId64 "\t%zu\t", finding->offset + (int64_t)covered, rest.original.size);
     keep_quarantined(loader, rest.original, rest.reason);
   }
 }
@@ -197,7 +202,7 @@ static void report_unmatched(Loader *loader, const RulingLine *line) {
   loader->needs_review = true;
 }
 
-// Keeps what a ruling makes of the finding, or else the finding as it is.
+// Keeps what a ruling or an accepted proposal makes of the finding, or else the finding as it is.
 static void load(Loader *loader, const salvager_Finding *finding) {
   const RulingLine *line;
   while ((line = next_line(&loader->rulings, finding->offset)) && line->offset < finding->offset) {
@@ -207,7 +212,7 @@ static void load(Loader *loader, const salvager_Finding *finding) {
   if (line) {
     salvager_RuledOrRefusal ruled = salvager_apply_ruling(bytes_of(finding->original), &line->ruling);
     if (ruled.kind == salvager_RuledOrRefusal_ok) {
-      keep_ruled(loader, line, &ruled.ok);
+      keep_ruled(loader, finding, &ruled.ok, "reviewed");
       salvager_drop_Ruled(&ruled.ok);
       return;
     }
@@ -215,6 +220,13 @@ static void load(Loader *loader, const salvager_Finding *finding) {
     salvager_Str why = salvager_explain_refusal(ruled.failed);
     complain(&loader->rulings, line->number, why.data, why.size);
     loader->needs_review = true;
+  } else if (loader->is_accepting) {
+    salvager_RuledOrNone accepted = salvager_accept(finding);
+    if (accepted.is_some) {
+      keep_ruled(loader, finding, &accepted.value, "accepted");
+      salvager_drop_Ruled(&accepted.value);
+      return;
+    }
   }
   keep(loader, finding);
 }
@@ -288,19 +300,30 @@ static void drain(Loader *loader, salvager_Salvager *salvager) {
   }
 }
 
+// Returns the index of the first argument that's the option, or 0 if none is.
+static int place_of(const char *option, int argc, char **argv) {
+  for (int i = 1; i < argc; i++) {
+    if (strcmp(argv[i], option) == 0) return i;
+  }
+  return 0;
+}
+
 int main(int argc, char **argv) {
-  Loader loader = {.is_reviewing = argc > 1 && strcmp(argv[1], "--review") == 0};
-  if (loader.is_reviewing ? argc != 3 : argc != 4 && argc != 5) {
-    fputs("usage: loader EXPORT RECORDS QUARANTINE [RULINGS]\n       loader --review EXPORT\n", stderr);
+  int review_at = place_of("--review", argc, argv), accept_at = place_of("--accept", argc, argv);
+  Loader loader = {.is_reviewing = review_at == 1, .is_accepting = accept_at == 1};
+  int first_file = loader.is_reviewing || loader.is_accepting ? 2 : 1, file_count = argc - first_file;
+  if ((review_at && accept_at) || (loader.is_reviewing ? file_count != 1 : file_count != 3 && file_count != 4)) {
+    fputs("usage: loader [--accept] EXPORT RECORDS QUARANTINE [RULINGS]\n       loader --review EXPORT\n", stderr);
     return EXIT_TROUBLE;
   }
 
-  File export = open_file(argv[loader.is_reviewing ? 2 : 1], "rb");
-  if (argc == 5) loader.rulings = read_rulings(argv[4]);
+  char **files = argv + first_file;
+  File export = open_file(files[0], "rb");
+  if (file_count == 4) loader.rulings = read_rulings(files[3]);
   if (!loader.is_reviewing) {
     // With "x", a slip in the arguments can't overwrite the only copy of an export.
-    loader.records = open_file(argv[2], "wbx");
-    loader.quarantine = open_file(argv[3], "wbx");
+    loader.records = open_file(files[1], "wbx");
+    loader.quarantine = open_file(files[2], "wbx");
   }
 
   salvager_Salvager salvager;

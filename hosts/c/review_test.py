@@ -38,9 +38,9 @@ def run_loader(files, *arguments):
         return run, {path.name: path.read_bytes() for path in folder.iterdir() if path.name not in files}
 
 
-def load(export, sheet=None):
+def load(export, sheet=None, options=()):
     files = {"export": export, "sheet": (sheet or "").encode()}
-    run, made = run_loader(files, "export", "records", "quarantine", *([] if sheet is None else ["sheet"]))
+    run, made = run_loader(files, *options, "export", "records", "quarantine", *([] if sheet is None else ["sheet"]))
     lines = run.stdout.splitlines(), run.stderr.splitlines()
     return Load(run.returncode, *lines, made.get("records"), made.get("quarantine"))
 

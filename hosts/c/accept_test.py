@@ -1,0 +1,91 @@
+"""Has the built loader, whose path is in LOADER, accept first proposals for exports that are written here."""
+
+import unittest
+
+from review_test import HEAD, MENDED, MENDED_CHANGES, MOBY, WHALE, load, raw, review, ruling_lines, run_loader
+
+
+def accept(export, sheet=None):
+    return load(export, sheet, ["--accept"])
+
+
+def verdicts(loaded):
+    return [line.split("\t")[2] for line in loaded.ledger]
+
+
+class AcceptTest(unittest.TestCase):
+    def test_a_quarantined_record_is_loaded_by_its_proposal(self):
+        self.assertEqual(accept(WHALE), (0, [f"0\t118\taccepted\t{MENDED_CHANGES}"], [], MENDED, b""))
+        loaded = load(WHALE)
+        self.assertEqual((loaded.code, loaded.records, loaded.quarantine), (1, b"", WHALE))
+
+    def test_the_proposal_may_be_the_plain_reading(self):
+        loaded = accept(HEAD + raw("%~67026020%~1 $aMelville, Herman.%~10$aMoby Dick.%~]"))
+        self.assertEqual((loaded.code, loaded.records, loaded.quarantine), (0, MOBY, b""))
+        self.assertEqual([line.split("\t")[:3] for line in loaded.ledger], [["0", "112", "accepted"]])
+
+    def test_the_best_fit_goes_before_the_plain_reading(self):
+        body = "^67026020^10$aMoby Dick; or, The whale.^1 $aMelville, H.^]"
+        export = raw("00108nam a2200061 a 4500001000900000100002200024245001500009" + body)
+        wanted = raw("00118nam a2200061 a 4500001000900000100001700039245003000009" + body)
+        self.assertEqual(len(ruling_lines(review(export)[1])), 2)
+        loaded = accept(export)
+        self.assertEqual((loaded.code, loaded.records), (0, wanted))
+
+    def test_the_record_takes_its_place_and_the_rest_is_quarantined(self):
+        for rest, code, why in [
+            (b"TAPE 7", 1, "no record begins here"),
+            (b"\r\n", 0, "only line breaks, blanks or spare terminators"),
+        ]:
+            ledger = ["0\t108\tsound", f"108\t118\taccepted\t{MENDED_CHANGES}"]
+            ledger += [f"226\t{len(rest)}\tquarantined\t{why}", f"{226 + len(rest)}\t108\tsound"]
+            self.assertEqual(accept(MOBY + WHALE + rest + MOBY), (code, ledger, [], MOBY + MENDED + MOBY, rest))
+
+    def test_a_stretch_that_is_cut_short_or_has_no_proposal_stays(self):
+        short = HEAD + raw("~67026020~1 $aMelville, Herman.~10$aMoby~")
+        self.assertEqual(len(ruling_lines(review(short + MOBY)[1])), 1)
+        ledger = ["0\t101\tquarantined\tthe record stops before its declared end", "101\t108\tsound"]
+        self.assertEqual(accept(short + MOBY), (1, ledger, [], MOBY, short))
+        self.assertEqual(accept(b"TAPE 7"), (1, ["0\t6\tquarantined\tno record begins here"], [], b"", b"TAPE 7"))
+
+    def test_a_tie_stays_for_a_person_to_decide(self):
+        tied = MOBY.replace(raw("20^1"), raw("201^"))
+        self.assertEqual(accept(tied), (1, ["0\t108\tquarantined\ttwo repairs fit equally well"], [], b"", tied))
+        self.assertEqual(accept(tied, "0 108 61+8 69+22 92+14").records, MOBY)
+
+    def test_a_ruling_goes_before_the_proposal(self):
+        ruled = raw("00118nam a2200061 a 4500001000900000100003000026245001700009") + WHALE[60:]
+        loaded = accept(WHALE * 2, "0 118 61+8 87+29 70+16\n")
+        self.assertEqual((loaded.code, loaded.errors, loaded.records), (0, [], ruled + MENDED))
+        self.assertEqual(verdicts(loaded), ["reviewed", "accepted"])
+
+    def test_so_does_one_that_is_refused(self):
+        ledger = [load(WHALE).ledger[0], f"118\t118\taccepted\t{MENDED_CHANGES}"]
+        errors = ["loader: sheet: line 1: some of the covered text is in no range"]
+        self.assertEqual(accept(WHALE * 2, "0 118 61+8 70+15 87+29\n"), (1, ledger, errors, MENDED, WHALE))
+
+    def test_a_ruling_with_no_finding_holds_nothing_back(self):
+        loaded = accept(WHALE * 2, "1 118 61+8\n")
+        errors = ["loader: sheet: line 1: no finding begins at its offset"]
+        self.assertEqual((loaded.code, loaded.errors, loaded.records), (1, errors, MENDED * 2))
+
+    def test_a_bad_sheet_makes_no_file(self):
+        self.assertEqual(accept(WHALE, "0 118 seventy\n")._replace(errors=None), (2, [], None, None, None))
+
+    def test_wrong_arguments_print_the_usage_and_make_no_file(self):
+        for line in [
+            "--accept --review export",
+            "--accept --review export records quarantine",
+            "--accept export records",
+            "--accept",
+            "--accept export records quarantine sheet more",
+            "--accept export records --review",
+            "--review --accept",
+            "--review --accept export",
+        ]:
+            run, made = run_loader({"export": WHALE, "sheet": b""}, *line.split())
+            self.assertEqual((run.returncode, run.stdout, run.stderr[:7], made), (2, "", "usage: ", {}), line)
+
+
+if __name__ == "__main__":
+    unittest.main()
