@@ -1,8 +1,13 @@
 """Has the built loader, whose path is in LOADER, accept first proposals for exports that are written here."""
 
+import collections
+import random
+import re
 import unittest
 
+from catalog import FT, RT, random_fields, record
 from review_test import HEAD, MENDED, MENDED_CHANGES, MOBY, WHALE, load, raw, review, ruling_lines, run_loader
+from review_test import heavily_damaged, mistaken, recoded_to_latin_1
 
 
 def accept(export, sheet=None):
@@ -85,6 +90,61 @@ class AcceptTest(unittest.TestCase):
         ]:
             run, made = run_loader({"export": WHALE, "sheet": b""}, *line.split())
             self.assertEqual((run.returncode, run.stdout, run.stderr[:7], made), (2, "", "usage: ", {}), line)
+
+
+def first_proposals(sheet):
+    """Returns the ruling line that the sheet shows first for each offset."""
+    return {int(line.split()[0]): line for line in reversed(ruling_lines(sheet))}
+
+
+def records_at(loaded):
+    """Returns the ledger line and the record at each offset that has one."""
+    lines = [line for line in loaded.ledger if "\tquarantined\t" not in line]
+    return {int(line.split("\t")[0]): (line, data) for line, data in zip(lines, loaded.records.split(RT))}
+
+
+class BulkTest(unittest.TestCase):
+    def test_each_record_that_was_recoded_to_latin_1_is_restored(self):
+        export, wanted = recoded_to_latin_1(random.Random(7), 1000)
+        loaded = accept(export)
+        self.assertEqual((loaded.code, loaded.quarantine), (0, b""))
+        self.assertGreater(verdicts(loaded).count("accepted"), 500)
+        self.assertTrue(loaded.records == wanted)
+
+    def test_it_is_like_choosing_first_proposals_and_changes_no_other_record(self):
+        rng = random.Random(9)
+        export = b"".join(rng.choice([b"", record(random_fields(rng))]) + heavily_damaged(rng) for _ in range(3000))
+        sheet = review(export)[1]
+        firsts = first_proposals(sheet)
+        rulings = {offset: mistaken(rng, line) for offset, line in firsts.items() if rng.random() < 0.2}
+        loaded = accept(export, "\n".join(rulings.values()))
+        counts = collections.Counter(verdicts(loaded))
+        self.assertTrue(len(counts) == 5 and min(*counts.values(), len(loaded.errors)) > 30, counts)
+
+        found = records_at(loaded)
+        accepted = {offset for offset, (line, _) in found.items() if "\taccepted\t" in line}
+        others = {offset: kept for offset, kept in found.items() if offset not in accepted}
+        self.assertTrue(others == records_at(load(export, "\n".join(rulings.values()))))
+
+        chosen = load(export, "\n".join([*rulings.values(), *(firsts[offset] for offset in accepted)]))
+        ledger = [line.replace("\taccepted\t", "\treviewed\t") for line in loaded.ledger]
+        self.assertTrue(loaded._replace(ledger=ledger) == chosen)
+
+        # Whether rule 9 holds back a record with stand-ins is left to the library's tests.
+        for offset, size, why in re.findall(r"^# Offset (\d+), size (\d+): (.*)", sheet, re.MULTILINE):
+            offset, size = int(offset), int(size)
+            if offset in rulings or offset not in firsts or why.startswith(("the record stops", "two repairs")):
+                self.assertNotIn(offset, accepted)
+            elif FT in export[offset : offset + size]:
+                self.assertIn(offset, accepted)
+
+    def test_the_largest_records(self):
+        longest = record([(b"505", b"0 \x1fa" + b"x" * size) for size in [9994] * 9 + [9857]])
+        most = record([(b"001", b"67026020"), (b"100", b"1 \x1faM.")] * 2498 + [(b"245", b"10\x1faOde")])
+        tied = most.replace(raw("20^1"), raw("201^"))
+        loaded = accept((longest + most).replace(FT, b"\r\n") + tied)
+        self.assertEqual((loaded.code, verdicts(loaded)), (1, ["accepted", "accepted", "quarantined"]))
+        self.assertTrue((loaded.records, loaded.quarantine) == (longest + most, tied))
 
 
 if __name__ == "__main__":

@@ -160,6 +160,16 @@ class RulingsTest(unittest.TestCase):
             self.assertEqual((run.returncode, made), (2, {}))
 
 
+def recoded_to_latin_1(rng, count):
+    """Returns an export of such records, and what it should give."""
+    export, wanted = bytearray(), bytearray()
+    for _ in range(count):
+        fields = random_fields(rng)
+        export += record(fields).decode().encode("latin-1", "replace")
+        wanted += record([(tag, text.decode().encode("latin-1", "replace")) for tag, text in fields])
+    return export, wanted
+
+
 def heavily_damaged(rng):
     fields = random_fields(rng)
     order = rng.choice([None, rng.sample(range(len(fields)), len(fields))])
@@ -221,12 +231,7 @@ class RoundTripTest(unittest.TestCase):
         self.assertEqual(ruled[5:12] + ruled[17:24], original[5:12] + original[17:24])
 
     def test_one_proposal_restores_each_record_that_was_recoded_to_latin_1(self):
-        rng = random.Random(7)
-        export, wanted = bytearray(), bytearray()
-        for _ in range(1000):
-            fields = random_fields(rng)
-            export += record(fields).decode().encode("latin-1", "replace")
-            wanted += record([(tag, text.decode().encode("latin-1", "replace")) for tag, text in fields])
+        export, wanted = recoded_to_latin_1(random.Random(7), 1000)
         lines = ruling_lines(review(export)[1])
         self.assertGreater(len(lines), 500)
         loaded = self.load_and_check(export, lines)
