@@ -225,6 +225,35 @@ export fn propose(original: [u8]) -> Proposals {
 // proposal, if the record was cut short, if a person has to decide a tie, or if the proposal would
 // move text across the line feeds, or the like, that stand for the terminators.
 export fn accept(finding: Finding) -> Ruled? {
+  claim terminates
+
+  // No sound or repaired record is replaced, and none that was cut short or tied is loaded.
+  claim if result is not none {
+    finding.verdict is :quarantined(reason) and reason is not :padding | :cut_short | :ambiguous
+  }
+
+  // It's just what a reviewer would get by choosing the first proposal.
+  claim if result is some(ruled) {
+    propose(finding.original).list.first() is some(first)
+      and ruled.repair.record == first.record
+      and apply_ruling(finding.original, first.ruling) returns _
+      and ruled == apply_ruling(finding.original, first.ruling)
+  }
+
+  // Though nobody looks at it, the record is sound, and it and the rest have all of the text.
+  claim if result is some(ruled) {
+    covered = finding.original.size - (ruled.rest?.original.size else 0)
+    0 <= covered <= finding.original.size
+      and rules.sound(ruled.repair.record)
+      and rules.keeps_text(finding.original[..covered], ruled.repair.record)
+      and ruled.keeps_rest(finding.original, covered)
+  }
+
+  // A character that stands for every field terminator is never text, and no text crosses one.
+  claim if result is some(ruled) and rules.has_one_stand_in_each(finding.original) {
+    rules.keeps_text_between_stand_ins(finding.original, ruled.repair.record)
+  }
+
   :quarantined(reason) = finding.verdict else return none
   if reason is :padding | :cut_short | :ambiguous { return none }
 

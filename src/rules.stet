@@ -137,6 +137,22 @@ pub spec fn is_cut_at_stand_ins(original: [u8], record: [u8]) -> Bool {
     )
 }
 
+// The original's directory is closed by such a character, and the record's fields hold none. Each
+// has just the text that lies between one of those and the next.
+pub spec fn keeps_text_between_stand_ins(original: [u8], record: [u8]) -> Bool {
+  end = number(record, 12, 5) - 1
+  if not 0 <= end < min(original.size, record.size) { return false }
+  fields = record[end..record.size - 1]
+  can_stand_in(original[end])
+    and not fields.has(original[end])
+    and text_and_field_terminators(fields)
+      .is_prefix_of(text_and_field_terminators(replacing(original[end..], original[end])))
+}
+
+pub spec fn text_and_field_terminators(bytes: [u8]) -> [u8] {
+  bytes.filter(byte => is_text(byte) or byte == 0x1e)
+}
+
 // The bytes that MARC allows in a field: all but the control characters, apart from the subfield
 // delimiter and the escape.
 pub spec fn is_text(byte: u8) -> Bool { byte >= 0x1f or byte == 0x1b }

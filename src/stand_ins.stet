@@ -123,6 +123,8 @@ pub fn keeps_cuts(stretch: [u8], record: [u8]) -> Bool {
 // Says whether each of the record's fields has just the text between two of the stretch's
 // stand-ins, and holds none. Unlike a repair, a ruling may drop other control characters.
 pub fn keeps_text_in_place(stretch: [u8], record: [u8]) -> Bool {
+  claim result == rules.keeps_text_between_stand_ins(stretch, record)
+
   end = (marc.base_address(record) else return false) - 1
   stand_in = stretch.get(end) else return false
   fields = record.slice(end, record.size - 1) else return false
@@ -132,5 +134,7 @@ pub fn keeps_text_in_place(stretch: [u8], record: [u8]) -> Bool {
 }
 
 fn text_and_cuts(bytes: [u8]) -> List<u8> {
+  claim result == rules.text_and_field_terminators(bytes)
+
   bytes.filter(byte => marc.is_text(byte) or byte == field_terminator)
 }
