@@ -47,6 +47,26 @@ Remove the `#` from each ruling that you choose, and load the export again with 
 
 A ruled record takes its place among the others, and its ledger line says `reviewed`. Bytes past those that it covers stay in quarantine. A ruling may overrule a repair, but not a sound record. If one is refused, or no finding begins at its offset, the loader names its line on standard error, carries on without it, and exits with 1. A malformed line, or two rulings for one offset, exits with 2 before any file is made.
 
+## Accept first proposals in bulk
+
+    out/loader --accept out/lines.mrc out/accepted.mrc out/unaccepted.bin
+
+That loads each quarantined stretch by the proposal that the sheet lists first:
+
+    0	59	accepted	record_length=0 base_address=0 field_lengths=0 field_positions=0 terminators=1
+
+**Nobody looks at these records, and `--accept` can load two records that ran together as one.** It can also put text under the wrong tag. Try `--review` on an export first, and keep the export and the ledger.
+
+Bytes past those that the proposal covers stay in quarantine. So does a stretch, with its usual ledger line, if:
+
+- it has no proposal
+- its reason is that the record stops before its declared end
+- two repairs fit it equally well, or its lengths fit two ends, since a person has to decide that
+- it has a line feed, or the like, for each field terminator, and the proposal would move text across one or keep one in a field
+- a ruling line has its offset, even one that's refused
+
+A sheet of rulings may follow the other files, and the exit codes mean the same. `--accept` comes first, and can't be used with `--review`.
+
 ## Call it
 
 [hosts/c/loader.c](hosts/c/loader.c) is a whole caller to start from, and out/salvager.h describes each type.
@@ -56,9 +76,9 @@ A ruled record takes its place among the others, and its ledger line says `revie
 3. After each push, call `salvager_Salvager_next` until it gives none. Free each finding with `salvager_drop_Finding`.
 4. At the end, call `salvager_Salvager_finish`, take the remaining findings, and call `salvager_drop_Salvager`.
 
-A review needs only a finding's original, at any later time. `salvager_propose` returns its proposals, each a ruling and its record. `salvager_apply_ruling` returns a ruling's record, its changes and any bytes left over, or else a refusal from [src/rulings.stet](src/rulings.stet). `salvager_text_runs` and `salvager_visible` help to show a stretch.
+A review needs only a finding's original, at any later time. `salvager_propose` returns its proposals, each a ruling and its record. `salvager_apply_ruling` returns a ruling's record, its changes and any bytes left over, or else a refusal from [src/rulings.stet](src/rulings.stet). `salvager_text_runs` and `salvager_visible` help to show a stretch. `salvager_accept` takes a whole finding, and returns what `--accept` would load for it, if anything.
 
-Findings trail the pushes by up to `salvager_lookahead` bytes (226 KiB), so a small export gives none until it's finished. Memory doesn't grow with the export: the loader needs about 3 MB for one of 100 MB. It reads sound records at about 300 MB/s, and damaged ones at 10 to 30 MB/s. A record that was made to be slow can take a few seconds, and its proposals as long again.
+Findings trail the pushes by up to `salvager_lookahead` bytes (226 KiB), so a small export gives none until it's finished. Memory doesn't grow with the export: the loader needs about 3 MB for one of 100 MB. It reads sound records at about 300 MB/s, and damaged ones at 10 to 30 MB/s. A record that was made to be slow can take a few seconds, and its proposals as long again. Accepting them weighs it once more.
 
 ## How it decides
 
@@ -76,10 +96,11 @@ Others have a line feed, or some other control character, in place of every fiel
 - One field of the wrong size is repaired as a hand edit. Text that was lost inside a field looks the same, and so can two records whose last fields were joined.
 - Two entries that both say they're first may tie. The record is then quarantined, though its lengths might show a person the order.
 - A proposal is offered despite the doubts that stopped its repair, so read its fields first. A mistaken ruling can't lose text, but it can put text under the wrong tag.
+- `--accept` overrules most of those doubts. If a record has a line feed too many or too few for its terminators, it can leave some in a field. One that has lost its record terminator can count as such, if junk follows it or its last field is empty.
 
 ## What's proved
 
-For any export of up to 64 PiB. The claims are on `push`, `next`, `apply_ruling` and `propose` in [salvager.stet](salvager.stet), and "sound" and "text" are defined in [src/rules.stet](src/rules.stet).
+For any export of up to 64 PiB. The claims are on `push`, `next`, `apply_ruling`, `propose` and `accept` in [salvager.stet](salvager.stet), and "sound" and "text" are defined in [src/rules.stet](src/rules.stet).
 
 - Each byte that's pushed comes back in exactly one finding, in order and with its true offset. After `finish`, none is held back.
 - Each finding depends only on the export's bytes from there on, so the sizes of the pushes make no difference.
@@ -93,7 +114,9 @@ For any export of up to 64 PiB. The claims are on `push`, `next`, `apply_ruling`
 - A ruling that's accepted gives a sound record, with the leader's codes, the tags, and all the covered text, once and in order. Each entry has just its range's bytes, less terminators, and the fields are stored in the order of their starts. The bytes past those covered come back unchanged, and are called padding exactly when they are.
 - A ruling is refused for a sound record exactly when one begins in the stretch. It's never refused for its ranges, or for leaving out text, unless that's so. The refusals for the directory and for length, and so that a good ruling is accepted at all, are only tested.
 - Every proposal's ruling is accepted, and gives just the record that comes with it. No two have the same record. That's because each is tried before it's offered. Which rulings are proposed is only tested.
-- The library never panics, and each call of `next`, `apply_ruling` or `propose` ends. That doesn't cover running out of memory, how long a call takes, or the C loader's own code.
+- A record that's accepted in bulk is just the first proposal's, with its ruling's changes and leftover bytes, so it's sound and loses no text. No finding is accepted that's sound or repaired, or whose reason is padding, being cut short or a tie. That the others are accepted, and that ties with another reason are found, is only tested.
+- If such a record had one line feed, or the like, for its directory and each field, none is left in a field, and no text crosses one. That's because it's checked on every call. It's proved for a record with a true base address, no other control character before its fields, and no terminator but the one after its last field.
+- The library never panics, and each call of `next`, `apply_ruling`, `propose` or `accept` ends. That doesn't cover running out of memory, how long a call takes, or the C loader's own code.
 
 ## What's checked or tested
 
@@ -107,4 +130,5 @@ For any export of up to 64 PiB. The claims are on `push`, `next`, `apply_ruling`
 - Records that are cut anywhere in their text are quarantined, in bytes or characters and with either ending. So are joined records in five scripts. [NOTES.md](NOTES.md) has the coincidences that still let such a record through.
 - 20,000 drawn rulings get the record or the refusal that a plain model gives. The ties that are proposed, and whether there are more, are compared with trying every reading, on records of up to twelve fields.
 - Of 1,000 generated records that were recoded to Latin-1, each that's quarantined has one proposal, which restores it. On 3,000 with heavy damage, every ruling on the sheet is loaded, and so are spoiled copies. A separate parser checks their records.
+- `--accept` restores all of those 1,000. On 3,000 with heavy damage, it gives what choosing the first proposals of the accepted stretches would, and changes no sound, repaired or reviewed record.
 - The sheet, the reading of rulings, the reasons other than padding, the summary of changes, the largest records and the C callers are tested.
