@@ -100,23 +100,39 @@ Others have a line feed, or some other control character, in place of every fiel
 
 ## What's proved
 
-For any export of up to 64 PiB. The claims are on `push`, `next`, `apply_ruling`, `propose` and `accept` in [salvager.stet](salvager.stet), and "sound" and "text" are defined in [src/rules.stet](src/rules.stet).
+These hold for any export of up to 64 PiB. They're about the library, and the C loader is only tested. "Text" is every byte but the control characters, apart from the escape and the subfield delimiter. The claims are in [salvager.stet](salvager.stet), and their terms are defined in [src/rules.stet](src/rules.stet).
+
+Keeping a record's text isn't the same as reading it rightly. Apart from sound records and the two exact restorations below, it's not proved that a record is whole, that it isn't parts of two, or that its text is under the right tags. [REVIEWS.md](REVIEWS.md) has cases that go wrong.
+
+Findings:
 
 - Each byte that's pushed comes back in exactly one finding, in order and with its true offset. After `finish`, none is held back.
-- Each finding depends only on the export's bytes from there on, so the sizes of the pushes make no difference.
+- The sizes of the pushes make no difference to the findings.
 - A stretch is called sound exactly when it begins with a sound record, and then it's that record, byte for byte. No repaired or quarantined stretch swallows the start of a sound record.
-- A repaired record is sound. It keeps the leader's codes, the tags, and all the text of its stretch, in order. That the stretch is one whole record, and not part of one or parts of two, is only tested.
-- A record that would be sound, but for its record terminator standing in for its last field terminator, is restored exactly. That's for one whose numbers count bytes, whose codes and tags aren't spoiled, in which no sound record begins, and after which the next terminator, if any, is a field terminator some way on, as the next record's is.
-- So is a record that would be sound, but for one control character that stands for all its field terminators and is nowhere else in it. That's any control character but the escape, the subfield delimiter and the record terminator. For both kinds, finding where the record begins after other damage is only tested.
-- Any other repair is made only if it's strictly cheaper than every other series of the proposed cuts, in every proposed order of the fields. So a tie among those is never repaired. Which cuts and orders are proposed, what each costs, and how a shared terminator or line feeds for terminators are allowed for in weighing them, is only tested.
-- In such a repair, each tag gets just the bytes that the winning cuts give it, tabs and other control characters included, less stray terminators. Between fields, only terminators are dropped, and one control character where a field terminator is missing. That the winner is the record's true reading is only tested.
 - A quarantined stretch is called padding exactly when it holds nothing but NULs, tabs, line feeds, carriage returns, 0x1A, blanks and terminators.
-- A ruling that's accepted gives a sound record, with the leader's codes, the tags, and all the covered text, once and in order. Each entry has just its range's bytes, less terminators, and the fields are stored in the order of their starts. The bytes past those covered come back unchanged, and are called padding exactly when they are.
-- A ruling is refused for a sound record exactly when one begins in the stretch. It's never refused for its ranges, or for leaving out text, unless that's so. The refusals for the directory and for length, and so that a good ruling is accepted at all, are only tested.
-- Every proposal's ruling is accepted, and gives just the record that comes with it. No two have the same record. That's because each is tried before it's offered. Which rulings are proposed is only tested.
-- A record that's accepted in bulk is just the first proposal's, with its ruling's changes and leftover bytes, so it's sound and loses no text. No finding is accepted that's sound or repaired, or whose reason is padding, being cut short or a tie. That the others are accepted, and that ties with another reason are found, is only tested.
-- If such a record had one line feed, or the like, for its directory and each field, none is left in a field, and no text crosses one. That's because it's checked on every call. It's proved for a record with a true base address, no other control character before its fields, and no terminator but the one after its last field.
-- The library never panics, and each call of `next`, `apply_ruling`, `propose` or `accept` ends. That doesn't cover running out of memory, how long a call takes, or the C loader's own code.
+- The library never panics, and each call of `next`, `apply_ruling`, `propose` or `accept` ends. That doesn't cover running out of memory, or how long a call takes.
+
+Repairs:
+
+- A repaired record is sound. It keeps the leader's codes, the tags, and all the text of its stretch, in order.
+- Two kinds of record are restored exactly, if their numbers count bytes and they have no other damage. Finding where one begins after other damage is only tested.
+  - Its record terminator stands in for its last field terminator. It has to have the usual codes and tags, and no sound record may begin inside it. The next terminator after it, if any, has to be a field terminator that doesn't follow at once, as in a next record.
+  - One control character, which it has nowhere else, stands for all its field terminators. That can be any but the escape, the subfield delimiter and the record terminator.
+- Any other repair fits strictly better than every other reading that was considered, so a tie among those is never repaired. Which readings are considered, and how well each fits, is only tested.
+- In such a repair, each tag gets just the bytes that the winning reading gives it, control characters included, less stray terminators. Between fields, only terminators are dropped, and one control character where a field terminator is missing.
+
+Reviews:
+
+- A ruling that isn't refused gives a sound record, with the leader's codes, the tags, and all the covered text, once and in order. Each entry has just its range's bytes, less terminators, and the fields are stored in the order of their starts. The bytes past those covered come back unchanged, and are called padding exactly when they are.
+- A ruling is always refused if a sound record begins in its stretch. A refusal for that, for a misplaced range or for text that's left out is always true. The other refusals are only tested, so it's not proved that every good ruling goes through.
+- No proposal's ruling is refused, and each gives just the record that's shown with it. No two have the same record. That's because each is tried before it's offered. Which rulings are proposed is only tested.
+
+Accepting in bulk:
+
+- An accepted record is just the first proposal's, so it's sound, and it and the leftover bytes have all the stretch's text. That a stretch is accepted when it should be is only tested.
+- No sound or repaired finding is accepted, and no padding.
+- A record that was cut short, or a tie, isn't to be accepted. That's only proved where the finding gives it as the reason. Finding the other ties is only tested, and **a record that was cut short can get another reason, and be accepted**.
+- If a record has one line feed, or the like, for each field terminator, none is left in a field and no text crosses one. That's checked on every call. The check is proved to cover a record that has a true base address, no other control character before its fields, and just one terminator: the record terminator, right after its last line feed. **With a carriage return before each line feed, the line feeds can be left in the fields.**
 
 ## What's checked or tested
 
