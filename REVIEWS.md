@@ -50,3 +50,38 @@ Without it:
 - Text that's lost inside one field is taken for an edit. H and `^67026020^1 $aMelville, Herman.^10$aMoats.^]` is repaired.
 - With no positions, fields of one length trade tags. `00108nam a2200061 a 4500001000900000100001500000245001500000^67026020^10$aMoby Dick.^1 $aPoe, E. A.^]` gets its title as its 100.
 - A record that's quoted without terminators, in a damaged record's note, is loaded as a record of its own. The exit is 1, for the piece before it.
+
+## 2027-01-07, of c56876a
+
+This looks where the review above didn't, and uses its notation. The code is the same, so its bugs are still there. B is the sound record that it gives for H.
+
+### What I tried
+I ran the released library through the C loader, with and without `--accept`, on about a million records that were made from known answers. They had lost, added or swapped fields and entries, blocks that were lost, zeroed or repeated, spoiled leaders, and seven older character sets, such as KOI8-R and Shift JIS. I also tried rules 8 and 9 with twelve kinds of junk after the record, records near 99,999 bytes, odd and stale sheets, and loading the quarantine again. A C caller of my own used four threads, pushes from one byte to the whole export, and extreme rulings, also under the address sanitizer.
+
+Nothing crashed or was slow, and the pushes made no difference. Rules 8 and 9 held for every whole record. In the older character sets, every record with just one kind of damage to its terminators was restored. I didn't try a tie among too many repairs to compare.
+
+### Bugs, worst first
+None of these needs `--accept`.
+
+**5. Fields outside ASCII are put under each other's tags, though each has just the other's length.** In `00118nam a2200061 a 4500001000900000100002400009245002300033^67026020^10$aThéâtre complet.^1 $aMérimée, Prosper.^]`, the lengths are true and the title is stored before the author, but the positions were added up in the directory's order. It should get the right tags, or be quarantined, as NOTES.md says of a record where "an entry has another field's length". It's `repaired` with the title as its 100 and the author as its 245, and the exit is 0. Without the accents, it's quarantined.
+
+Unlike bug 4, it isn't rare. Of 20,000 records with two neighboring fields of different lengths swapped like that, 716 in French were wrongly repaired, 1,698 in Russian, 2,379 in Japanese, and none in English.
+
+**6. A repair can take the end of one record's text for the next one's leader. It erases that text, and can mark the record as deleted.** The input is H and `^67026020^1 $aMelville, Herman.^10$aThe red`, followed by B without its first six bytes, as when a lost block ends there. `The red` should stay in quarantine, since a repair leaves catalog text alone, and the second record shouldn't get a status that it never had.
+
+The quarantined stretch stops at `10$aT`, and so does its proposal. The second record is `repaired` with the leader `00108dam a2200061 a 4500`, where the `d` of `red` is MARC's status for a deleted record. `he re` is in neither output file, and the ledger only says `record_length=1`. The exit is 1, but the sheet doesn't show the second record. It needs the loss to end in a leader's first seven bytes. Of 20,000 such losses, 14,988 were repaired with some of the record before, and 2,412 of those got a wrong status or type.
+
+**7. A record that counts characters, and was cut short and then closed, can be repaired as whole.** `00107nam a2200061 a 4500001000900000100001800009245001800027^67026020^1 $aТолстой, Лев.^10$aАнна Ка]` has lost `ренина^`. Its 100 shows that the lengths count characters, and no terminator closes its 245. It should be quarantined, as it is without the `]`. README.md says that records that are cut anywhere in their text are, and this isn't among NOTES.md's coincidences. It's `repaired` with the title `Анна Ка`, and the exit is 0. Of 20,000 such records in Russian and Japanese, cut at any byte of their fields, 140 were repaired, some in the middle of a character.
+
+**8. One lost terminator can move text to other tags, in a record that counts characters.** `00185nam a2200097 a 4500001000900000003000400009008004100013245001300054260000900067852001100076^30922961^DLC^850101s1922    nyu           000 1 eng d^10$a1922$a漱石  $cの 歴史^  $a夏目$a夏目^]` only lacks the `^` after `漱石`. Every number is right, so it should get that back, or be quarantined. It's `repaired` with the 260's text on the end of its 245. The 852's text is cut in the middle of `目`, and shared between the 260 and the 852. The exit is 0. It's like bug 3, but the record's end is whole. It's rare: 8 of 20,000 in Russian and Japanese.
+
+Bug 1 has one more form, in plain ASCII. `--accept` loads H and `^67026020^1 $aMelville, Herman.^10$aMoby]` with that title, and exits with 0.
+
+### For the owner to decide
+README.md or NOTES.md allows each of these, but they could hurt a catalog. The exit is 0 unless it's given.
+
+- **Outside ASCII, two records that ran together can be repaired as one, though two fields contradict the directory.** `00125nam a2200061 a 4500001000900000100002800009245002600037^67026020^1 $aТолстой, Николай.^10$aРевизор.^]` joins Tolstoy's control number and surname to Gogol's forename and title. Of 20,000 joins that reached past the last fields, 286 in Russian were repaired, and 88 in English.
+- **Text that was overwritten by NULs, as by a bad sector, is called repaired.** H and `^@@@@@@@@@1 $aMelville, Herman.^10$aMoby Dick.^]` gets a 001 of eight NULs, and its ledger line only says that a terminator changed. That happened to 271 of 3,000 records with a zeroed run that took in a terminator. Should a run of NULs be taken for a spoiled terminator?
+- `--accept` loads a record that has lost its leader, if 24 other bytes stand there. B with NULs for its leader is loaded with NULs for its status and type. The sheet doesn't show a proposal's leader, so a reviewer wouldn't see that either.
+- A record with line feeds that also shares its last terminator is nearly always quarantined (1,909 of 2,000), and `--accept` leaves it. `00107nam a2200061 a 4500001000900000100002200009245001500031~67026020~1 $aMelville, Herman.~10$aMoby Dick.]` is called a tie, though it has one proposal and every length is right. The exit is 1.
+- A sheet that was saved with only carriage returns for its line breaks is read as one comment, with no warning. `--accept` then loads the first proposals in place of the reviewer's rulings.
