@@ -1,23 +1,9 @@
+import ./src/loading { loaded, salvage, verdicts }
 import ./src/rebuild { Changes }
 import ./src/samples {
   book, book_fields, moby, moby_head, raw, record_of, sharing_terminator, spliced, stored_in,
   swapped, whale, whale_mended,
 }
-
-// Pushes an export in pieces of the given size, as a loader would, and returns all the findings.
-fn salvage(bytes: [u8], piece_size: Int = 4096) -> List<Finding> {
-  var salvager = Salvager.new(), findings = List<Finding>()
-  for piece in bytes.chunks(piece_size) {
-    salvager.push(piece) catch _ { panic("the export isn't finished") }
-    while salvager.next() is some(finding) { findings.push(finding) }
-  }
-
-  salvager.finish()
-  while salvager.next() is some(finding) { findings.push(finding) }
-  findings
-}
-
-fn verdicts(bytes: [u8]) -> List<Verdict> { salvage(bytes).map(finding => finding.verdict) }
 
 test "an empty export has no findings" { expect salvage([]).is_empty() }
 
@@ -466,4 +452,20 @@ test "with a line feed too many, the first proposal is accepted though it keeps 
   damaged = "{moby_head}~67026020~1 $aMelville,~Herman~10$aMoby Dick.~]"
   expect accepted(closed_by(damaged), :terminator_or_text)
     == swapped(raw(moby), ", Herman.", ",\nHerman\n")
+}
+
+// Its lengths count characters, and its title should be "Анна Каренина".
+const tolstoy = "00107nam a2200061 a 4500001000900000100001800009245001800027"
+  + "^67026020^1 $aТолстой, Лев.^10$a"
+
+test "half a title isn't repaired as whole because a record terminator follows it" {
+  title = each("Анна Ка]", "Анна Ка]\r\n", "Анна Ка]TAPE 7", "Анна]")
+  damaged = spliced(raw(tolstoy + title), 0, 5, each("00107", "00106"))
+  expect verdicts(damaged) == [:quarantined(:cut_short)]
+  expect loaded(damaged).is_empty()
+}
+
+test "the whole title is still repaired" {
+  expect only_repair(spliced(raw(tolstoy + "Анна Каренина]"), 0, 5, "00106")).record
+    == record_of(["00167026020", "1001 $aТолстой, Лев.", "24510$aАнна Каренина"])
 }
