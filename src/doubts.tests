@@ -205,3 +205,20 @@ test "a later field that kept its size by chance doesn't speak against a convers
   expect repair(with_stale_directory(marc_8, converted, false)).1.record
     == record_of(converted.map(field => field[..]))
 }
+
+test "a record that counts characters is never repaired once it's cut and then closed" (seed: u8) {
+  set_time_limit(120s)
+  var rng = random.new(Int(seed))
+  alphabet = alphabets[1 + rng.below(alphabets.size - 1)]
+  fields = written_in(alphabet, [rng.below(12), 1 + rng.below(12)], edit rng)
+  order = if rng.below(2) == 0 { [0, 1, 2] } else { [0, 2, 1] }
+  written = stored_in(fields.map(field => field[..]), order, in_characters: true)
+  whole = if rng.below(3) == 0 { blanked(written, :lengths, [0, 1, 2]) } else { written }
+
+  // The first field has to be there, to show what the numbers count.
+  for record in [whole, sharing_terminator(written)] {
+    for size in whole.find_all_bytes(raw("^"))[1]..whole.size - 2 {
+      expect repair(record[..size] + raw("]")) fails Reason
+    }
+  }
+}
