@@ -50,6 +50,7 @@
 - Two neighboring fields that contradict the directory by different amounts are quarantined, unless a change of character set could explain both. It has to treat each character as it did in the record's first fields, as far as the directory still describes them.
 - A record that has lost both of its last terminators is repaired if its last field has the declared length. One that was cut short can have that by chance, if junk makes up the missing bytes or the length counts characters with no other field to show it. Any other that stops inside its text is quarantined.
 - A record that has lost its last two terminators is still quarantined if its last field is shorter than its length, stops in the middle of a UTF-8 character, or fits only in bytes where another field fits only in characters. So is one whose last field has no terminator before it, and a blank after it.
+- If the record terminator alone closes the last field, the record is quarantined as `cut_short` when that field has fewer whole characters than its entry says, and another field fits only in characters.
 - Line breaks and padding between records are quarantined with a reason of their own, so that a loader can ignore them. It only goes to a stretch of nothing but NULs, tabs, line feeds, carriage returns, 0x1A, blanks and terminators. After a quarantined record, padding is part of its stretch.
 - An export can have up to 64 PiB, since offsets stop at 2^56.
 - No finding covers more than 128 KiB. Longer damage comes back in pieces.

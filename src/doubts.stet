@@ -10,8 +10,9 @@ import ./rebuild { Field, Reading }
 import ./search { Candidate }
 import ./stand_ins
 
-// Returns why a person should look at the repair, if there's a reason.
-pub fn doubt(stretch: [u8], candidate: Candidate) -> Reason? {
+// Returns why a person should look at the repair, if there's a reason. With `is_shared`, the last
+// field's terminator was only added for the weighing.
+pub fn doubt(stretch: [u8], candidate: Candidate, is_shared: Bool) -> Reason? {
   proved require candidate.reads(stretch)
 
   fields = candidate.reading.fields
@@ -21,6 +22,11 @@ pub fn doubt(stretch: [u8], candidate: Candidate) -> Reason? {
     text: stretch[fields[i].start..fields[i].end],
     next_byte: stretch.get(fields[i].end),
   })
+
+  closing = cuts.terminators_around(stretch, candidate.reading.size)
+  ends_at_record_terminator =
+    is_shared or (closing.has(marc.record_terminator) and not closing.has(field_terminator))
+  if ends_at_record_terminator and lacks_characters(placed) { return :cut_short }
 
   if placed.any(is_unlike_tag) { return :unlike_tag }
   if doubt_about_end(placed, stretch[candidate.reading.size..]) is some(reason) { return reason }
@@ -49,6 +55,8 @@ fn Placed.fits(self, unit: Unit) -> Bool {
   length = unit.length_of(@text)
   if cuts.has_its_length(@entry, @text) { @entry.length == length } else { @entry.room == length }
 }
+
+fn Placed.fits_only_in_characters(self) -> Bool { @fits(:characters) and not @fits(:bytes) }
 
 // Says whether the positions leave the entry just the room that its length or its text needs.
 fn Placed.is_in_sequence(self) -> Bool {
@@ -87,7 +95,43 @@ fn doubt_about_end(placed: [Placed], rest: [u8]) -> Reason? {
 // field was ended by reading it so, though another shows that the directory counts characters.
 fn mixes_units(placed: [Placed]) -> Bool {
   placed.any(field => not field.is_closed() and field.fits(:bytes) and not field.fits(:characters))
-    and placed.any(field => field.fits(:characters) and not field.fits(:bytes))
+    and placed.any(field => field.fits_only_in_characters())
+}
+
+// Says whether the last field is too short in characters, though another shows that the directory
+// counts them. Part of a character doesn't count.
+fn lacks_characters(placed: [Placed]) -> Bool {
+  last = placed.last() else return false
+  entry = last.entry
+  goes_by_room = not cuts.has_its_length(entry, last.text) and cuts.has_its_room(entry, last.text)
+  characters = Unit.characters.length_of(last.text.trim_partial_char())
+  is_short =
+    (entry.length else 0) > characters or (goes_by_room and (entry.room else 0) > characters)
+  is_short and placed[..placed.size - 1].any(field => field.fits_only_in_characters())
+}
+
+// Where there's no best repair to doubt, says whether the terminators mark out such a last field,
+// which the record terminator alone closes.
+pub fn seems_cut_and_closed(stretch: [u8]) -> Bool {
+  (record, rest) = stretch.cut(marc.record_terminator)
+  if record.last() == field_terminator or (rest else return false).has(field_terminator) {
+    return false
+  }
+
+  layouts = directory.layouts(record)
+  entries = (layouts.min_by(layout => layout.misfit) else return false).entries
+
+  // Whatever closes the directory may stand for each field terminator.
+  body = record[marc.entry_at(entries.size)..]
+  terminator = body.first() else return false
+  texts = body[1..].split(terminator).list()
+  if texts.size != entries.size or body.last() == terminator { return false }
+  lacks_characters(List.filled_by(texts.size, i => Placed {
+    entry: entries[i],
+    position: none,
+    text: texts[i],
+    next_byte: none,
+  }))
 }
 
 // It takes a whole character before the partial one to show that the text is UTF-8.

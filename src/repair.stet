@@ -129,8 +129,12 @@ fn weigh(stretch: [u8]) -> (Reading, List<u8>) fails Reason {
   // A record whose last field shares the record terminator is weighed as if it had its own.
   rewritten = closing.with_both_terminators(stretch)
   clues: [u8] = if rewritten is some(bytes) { bytes } else { stretch }
-  winner = choose(stretch, clues)
-  if doubts.doubt(clues, winner) is some(reason) { fail reason }
+  winner = choose(stretch, clues) catch reason {
+    is_cut = reason is :no_fit | :ambiguous and doubts.seems_cut_and_closed(stretch)
+    fail if is_cut { Reason.cut_short } else { reason }
+  }
+
+  if doubts.doubt(clues, winner, is_shared: rewritten is not none) is some(reason) { fail reason }
 
   reading = if rewritten is none {
     winner.reading
