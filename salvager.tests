@@ -469,3 +469,22 @@ test "the whole title is still repaired" {
   expect only_repair(spliced(raw(tolstoy + "Анна Каренина]"), 0, 5, "00106")).record
     == record_of(["00167026020", "1001 $aТолстой, Лев.", "24510$aАнна Каренина"])
 }
+
+// The title is stored before the author, but the positions were added up in the directory's order.
+const merimee = "00118nam a2200061 a 4500001000900000100002400009245002300033"
+  + "^67026020^10$aThéâtre complet.^1 $aMérimée, Prosper.^]"
+
+test "a title and an author that have each other's lengths are left to a person" {
+  plain = "00114nam a2200061 a 4500001000900000100002200009245002100031"
+    + "^67026020^10$aTheatre complet.^1 $aMerimee, Prosper.^]"
+  damaged = raw(each(merimee, plain))
+  expect verdicts(damaged) == [:quarantined(:unsure_order)]
+  expect loaded(damaged).is_empty()
+  expect loaded(without_codes(damaged)).is_empty()
+}
+
+test "a ruling can give them their tags" {
+  fields: List<Str> = ["00167026020", "1001 $aMérimée, Prosper.", "24510$aThéâtre complet."]
+  expect apply_ruling(raw(merimee), rulings.ruling_of("118 61+8 93+23 70+22")).repair.record
+    == stored_in(fields, [0, 2, 1])
+}
