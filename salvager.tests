@@ -2,7 +2,7 @@ import ./src/loading { loaded, salvage, verdicts }
 import ./src/rebuild { Changes }
 import ./src/samples {
   book, book_fields, moby, moby_head, raw, record_of, sharing_terminator, spliced, stored_in,
-  swapped, whale, whale_mended,
+  swapped, whale, whale_mended, without_codes,
 }
 
 test "an empty export has no findings" { expect salvage([]).is_empty() }
@@ -398,8 +398,6 @@ fn accepted(stretch: [u8], reason: Reason) -> List<u8>? {
   if propose(stretch).list.is_empty() { panic("it should have a proposal") }
   (try accept(finding)).repair.record
 }
-
-fn without_codes(record: [u8]) -> List<u8> { spliced(spliced(record, 10, 2, "  "), 20, 2, "  ") }
 
 test "a quarantined record is accepted by its first proposal" {
   expect accepted(raw(whale + each("", "TAPE 7")), :different_text) == raw(whale_mended)

@@ -1,7 +1,8 @@
 import random
+import ./loading { loaded }
 import ./reason { Reason }
 import ./repair { repair }
-import ./samples { raw, record_of, sharing_terminator, spliced, stored_in, swapped }
+import ./samples { raw, record_of, sharing_terminator, spliced, stored_in, swapped, without_codes }
 
 // Returns the record with one column of its directory blanked in each of the entries.
 fn blanked(record: [u8], column: Column, entries: [Int]) -> List<u8> {
@@ -220,5 +221,44 @@ test "a record that counts characters is never repaired once it's cut and then c
     for size in whole.find_all_bytes(raw("^"))[1]..whole.size - 2 {
       expect repair(record[..size] + raw("]")) fails Reason
     }
+  }
+}
+
+// Returns up to six fields, of which no two have the same number of bytes.
+fn of_distinct_lengths(edit rng: random.Rng) -> List<Text> {
+  letters = (alphabets[rng.below(alphabets.size)] + "abc").char_list()
+  var fields = List<Text>()
+  for index in 0..2 + rng.below(5) {
+    var field = if rng.below(3) == 0 { "00{index}x" } else { "50{index}  $a" }
+    for _ in 0..rng.below(8) { field.push_char(letters[rng.below(letters.size)]) }
+    while fields.any(other => other.size == field.size) { field.add(".") }
+    fields.push(field)
+  }
+
+  fields
+}
+
+test "while every length is true in bytes, no text is loaded under another tag" (seed: u16) {
+  set_time_limit(120s)
+  var rng = random.new(Int(seed))
+  for _ in 0..10 {
+    fields = of_distinct_lengths(edit rng)
+    listed = List.filled_by(fields.size, index => index)
+    var order = copy listed
+    rng.shuffle(edit order)
+    whole = stored_in(fields.map(field => field[..]), order)
+
+    // The positions are added up in the directory's order, or lost, or true.
+    base = 25 + 12 * fields.size
+    added_up = record_of(fields.map(field => field[..]))[..base] + whole[base..]
+    record = [added_up, blanked(whole, :positions, listed), copy whole][rng.below(3)]
+    terminator = ["^", "^", "\n", "\n\r"][rng.below(4)]
+    var damaged = record.replace(raw("^"), raw(terminator))
+
+    // With no codes in its leader, only --accept can load it.
+    has_codes = rng.below(4) > 0
+    if not has_codes { damaged = without_codes(damaged) }
+    wanted = if has_codes { whole } else { without_codes(whole) }
+    expect loaded(damaged).all(found => found == wanted)
   }
 }

@@ -61,6 +61,11 @@ pub fn spliced(bytes: [u8], at: Int, count: Int, text: Str) -> List<u8> {
   concat([bytes[..at], raw(text), bytes[at + count..]])
 }
 
+// Returns the record with too few codes in its leader to be recognized.
+pub fn without_codes(record: [u8]) -> List<u8> {
+  spliced(spliced(record, 10, 2, "  "), 20, 2, "  ")
+}
+
 // A leader and a directory, without its terminator.
 pub const moby_head = "00108nam a2200061 a 4500001000900000100002200009245001500031"
 
