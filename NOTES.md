@@ -35,6 +35,7 @@
 - The directory's order stands in for lost positions. If a record was stored out of order and has lost both its positions and its lengths, fields of the same form can end up under each other's tags. So can two that have lost their positions, if each one's length fits the other, or no terminator parts them: the directory's order decides between fields of one length and form.
 - Two entries that both say they're first may tie, and then the record is quarantined.
 - A record is quarantined if the numbers that its best repair overrules point to another order of the fields, as when an entry has another field's length or position.
+- If the fields have just the entries' lengths in bytes, but only in another order than the best repair gives, the reason is `unsure_order`, whatever other doubts there are. Both the repair's fields and those that the terminators mark out count.
 - A printable byte in a terminator's place may be text, so it's never overwritten, and the record is quarantined. An export that has `^` for each terminator has to be translated before it's pushed.
 - A control character in a terminator's place, such as a line feed, is taken for a spoiled terminator and replaced. Elsewhere in a field it's kept. The escape and the subfield delimiter count as text.
 - If a record has no field terminator, and such a character closes its directory, that character is its stand-in. The record terminator is never one.
@@ -74,7 +75,8 @@
 
 ## Accepting in bulk
 - With `--accept`, the loader loads a quarantined stretch by its first proposal, as it would by a ruling. Its ledger line says `accepted`, and it needs no more review. The bytes that it leaves over are quarantined, and never accepted in their turn.
-- A stretch isn't accepted if its reason is `cut_short`, or if a ruling line has its offset, even one that's refused. One that isn't accepted keeps its ledger line, and no later proposal is tried.
+- A stretch isn't accepted if its reason is `cut_short` or `unsure_order`, or if a ruling line has its offset, even one that's refused. One that isn't accepted keeps its ledger line, and no later proposal is tried.
 - Nor is a tie accepted (rule 3), even if only one of its repairs is proposed, or if its reason is that no record begins there. A plain reading that differs from the best fit doesn't make a tie, and nor does having too many repairs to compare.
+- Nor is a proposal that only has the entries trade lengths, whatever the stretch's reason.
 - A record that has just one stand-in for its directory and each field is only accepted if each field has just the text between two of those, and holds none (rule 9). Other control characters may be dropped, such as the line feed after each carriage return.
 - `--accept` is only an option as the first argument. If `--accept` and `--review` are both given, in any places, the loader prints the usage and exits with 2 before it makes a file.

@@ -10,6 +10,7 @@
 must not panic
 
 import ./src/closing
+import ./src/doubts
 import ./src/framing
 import ./src/marc
 import ./src/proposals { Proposals }
@@ -222,14 +223,16 @@ export fn propose(original: [u8]) -> Proposals {
 }
 
 // Reads a quarantined finding by its first proposal, with no reviewer. It's none if there's no
-// proposal, if the record was cut short, if a person has to decide a tie, or if the proposal would
-// move text across the line feeds, or the like, that stand for the terminators.
+// proposal, if the record was cut short, if a person has to decide a tie or the fields' order, or
+// if the proposal would move text across the line feeds, or the like, that stand for the
+// terminators.
 export fn accept(finding: Finding) -> Ruled? {
   claim terminates
 
-  // No sound or repaired record is replaced, and none that was cut short or tied is loaded.
+  // No sound or repaired record is replaced, and none that's left to a person is loaded.
   claim if result is not none {
-    finding.verdict is :quarantined(reason) and reason is not :padding | :cut_short | :ambiguous
+    finding.verdict is :quarantined(reason)
+      and reason is not :padding | :cut_short | :ambiguous | :unsure_order
   }
 
   // It's just what a reviewer would get by choosing the first proposal.
@@ -255,7 +258,7 @@ export fn accept(finding: Finding) -> Ruled? {
   }
 
   :quarantined(reason) = finding.verdict else return none
-  if reason is :padding | :cut_short | :ambiguous { return none }
+  if reason is :padding | :cut_short | :ambiguous | :unsure_order { return none }
 
   original = finding.original
   first = try propose(original).list.first()
@@ -264,7 +267,8 @@ export fn accept(finding: Finding) -> Ruled? {
     return none
   }
 
-  // A spoiled leader or a shared terminator can give a tie another reason.
+  // Other damage can give a tie, or fields that are out of order, another reason.
+  if doubts.trades_lengths(original, first.record, first.ruling.ranges.size) { return none }
   if repair.is_tie(original) { return none }
   apply_ruling(original, first.ruling) catch _ { panic("a proposal's ruling is never refused") }
 }

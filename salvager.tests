@@ -481,6 +481,15 @@ test "a title and an author that have each other's lengths are left to a person"
   expect loaded(without_codes(damaged)).is_empty()
 }
 
+test "so they are if only the plain reading would put them under each other's tags" {
+  expect accepted(raw(merimee.replace("^", "\n\r")), :no_fit) is none
+}
+
+test "or if the best repair would move a terminator to make the lengths fit" {
+  head = record_of(["001a", "003bc", "005def"])[..61]
+  expect verdicts(head + raw("def^a^bc^]")) == [:quarantined(:unsure_order)]
+}
+
 test "a ruling can give them their tags" {
   fields: List<Str> = ["00167026020", "1001 $aMérimée, Prosper.", "24510$aThéâtre complet."]
   expect apply_ruling(raw(merimee), rulings.ruling_of("118 61+8 93+23 70+22")).repair.record

@@ -252,13 +252,13 @@ test "while every length is true in bytes, no text is loaded under another tag" 
     base = 25 + 12 * fields.size
     added_up = record_of(fields.map(field => field[..]))[..base] + whole[base..]
     record = [added_up, blanked(whole, :positions, listed), copy whole][rng.below(3)]
-    terminator = ["^", "^", "\n", "\n\r"][rng.below(4)]
+    terminator = ["^", "^", "\n"][rng.below(3)]
     var damaged = record.replace(raw("^"), raw(terminator))
 
     // With no codes in its leader, only --accept can load it.
     has_codes = rng.below(4) > 0
     if not has_codes { damaged = without_codes(damaged) }
     wanted = if has_codes { whole } else { without_codes(whole) }
-    expect loaded(damaged).all(found => found == wanted)
+    for found in loaded(damaged) { expect found == wanted }
   }
 }

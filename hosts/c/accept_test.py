@@ -9,6 +9,8 @@ from catalog import FT, RT, random_fields, record
 from review_test import HEAD, MENDED, MENDED_CHANGES, MOBY, WHALE, load, raw, review, ruling_lines, run_loader
 from review_test import heavily_damaged, mistaken, recoded_to_latin_1
 
+LEFT_TO_A_PERSON = "the record stops", "two repairs", "the fields seem"
+
 
 def accept(export, sheet=None):
     return load(export, sheet, ["--accept"])
@@ -97,6 +99,25 @@ def first_proposals(sheet):
     return {int(line.split()[0]): line for line in reversed(ruling_lines(sheet))}
 
 
+Field = collections.namedtuple("Field", "start end length text")
+
+
+def proposed_fields(original, line):
+    """Returns a ruling line's fields as they're stored, with the lengths that their entries declare."""
+    fields = []
+    for index, word in enumerate(line.split()[2:]):
+        start, size = map(int, word.split("+"))
+        digits = original[27 + 12 * index : 31 + 12 * index]
+        text = original[start : start + size].translate(None, FT + RT)
+        fields.append(Field(start, start + size, int(digits) if digits.isdigit() else -1, text))
+    return sorted(fields)
+
+
+def trades_lengths(fields):
+    declared, actual = [field.length for field in fields], [len(field.text) + 1 for field in fields]
+    return declared != actual and sorted(declared) == sorted(actual)
+
+
 def records_at(loaded):
     """Returns the ledger line and the record at each offset that has one."""
     lines = [line for line in loaded.ledger if "\tquarantined\t" not in line]
@@ -133,9 +154,12 @@ class BulkTest(unittest.TestCase):
         # Whether rule 9 holds back a record with stand-ins is left to the library's tests.
         for offset, size, why in re.findall(r"^# Offset (\d+), size (\d+): (.*)", sheet, re.MULTILINE):
             offset, size = int(offset), int(size)
-            if offset in rulings or offset not in firsts or why.startswith(("the record stops", "two repairs")):
+            original = export[offset : offset + size]
+            if offset in rulings or offset not in firsts or why.startswith(LEFT_TO_A_PERSON):
                 self.assertNotIn(offset, accepted)
-            elif FT in export[offset : offset + size]:
+            elif trades_lengths(proposed_fields(original, firsts[offset])):
+                self.assertNotIn(offset, accepted)
+            elif FT in original:
                 self.assertIn(offset, accepted)
 
     def test_the_largest_records(self):
