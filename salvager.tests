@@ -495,3 +495,44 @@ test "a ruling can give them their tags" {
   expect apply_ruling(raw(merimee), rulings.ruling_of("118 61+8 93+23 70+22")).repair.record
     == stored_in(fields, [0, 2, 1])
 }
+
+test "a record that was cut short in its last field isn't accepted, whatever its reason" {
+  start = "{moby_head}^67026020^1 $aMelville, Herman.^10$aMoby"
+  damaged = each(
+    start + "\u{0}".repeat(8),
+    start + "\u{0}".repeat(200),
+    start + " ".repeat(200),
+    start + "]",
+    start.replace("^", "\r\n") + "\r\n",
+    "{moby_head}\n67026020\n1 $aMelville, Herman.\n10\n",
+    "00106nam a2200061 a 4500001000900000100001800009245001700027"
+      + "^67026020^1 $aТолстой, Лев.^10$aВойна",
+  )
+
+  expect verdicts(raw(damaged)) is [:quarantined(_)]
+  expect loaded(raw(damaged)).is_empty()
+}
+
+test "a last field that was edited is accepted only if it's closed" {
+  start = whale[..whale.size - 2]
+  expect loaded(raw(start + "^")) == [raw(whale_mended)]
+  expect loaded(raw(start + "]")).is_empty()
+
+  // A line feed may be padding, unless the record terminator follows it.
+  expect loaded(raw(start.replace("^", "\n") + "\n]")) == [raw(whale_mended)]
+  expect loaded(raw(start.replace("^", "\n") + "\n")).is_empty()
+}
+
+test "one that isn't closed is accepted if it has just its length, padding aside" {
+  described: List<Str> = ["001a", "1001 $aЧехов", "24510$aЧайка", "260  $aМосква", "500  $aПьеса"]
+  stored: List<Str> = ["001a", "1001 $aЧехов", "24510$aДуэль.", "260  $aТула", "500  $aПьеса"]
+  whole = record_of(stored)
+  damaged =
+    stored_in(described, [0, 1, 2, 3, 4], each(false, true))[..85] + whole[85..whole.size - 2]
+  expect loaded(damaged + raw(each("", "]", "\r\n", "    "))) == [whole]
+}
+
+test "an empty last field needs a terminator of its own" {
+  expect loaded(raw("{moby_head}^67026020^^]")).is_empty()
+  expect loaded(raw("{moby_head}^67026020^^^]")) == [record_of(["00167026020", "100", "245"])]
+}
