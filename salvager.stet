@@ -252,6 +252,11 @@ export fn accept(finding: Finding) -> Ruled? {
       and ruled.keeps_rest(finding.original, covered)
   }
 
+  // Whatever its reason, no record is loaded whose last field is unclosed and too short.
+  claim if result is not none and propose(finding.original).list.first() is some(first) {
+    first.ruling.keeps_last_field(finding.original)
+  }
+
   // A character that stands for every field terminator is never text, and no text crosses one.
   claim if result is some(ruled) and rules.has_one_stand_in_each(finding.original) {
     rules.keeps_text_between_stand_ins(finding.original, ruled.repair.record)

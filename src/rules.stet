@@ -164,6 +164,17 @@ pub spec fn is_padding(bytes: [u8]) -> Bool {
   }
 }
 
+// The bytes that follow a field close it: they have a field terminator, or they end with the record
+// terminator and have a line feed, or the like, before it.
+pub spec fn closes_a_field(bytes: [u8]) -> Bool {
+  bytes.has(0x1e) or (bytes.last() == 0x1d and any byte in bytes { can_stand_in(byte) })
+}
+
+// The field has enough bytes for that length, which counts a terminator, before any padding.
+pub spec fn reaches_length(field: [u8], length: Int) -> Bool {
+  length <= 1 or any at in max(length - 2, 0)..field.size { not is_padding(field[at..at + 1]) }
+}
+
 pub spec fn text_of(bytes: [u8]) -> [u8] { bytes.filter(byte => is_text(byte)) }
 
 // That byte of a leader or a directory is a digit of a length or a position.

@@ -82,6 +82,16 @@ pub spec fn Ruling.is_followed(self, stretch: [u8], record: [u8]) -> Bool {
     }
 }
 
+// Unless it's empty, the field that's stored last is closed, or is no shorter than its entry says.
+pub spec fn Ruling.keeps_last_field(self, stretch: [u8]) -> Bool {
+  @is_in_place(stretch) and every entry, range in @ranges {
+    if range.size > 0 and every other in @ranges { other.start <= range.start } {
+      rules.closes_a_field(stretch[range.end()..@covered])
+        or rules.reaches_length(stretch[range.start..range.end()], rules.length_of(stretch, entry))
+    }
+  }
+}
+
 // The rest is all that lies past the covered bytes, and is called padding just when it is.
 pub spec fn Ruled.keeps_rest(self, stretch: [u8], covered: Int) -> Bool {
   rest = @rest else return covered == stretch.size
