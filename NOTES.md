@@ -23,6 +23,7 @@
 12. Every proposal's ruling is accepted, and gives just the record that was shown.
 13. An accepted record is just the one that the sheet shows first for its stretch.
 14. Sound, repaired and reviewed records come out the same with `--accept` as without it.
+15. `--accept` never loads a record whose last field is unclosed and shorter than its entry says.
 
 ## Other rules
 - Records have the layout that MARC 21 and UNIMARC share: a 24-byte leader, and directory entries with a 3-byte tag, a 4-digit length and a 5-digit position.
@@ -77,6 +78,9 @@
 - With `--accept`, the loader loads a quarantined stretch by its first proposal, as it would by a ruling. Its ledger line says `accepted`, and it needs no more review. The bytes that it leaves over are quarantined, and never accepted in their turn.
 - A stretch isn't accepted if its reason is `cut_short` or `unsure_order`, or if a ruling line has its offset, even one that's refused. One that isn't accepted keeps its ledger line, and no later proposal is tried.
 - Nor is a tie accepted (rule 3), even if only one of its repairs is proposed, or if its reason is that no record begins there. A plain reading that differs from the best fit doesn't make a tie, and nor does having too many repairs to compare.
-- Nor is a proposal that only has the entries trade lengths, whatever the stretch's reason.
+- Whatever its reason, a stretch is only accepted if the field that its first proposal stores last is closed by a field terminator, or by a line feed or the like and then the record terminator, or has just its declared length. An empty field needs a terminator of its own.
+- That length is counted in whole characters if another field has its entry's length only in characters. Padding at the field's end doesn't count toward it, even blanks that may be text.
+- Wherever the proposal puts the last field, a stretch isn't accepted if its terminators mark out fields of the declared lengths until the text stops, and the directory lists more.
+- A proposal that only has the entries trade lengths isn't accepted, whatever the stretch's reason.
 - A record that has just one stand-in for its directory and each field is only accepted if each field has just the text between two of those, and holds none (rule 9). Other control characters may be dropped, such as the line feed after each carriage return.
 - `--accept` is only an option as the first argument. If `--accept` and `--review` are both given, in any places, the loader prints the usage and exits with 2 before it makes a file.

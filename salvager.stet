@@ -12,6 +12,7 @@ must not panic
 import ./src/closing
 import ./src/doubts
 import ./src/framing
+import ./src/last_field
 import ./src/marc
 import ./src/proposals { Proposals }
 import ./src/reason { Reason }
@@ -223,8 +224,8 @@ export fn propose(original: [u8]) -> Proposals {
 }
 
 // Reads a quarantined finding by its first proposal, with no reviewer. It's none if there's no
-// proposal, if the record was cut short, if a person has to decide a tie or the fields' order, or
-// if the proposal would move text across the line feeds, or the like, that stand for the
+// proposal, if the record may be cut short, if a person has to decide a tie or the fields' order,
+// or if the proposal would move text across the line feeds, or the like, that stand for the
 // terminators.
 export fn accept(finding: Finding) -> Ruled? {
   claim terminates
@@ -267,6 +268,7 @@ export fn accept(finding: Finding) -> Ruled? {
 
   original = finding.original
   first = try propose(original).list.first()
+  if not last_field.is_whole(original, first.ruling) { return none }
   if stand_ins.with_terminators(original) is not none
       and not stand_ins.keeps_text_in_place(original, first.record) {
     return none

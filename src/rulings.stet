@@ -141,7 +141,7 @@ pub fn entry_counts(stretch: [u8]) -> List<Size> {
 }
 
 // Puts the ranges in the order of their starts. It's none if they're out of place.
-fn reading_of(ruling: Ruling, stretch: [u8]) -> Reading? {
+pub fn reading_of(ruling: Ruling, stretch: [u8]) -> Reading? {
   claim (result is not none) == ruling.is_in_place(stretch)
   claim if result is some(reading) {
     reading.size == ruling.covered

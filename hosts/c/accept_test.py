@@ -118,6 +118,25 @@ def trades_lengths(fields):
     return declared != actual and sorted(declared) == sorted(actual)
 
 
+def has_whole_last_field(covered, fields):
+    *others, last = fields
+    if re.fullmatch(rb"(?s).*\x1e.*|.*[^\x1d].*\x1d", covered[last.end :]):
+        return True
+    text = last.text.rstrip(b"\0\t\n\r\x1a ")
+    if any(characters_in(field.text) + 1 == field.length != len(field.text) + 1 for field in others):
+        return characters_in(text) + 1 == last.length
+    return len(text) + 1 == last.length
+
+
+def characters_in(text):
+    return sum(byte & 0xC0 != 0x80 for byte in text)
+
+
+def is_held_back(original, line):
+    fields = proposed_fields(original, line)
+    return trades_lengths(fields) or not has_whole_last_field(original[: int(line.split()[1])], fields)
+
+
 def records_at(loaded):
     """Returns the ledger line and the record at each offset that has one."""
     lines = [line for line in loaded.ledger if "\tquarantined\t" not in line]
@@ -157,7 +176,7 @@ class BulkTest(unittest.TestCase):
             original = export[offset : offset + size]
             if offset in rulings or offset not in firsts or why.startswith(LEFT_TO_A_PERSON):
                 self.assertNotIn(offset, accepted)
-            elif trades_lengths(proposed_fields(original, firsts[offset])):
+            elif is_held_back(original, firsts[offset]):
                 self.assertNotIn(offset, accepted)
             elif FT in original:
                 self.assertIn(offset, accepted)
