@@ -81,6 +81,6 @@
 - Whatever its reason, a stretch is only accepted if the field that its first proposal stores last is closed by a field terminator, or by a line feed or the like and then the record terminator, or has just its declared length. An empty field needs a terminator of its own.
 - That length is counted in whole characters if another field has its entry's length only in characters. Padding at the field's end doesn't count toward it, even blanks that may be text.
 - Wherever the proposal puts the last field, a stretch isn't accepted if its terminators mark out fields of the declared lengths until the text stops, and the directory lists more.
-- A proposal that only has the entries trade lengths isn't accepted, whatever the stretch's reason.
+- Whatever its reason, a stretch isn't accepted if the fields have just the entries' lengths in bytes, but only in another order than its first proposal gives.
 - A record that has just one stand-in for its directory and each field is only accepted if each field has just the text between two of those, and holds none (rule 9). Other control characters may be dropped, such as the line feed after each carriage return.
 - `--accept` is only an option as the first argument. If `--accept` and `--review` are both given, in any places, the loader prints the usage and exits with 2 before it makes a file.

@@ -275,7 +275,10 @@ export fn accept(finding: Finding) -> Ruled? {
   }
 
   // Other damage can give a tie, or fields that are out of order, another reason.
-  if doubts.trades_lengths(original, first.record, first.ruling.ranges.size) { return none }
+  if doubts.fits_in_another_order(original, try rulings.reading_of(first.ruling, original)) {
+    return none
+  }
+
   if repair.is_tie(original) { return none }
   apply_ruling(original, first.ruling) catch _ { panic("a proposal's ruling is never refused") }
 }

@@ -488,6 +488,7 @@ test "so they are if only the plain reading would put them under each other's ta
 test "or if the best repair would move a terminator to make the lengths fit" {
   head = record_of(["001a", "003bc", "005def"])[..61]
   expect verdicts(head + raw("def^a^bc^]")) == [:quarantined(:unsure_order)]
+  expect accepted(without_codes(head + raw("def^a^bc^]")), :no_leader) is none
 }
 
 test "a ruling can give them their tags" {

@@ -24,7 +24,7 @@ pub fn doubt(stretch: [u8], candidate: Candidate, is_shared: Bool) -> Reason? {
   })
 
   // This goes first, since fields in the wrong places raise other doubts that `accept` overrules.
-  if fits_in_another_order(stretch, placed) { return :unsure_order }
+  if fits_in_another_order(stretch, candidate.reading) { return :unsure_order }
 
   closing = cuts.terminators_around(stretch, candidate.reading.size)
   ends_at_record_terminator =
@@ -241,27 +241,21 @@ fn outside_ascii(text: [u8]) -> List<Char> {
 }
 
 // Says whether the fields have just the entries' lengths in bytes, but only in another order. The
-// repair may have moved terminators to hide that, so the fields that those mark out count too.
-fn fits_in_another_order(stretch: [u8], placed: [Placed]) -> Bool {
-  declared = placed.map(field => field.entry.length)
-  if is_shuffled(declared, placed.map(field => Unit.bytes.length_of(field.text))) { return true }
-  if not placed.any(field => field.text.has(field_terminator)) { return false }
+// reading may have moved terminators to hide that, so the fields that those mark out count too.
+pub fn fits_in_another_order(stretch: [u8], reading: Reading) -> Bool {
+  proved require reading.lies_in(stretch)
 
-  body = stretch.slice(marc.entry_at(placed.size) + 1, stretch.size) else return false
-  marked_out = body.split(field_terminator).map(text => Unit.bytes.length_of(text))
-  is_shuffled(declared, marked_out.first_items(placed.size))
+  declared = reading.fields.map(field => marc.field_length(stretch, field.entry))
+  texts = reading.fields.map(field => stretch[field.start..field.end])
+  if is_shuffled(declared, texts) { return true }
+  if not texts.any(text => text.has(field_terminator)) { return false }
+
+  body = stretch.slice(marc.entry_at(texts.size) + 1, stretch.size) else return false
+  is_shuffled(declared, body.split(field_terminator).list().first_items(texts.size))
 }
 
-// Says whether a record that's made from the stretch only has its entries trade lengths.
-pub fn trades_lengths(stretch: [u8], record: [u8], count: Size) -> Bool {
-  entries = List.filled_by(count, entry => entry)
-  is_shuffled(
-    entries.map(entry => marc.field_length(stretch, entry)),
-    entries.filter_map(entry => marc.field_length(record, entry).map(length => Int(length))),
-  )
-}
-
-fn is_shuffled(declared: [Number?], lengths: [Int]) -> Bool {
+fn is_shuffled(declared: [Number?], texts: [[u8]]) -> Bool {
+  lengths = texts.map(text => Unit.bytes.length_of(text))
   known = declared.filter_map(length => length.map(number => Int(number)))
   known.size == declared.size and known != lengths and known.sorted() == lengths.sorted()
 }
