@@ -537,3 +537,22 @@ test "an empty last field needs a terminator of its own" {
   expect loaded(raw("{moby_head}^67026020^^]")).is_empty()
   expect loaded(raw("{moby_head}^67026020^^^]")) == [record_of(["00167026020", "100", "245"])]
 }
+
+// Returns the bytes of a record in which `~` is CR LF, or a field terminator and a line feed.
+fn with_pairs(text: Str) -> List<u8> { raw(text.replace("~", each("\r\n", "^\n"))) }
+
+test "no part of a two-byte terminator is kept to make up for lost periods" {
+  expect loaded(with_pairs("{moby_head}~67026020~1 $aMelville, Herman~10$aMoby Dick~]"))
+    == [record_of(["00167026020", "1001 $aMelville, Herman", "24510$aMoby Dick"])]
+}
+
+test "nor is one kept for want of a record terminator" {
+  damaged = "{moby_head}~67026020~1 $aMelville, Herman.~10$aMoby Dick.~{each("", "]")}"
+  expect loaded(with_pairs(damaged)) == [raw(moby)]
+}
+
+test "fields that are stored out of order between two-byte terminators keep their tags" {
+  damaged = "00108nam a2200061 a 4500001000900000100002200024245001500009"
+    + "~67026020~10$aMoby Dick.~1 $aMelville, Herman.~]"
+  expect loaded(with_pairs(damaged)) == [raw(damaged.replace("~", "^"))]
+}
