@@ -5,10 +5,10 @@ import ./samples { raw, spliced, stored_in }
 // Those that MARC allows in a field are left out, and so are the terminators.
 const controls = List.filled_by(0x1d, byte => u8.wrap(byte)).filter(byte => byte != 0x1b)
 
-fn one_of<T: Copy>(choices: [T], edit rng: random.Rng) -> T { choices[rng.below(choices.size)] }
+pub fn one_of<T: Copy>(choices: [T], edit rng: random.Rng) -> T { choices[rng.below(choices.size)] }
 
 // Returns a record of up to five short fields in any order, counted in bytes or characters.
-fn drawn_record(edit rng: random.Rng) -> List<u8> {
+pub fn drawn_record(edit rng: random.Rng) -> List<u8> {
   var fields = List<Text>(), order = List<Int>()
   for index in 0..=rng.below(5) {
     var field: Text = one_of(["001", "005", "CAT", "24510$a", "650 0$a"], edit rng)
@@ -30,7 +30,7 @@ fn place_in_fields(record: [u8], edit rng: random.Rng) -> Int {
 }
 
 // Changes the size of some fields, and leaves the numbers and the terminators as they were.
-fn edited(record: [u8], edit rng: random.Rng) -> List<u8> {
+pub fn edited(record: [u8], edit rng: random.Rng) -> List<u8> {
   var bytes = copy record
   for _ in 0..rng.below(4) {
     at = place_in_fields(bytes, edit rng)
@@ -42,7 +42,7 @@ fn edited(record: [u8], edit rng: random.Rng) -> List<u8> {
 }
 
 // Spoils a number, or adds a stray record terminator.
-fn spoiled(record: [u8], edit rng: random.Rng) -> List<u8> {
+pub fn spoiled(record: [u8], edit rng: random.Rng) -> List<u8> {
   entry = 24 + 12 * rng.below(directory_end(record) / 12 - 2)
   if rng.below(6) == 0 {
     return spliced(record, place_in_fields(record, edit rng), 0, "]")
@@ -73,7 +73,7 @@ fn first_finding(bytes: [u8]) -> Finding {
 }
 
 // What may come between a record and the next one.
-const followers: List<Str> = [
+pub const followers: List<Str> = [
   "",
   "\n",
   "\r\n",
