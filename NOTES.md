@@ -24,6 +24,7 @@
 13. An accepted record is just the one that the sheet shows first for its stretch.
 14. Sound, repaired and reviewed records come out the same with `--accept` as without it.
 15. `--accept` never loads a record whose last field is unclosed and shorter than its entry says.
+16. A whole record with CR LF for its field terminators is never loaded with part of those line breaks in a field, or with text under another tag than a lone line feed would give.
 
 ## Other rules
 - Records have the layout that MARC 21 and UNIMARC share: a 24-byte leader, and directory entries with a 3-byte tag, a 4-digit length and a 5-digit position.
@@ -45,6 +46,8 @@
 - If a record has more stand-ins or fewer, it's repaired only if each field has its entry's length, in bytes or characters, and no field that lacks its closing character holds one.
 - A record that's quarantined under those rules alone has the reason `terminator_or_text`.
 - A record with stand-ins that would otherwise be repaired is quarantined as `cut_short` if no record terminator closes it, and the field that's stored last has fewer bytes than its entry says. A stray record terminator in its text doesn't close it.
+- A *pair* is CR LF, or a field terminator and a line feed. A record whose directory a pair closes gets the repair, the reason and the proposals that it would with a lone line feed for each, and is accepted if it then would be. But it's never repaired or accepted with a pair in a field.
+- That takes a pair for the directory and each field, or else that it has no other field terminator, or lone carriage return for one. It doesn't hold for a whole record whose fields only begin with line feeds, as when it shares its last terminator and its lengths count them.
 - The record terminator is taken to close the last field if a field terminator opens that field, and an entry has its length, counting that byte, and ends where the record's length does. The record is then judged as if it had both terminators, so a control character that the length counts as text is kept. The field's length is only read as characters if the record's length is true in characters.
 - A terminator is only supplied or removed where the directory confirms the size of the fields that it touches. Spare terminators beside a real one are always removed.
 - A field that doesn't have its tag's form (no subfields in 00X, and otherwise two indicators and a subfield) is repaired only if a terminator comes before it, and the directory has its exact size.
@@ -82,5 +85,5 @@
 - That length is counted in whole characters if another field has its entry's length only in characters. Padding at the field's end doesn't count toward it, even blanks that may be text.
 - Wherever the proposal puts the last field, a stretch isn't accepted if its terminators mark out fields of the declared lengths until the text stops, and the directory lists more.
 - Whatever its reason, a stretch isn't accepted if the fields have just the entries' lengths in bytes, but only in another order than its first proposal gives.
-- A record that has just one stand-in for its directory and each field is only accepted if each field has just the text between two of those, and holds none (rule 9). Other control characters may be dropped, such as the line feed after each carriage return.
+- A record that has just one stand-in for its directory and each field is only accepted if each field has just the text between two of those, and holds none (rule 9). Other control characters may be dropped.
 - `--accept` is only an option as the first argument. If `--accept` and `--review` are both given, in any places, the loader prints the usage and exits with 2 before it makes a file.

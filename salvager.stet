@@ -13,6 +13,7 @@ import ./src/closing
 import ./src/doubts
 import ./src/framing
 import ./src/last_field
+import ./src/line_breaks
 import ./src/marc
 import ./src/proposals { Proposals }
 import ./src/reason { Reason }
@@ -269,18 +270,29 @@ export fn accept(finding: Finding) -> Ruled? {
   original = finding.original
   first = try propose(original).list.first()
   if not last_field.is_whole(original, first.ruling) { return none }
-  if stand_ins.with_terminators(original) is not none
-      and not stand_ins.keeps_text_in_place(original, first.record) {
-    return none
+
+  // A record with a pair for each terminator is judged as it would be with lone line feeds.
+  is_doubted = if line_breaks.shortened(original) is some(lone) {
+    ruling = try lone.shorten(first.ruling)
+    not last_field.is_whole(lone.bytes, ruling)
+      or has_hidden_doubt(lone.bytes, ruling, first.record)
+  } else {
+    has_hidden_doubt(original, first.ruling, first.record)
   }
 
-  // Other damage can give a tie, or fields that are out of order, another reason.
-  if doubts.fits_in_another_order(original, try rulings.reading_of(first.ruling, original)) {
-    return none
-  }
-
-  if repair.is_tie(original) { return none }
+  if is_doubted { return none }
   apply_ruling(original, first.ruling) catch _ { panic("a proposal's ruling is never refused") }
+}
+
+// Says whether a person should look at a proposal, whatever its stretch's reason is. Other damage,
+// such as a spoiled leader, can hide a cut, a tie or fields that are out of order.
+fn has_hidden_doubt(stretch: [u8], ruling: Ruling, record: [u8]) -> Bool {
+  reading = rulings.reading_of(ruling, stretch) else return true
+  has_stand_ins = stand_ins.with_terminators(stretch) is not none
+  (has_stand_ins and not stand_ins.keeps_text_in_place(stretch, record))
+    or last_field.stops_early(stretch[..reading.size], reading.fields.size)
+    or doubts.fits_in_another_order(stretch, reading)
+    or repair.is_tie(stretch)
 }
 
 // Returns where each run of catalog text lies, for a reviewer who has no proposal to choose.

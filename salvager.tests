@@ -367,8 +367,8 @@ test "an escape or a subfield delimiter in each terminator's place may be text" 
   expect verdicts(closed_by(damaged, each(0x1b, 0x1f))) == [:quarantined(:terminator_or_text)]
 }
 
-test "a record with a two-byte line break for each terminator is left for a reviewer" {
-  damaged = raw(moby.replace("^", "\r\n"))
+test "a record with some other two bytes for each terminator is left for a reviewer" {
+  damaged = raw(moby.replace("^", "\n\r"))
   expect verdicts(damaged) == [:quarantined(:no_fit)]
   [proposal] = propose(damaged).list else panic("it should have one proposal")
   expect proposal.record == raw(moby)
@@ -402,7 +402,7 @@ fn accepted(stretch: [u8], reason: Reason) -> List<u8>? {
 test "a quarantined record is accepted by its first proposal" {
   expect accepted(raw(whale + each("", "TAPE 7")), :different_text) == raw(whale_mended)
   expect accepted(without_codes(raw(whale)), :no_leader) == without_codes(raw(whale_mended))
-  expect accepted(raw(moby.replace("^", "\r\n")), :no_fit) == raw(moby)
+  expect accepted(raw(moby.replace("^", "\n\r")), :no_fit) == raw(moby)
 }
 
 test "nothing is accepted for a sound or repaired record, or without a proposal" {
@@ -546,7 +546,26 @@ test "no part of a two-byte terminator is kept to make up for lost periods" {
     == [record_of(["00167026020", "1001 $aMelville, Herman", "24510$aMoby Dick"])]
 }
 
-test "nor is one kept for want of a record terminator" {
+test "a record with two-byte terminators gets the verdict that it would with line feeds" {
+  lone = each(moby, moby_cut_short, whale, merimee).replace("^", "~")
+  expect verdicts(with_pairs(lone)) == verdicts(closed_by(lone))
+}
+
+test "it isn't accepted where a line feed would be kept in a field" {
+  damaged = with_pairs("{moby_head}~67026020~1 $aMelville,\nHerman~10$aMoby Dick.~]")
+  expect accepted(damaged, :terminator_or_text) is none
+}
+
+test "a line feed that begins each field is text, if no pair closes the last" {
+  whole = record_of(["001\nid", "003\né"])
+  expect loaded(spliced(whole, 0, 5, "00000") + raw(each("", "x^\n"))) == [whole]
+
+  shared = stored_in(["001\nid", "003\né"], [0, 1], in_characters: true)
+  expect loaded(sharing_terminator(shared)) == [whole]
+  expect loaded(shared.replace(raw("^"), "\r") + raw("\r\n")) == [whole]
+}
+
+test "no part of one is kept for want of a record terminator" {
   damaged = "{moby_head}~67026020~1 $aMelville, Herman.~10$aMoby Dick.~{each("", "]")}"
   expect loaded(with_pairs(damaged)) == [raw(moby)]
 }

@@ -252,7 +252,7 @@ test "while every length is true in bytes, no text is loaded under another tag" 
     base = 25 + 12 * fields.size
     added_up = record_of(fields.map(field => field[..]))[..base] + whole[base..]
     record = [added_up, blanked(whole, :positions, listed), copy whole][rng.below(3)]
-    terminator = ["^", "^", "\n"][rng.below(3)]
+    terminator = ["^", "^", "\n", "\r\n", "^\n"][rng.below(5)]
     var damaged = record.replace(raw("^"), raw(terminator))
 
     // With no codes in its leader, only --accept can load it.

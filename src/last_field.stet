@@ -17,8 +17,7 @@ pub fn is_whole(stretch: [u8], ruling: Ruling) -> Bool {
     length: marc.field_length(stretch, field.entry),
   })
 
-  (is_closed(stretch, reading) or surplus(pieces) == 0)
-    and not stops_early(stretch[..reading.size], pieces.size)
+  is_closed(stretch, reading) or surplus(pieces) == 0
 }
 
 // Some bytes that are taken for a field, and the length that its entry declares.
@@ -63,7 +62,7 @@ fn closes(ending: [u8], count: Int) -> Bool {
 
 // A ruling can hide a cut, by splitting or shifting earlier fields to make up a last one. Says
 // whether the terminators agree with the directory until the text stops, and it lists more.
-fn stops_early(record: [u8], count: Size) -> Bool {
+pub fn stops_early(record: [u8], count: Size) -> Bool {
   // Whatever closes the directory may stand for each field terminator.
   terminator = record.get(entry_at(count)) else return false
   body = record[entry_at(count) + 1..]

@@ -24,7 +24,7 @@ test "no record is accepted once it's cut, whatever closed its fields and whatev
   var order = List.filled_by(fields.size, index => index)
   if rng.below(3) == 0 { rng.shuffle(edit order[1..]) }
   record = stored_in(fields.map(field => field[..]), order, in_characters: rng.below(2) == 0)
-  terminator = raw(["^", "^", "\n", "\u{0}"][rng.below(4)])
+  terminator = raw(["^", "^", "\n", "\u{0}", "\r\n", "^\n"][rng.below(6)])
   for size in record.find_all_bytes(raw("^"))[1] + 1..record.size - 2 {
     padding = paddings[rng.below(paddings.size)].repeat([1, 1, 5, 200][rng.below(4)])
     ending = raw(["", "]"][rng.below(2)] + padding)

@@ -1,5 +1,6 @@
 // Suggests rulings for a quarantined stretch, so that a reviewer only has to choose.
 
+import ./line_breaks
 import ./marc { entry_at }
 import ./rebuild { Reading }
 import ./repair
@@ -28,6 +29,20 @@ spec fn are_faithful(list: [Proposal], stretch: [u8]) -> Bool {
 }
 
 pub fn propose(stretch: [u8]) -> Proposals {
+  claim are_faithful(result.list, stretch) and result.list.size <= max_ties + 1
+
+  // A record with a pair for each terminator gets the proposals that it would with lone line feeds.
+  lone = line_breaks.shortened(stretch) else return propose_as_it_is(stretch)
+  found = propose_as_it_is(lone.bytes)
+  var list = List<Proposal>()
+  for proposal in found.list {
+    if lone.lengthen(proposal.ruling) is some(ruling) { offer(edit list, stretch, ruling) }
+  }
+
+  Proposals { list, has_more: found.has_more }
+}
+
+fn propose_as_it_is(stretch: [u8]) -> Proposals {
   claim are_faithful(result.list, stretch) and result.list.size <= max_ties + 1
 
   // Where no repair can be weighed against the others, none fits best.

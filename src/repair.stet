@@ -4,6 +4,7 @@ import ./closing
 import ./cuts { Cut }
 import ./directory { Layout }
 import ./doubts
+import ./line_breaks
 import ./marc
 import ./reason { Reason }
 import ./rebuild { Changes, Reading }
@@ -55,9 +56,20 @@ spec fn wins(clues: [u8], winner: Candidate) -> Bool {
 }
 
 // The record is made from the first `size` bytes of the stretch, and has the fields of the one
-// reading that fits better than all the others. If it was weighed with field terminators in place
-// of stand-ins, it's cut at just those.
+// reading that fits better than all the others. If it has a pair for each terminator, that's a
+// reading of it with lone line feeds.
 pub spec fn is_best_repair(stretch: [u8], size: Int, record: [u8]) -> Bool {
+  opaque
+
+  if stretch.size > 1 << 48 { return false }
+  lone = line_breaks.shortened(stretch) else return is_best_as_it_is(stretch, size, record)
+  not rules.has_one_stand_in_each(stretch) and any short in 0..=lone.bytes.size {
+    lone.origin(short) == size and is_best_as_it_is(lone.bytes, short, record)
+  }
+}
+
+// If it was weighed with field terminators in place of stand-ins, it's cut at just those.
+spec fn is_best_as_it_is(stretch: [u8], size: Int, record: [u8]) -> Bool {
   opaque
 
   if stretch.size > 1 << 48 { return false }
@@ -100,7 +112,29 @@ pub fn repair(stretch: [u8]) -> (Size, Repair) fails Reason {
 
   claim if succeeds { is_best_repair(stretch, result.0, result.1.record) }
 
-  // A record that has stand-ins for its field terminators is weighed as if it had real ones.
+  lone = line_breaks.shortened(stretch)
+  (reading, record) = weigh_stand_ins(if lone is some(short) { short.bytes } else { stretch })
+  size = if lone is some(short) {
+    short.covered(reading) else fail :terminator_or_text
+  } else {
+    reading.size
+  }
+
+  changes = rebuild.changes(stretch[..size], record, reading.fields.size)
+  (size, Repair { record, changes })
+}
+
+// A record that has stand-ins for its field terminators is weighed as if it had real ones.
+fn weigh_stand_ins(stretch: [u8]) -> (Reading, List<u8>) fails Reason {
+  claim never fails :padding
+  claim if succeeds and result is (reading, record) {
+    marc.entry_at(reading.fields.size) <= min(reading.size, record.size)
+      and reading.size <= stretch.size
+      and rules.sound(record)
+      and rules.keeps_text(stretch[..reading.size], record)
+      and is_best_as_it_is(stretch, reading.size, record)
+  }
+
   restored = stand_ins.with_terminators(stretch)
   bytes: [u8] = if restored is some(real) { real } else { stretch }
   (reading, record) = weigh(bytes)
@@ -110,8 +144,7 @@ pub fn repair(stretch: [u8]) -> (Size, Repair) fails Reason {
     proof stand_ins.keeps_text(stretch[..reading.size], bytes[..reading.size], record)
   }
 
-  changes = rebuild.changes(stretch[..reading.size], record, reading.fields.size)
-  (reading.size, Repair { record, changes })
+  (reading, record)
 }
 
 // Returns the reading that fits best, and the record that it gives, unless there's a doubt about

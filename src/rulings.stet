@@ -5,6 +5,7 @@ part proofs/rulings
 
 import ./directory
 import ./framing
+import ./line_breaks
 import ./marc { entry_at, field_terminator }
 import ./reason { Reason }
 import ./rebuild { Field, Reading }
@@ -134,6 +135,19 @@ pub fn apply(stretch: [u8], ruling: Ruling) -> Ruled fails Refusal {
 
 // Returns each number of entries that a repair could read the directory with.
 pub fn entry_counts(stretch: [u8]) -> List<Size> {
+  claim every count in result { directory.has_directory(stretch, count) }
+
+  var counts = counts_as_it_is(stretch)
+  if line_breaks.shortened(stretch) is some(lone) {
+    for count in counts_as_it_is(lone.bytes) {
+      if lone.begins_as_it_did(entry_at(count)) { counts.push_unique(count) }
+    }
+  }
+
+  counts
+}
+
+fn counts_as_it_is(stretch: [u8]) -> List<Size> {
   claim every count in result { directory.has_directory(stretch, count) }
 
   restored = stand_ins.with_terminators(stretch) else return directory.entry_counts(stretch)

@@ -68,7 +68,7 @@ pub fn with_terminators(stretch: [u8]) -> List<u8>? {
 }
 
 // No tag begins with a control character, so the first in such a place may close the directory.
-fn entry_count(stretch: [u8]) -> Size? {
+pub fn entry_count(stretch: [u8]) -> Size? {
   claim if result is some(count) { 36 <= entry_at(count) < stretch.size }
   claim if rules.has_one_stand_in_each(stretch) {
     result is some(count) and entry_at(count) + 1 == rules.number(stretch, 12, 5)

@@ -27,7 +27,7 @@ class AcceptTest(unittest.TestCase):
         self.assertEqual((loaded.code, loaded.records, loaded.quarantine), (1, b"", WHALE))
 
     def test_the_proposal_may_be_the_plain_reading(self):
-        loaded = accept(HEAD + raw("%~67026020%~1 $aMelville, Herman.%~10$aMoby Dick.%~]"))
+        loaded = accept(HEAD + raw("~%67026020~%1 $aMelville, Herman.~%10$aMoby Dick.~%]"))
         self.assertEqual((loaded.code, loaded.records, loaded.quarantine), (0, MOBY, b""))
         self.assertEqual([line.split("\t")[:3] for line in loaded.ledger], [["0", "112", "accepted"]])
 
@@ -151,6 +151,14 @@ class BulkTest(unittest.TestCase):
         self.assertGreater(verdicts(loaded).count("accepted"), 500)
         self.assertTrue(loaded.records == wanted)
 
+    def test_so_is_each_that_also_has_a_pair_for_each_terminator(self):
+        export, wanted = recoded_to_latin_1(random.Random(10), 5000)
+        lone = accept(export.replace(FT, b"\n"))
+        self.assertGreater(lone.records.count(RT), 4900)
+        self.assertLessEqual(set(lone.records.split(RT)), set(bytes(wanted).split(RT)))
+        for pair in b"\r\n", FT + b"\n":
+            self.assertTrue(accept(export.replace(FT, pair)).records == lone.records)
+
     def test_it_is_like_choosing_first_proposals_and_changes_no_other_record(self):
         rng = random.Random(9)
         export = b"".join(rng.choice([b"", record(random_fields(rng))]) + heavily_damaged(rng) for _ in range(3000))
@@ -170,7 +178,7 @@ class BulkTest(unittest.TestCase):
         ledger = [line.replace("\taccepted\t", "\treviewed\t") for line in loaded.ledger]
         self.assertTrue(loaded._replace(ledger=ledger) == chosen)
 
-        # Whether rule 9 holds back a record with stand-ins is left to the library's tests.
+        # Whether rule 9 holds back a record with stand-ins or pairs is left to the library's tests.
         for offset, size, why in re.findall(r"^# Offset (\d+), size (\d+): (.*)", sheet, re.MULTILINE):
             offset, size = int(offset), int(size)
             original = export[offset : offset + size]
@@ -185,7 +193,7 @@ class BulkTest(unittest.TestCase):
         longest = record([(b"505", b"0 \x1fa" + b"x" * size) for size in [9994] * 9 + [9857]])
         most = record([(b"001", b"67026020"), (b"100", b"1 \x1faM.")] * 2498 + [(b"245", b"10\x1faOde")])
         tied = most.replace(raw("20^1"), raw("201^"))
-        loaded = accept((longest + most).replace(FT, b"\r\n") + tied)
+        loaded = accept((longest + most).replace(FT, b"\n\r") + tied)
         self.assertEqual((loaded.code, verdicts(loaded)), (1, ["accepted", "accepted", "quarantined"]))
         self.assertTrue((loaded.records, loaded.quarantine) == (longest + most, tied))
 

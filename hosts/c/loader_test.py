@@ -193,7 +193,8 @@ class LoaderTest(unittest.TestCase):
             damaged = [record(fields, characters), sound.replace(FT, b""), sound[:-9] + FT + sound[-9:]]
             damaged += [sharing_terminator(sound), sharing_terminator(record(fields, characters))]
             damaged += [sound.replace(FT, b"\n"), (b"00000" + record(fields, characters)[5:]).replace(FT, b"\n")]
-            self.assertTrue(self.load(sound + b"".join(damaged))[2] == sound * 8)
+            damaged += [sound.replace(FT, b"\r\n"), (b"00000" + sound[5:]).replace(FT, FT + b"\n")]
+            self.assertTrue(self.load(sound + b"".join(damaged))[2] == sound * 10)
 
         # The second has 99,999 bytes and says so, which leaves no room for one more terminator.
         outgrown = record(longest)[:-2] + b"x" + FT + RT

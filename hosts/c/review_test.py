@@ -255,7 +255,7 @@ class RoundTripTest(unittest.TestCase):
         longest = record([(b"505", b"0 \x1fa" + b"x" * size) for size in [9994] * 9 + [9857]])
         most = record([(b"001", b"67026020"), (b"100", b"1 \x1faM.")] * 2498 + [(b"245", b"10\x1faOde")])
         tied = most.replace(raw("20^1"), raw("201^"))
-        for sound, damaged in (longest, longest.replace(FT, b"\r\n")), (most, most.replace(FT, b"\r\n")), (None, tied):
+        for sound, damaged in (longest, longest.replace(FT, b"\n\r")), (most, most.replace(FT, b"\n\r")), (None, tied):
             lines = ruling_lines(review(damaged)[1])
             self.assertIn(len(lines), [1] if sound else [8, 9])
             loaded = self.load_and_check(damaged, lines[-1:])

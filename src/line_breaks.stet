@@ -1,0 +1,131 @@
+// Recognizes a record that has a pair of bytes for each field terminator: CR LF, or the terminator
+// and a line feed. It's judged as it would be with a lone line feed for each pair.
+
+import ./cuts { characters_in }
+import ./marc { entry_at, field_terminator, record_terminator }
+import ./rebuild { Reading }
+import ./rules
+import ./rulings { Range, Ruling }
+import ./stand_ins
+
+// A stretch with a lone line feed for each pair.
+pub type Shortened {
+  pub readonly bytes: List<u8>,
+  // Where each of those bytes, and then their end, lies in the stretch. A pair lies at its start.
+  origins: List<Size>,
+}
+
+pub spec fn Shortened.origin(self, at: Int) -> Int { @origins.get(at) else -1 }
+
+// Each start of the bytes has just the text of the stretch, as far as its origin.
+pub spec fn Shortened.is_made_from(self, stretch: [u8]) -> Bool {
+  @origins.size == @bytes.size + 1 and every at, origin in @origins {
+    at <= origin <= stretch.size
+      and rules.text_of(@bytes[..at]) == rules.text_of(stretch[..origin])
+      and if origin == at { @bytes[..at] == stretch[..at] }
+  }
+}
+
+// It's none unless the stretch begins with such a record.
+pub fn shortened(stretch: [u8]) -> Shortened? {
+  claim if result is some(lone) {
+    lone.is_made_from(stretch) and not rules.has_one_stand_in_each(stretch)
+  }
+
+  count = try stand_ins.entry_count(stretch)
+  start = entry_at(count)
+  opener = try opener_at(stretch, start)
+  if not has_pairs(stretch, count, opener) { return none }
+
+  var bytes = List<u8>(), origins: List<Size> = [0], at = 0
+  while at < stretch.size {
+    if at >= start and opener_at(stretch, at) == opener { at += 1 }
+    bytes.push(stretch[at])
+    at += 1
+    origins.push(at)
+  }
+
+  Shortened { bytes, origins }
+}
+
+// Returns the first byte of the pair that begins there, if one does.
+fn opener_at(bytes: [u8], at: Size) -> u8? {
+  first = try bytes.get(at)
+  if (first == '\r' or first == field_terminator) and bytes.get(at + 1) == '\n' {
+    first
+  } else {
+    none
+  }
+}
+
+// A pair closes the directory, but its line feed may just be the first field's first byte. Says
+// whether the rest of the record shows otherwise.
+fn has_pairs(stretch: [u8], count: Size, opener: u8) -> Bool {
+  require entry_at(count) < stretch.size
+
+  // Whatever follows it, a record may have just the opener for its terminators, or share the last.
+  if stretch[entry_at(count) + 1..].cut(record_terminator) is (fields, some(_)) {
+    if fields.last() == opener and fields.count(byte => byte == opener) == count { return false }
+    if opener == field_terminator and is_whole_if_shared(stretch, fields, count) { return false }
+  }
+
+  // With too few pairs, it mustn't have anything else for a terminator.
+  pairs = stretch.find_all_bytes([opener, '\n']).size
+  pairs > count or pairs == stretch.count(byte => byte == opener or byte == field_terminator)
+}
+
+// Says whether the lengths count those line feeds as text, and the record terminator as the last
+// field's.
+fn is_whole_if_shared(stretch: [u8], fields: [u8], count: Size) -> Bool {
+  texts = fields.split(field_terminator).list()
+  if texts.size != count { return false }
+
+  sizes = List.filled_by(count, entry => (marc.field_length(stretch, entry) else 0) - 1).sorted()
+  marc.record_length(stretch) == entry_at(count) + 1 + sizes.sum() + count
+    and (sizes == texts.map(text => text.size).sorted()
+      or sizes == texts.map(characters_in).sorted())
+}
+
+// Says whether there's no pair in that many of the stretch's first bytes.
+pub fn Shortened.begins_as_it_did(self, size: Int) -> Bool { @origins.get(size) == size }
+
+// Returns how much of the stretch a reading of the shortened bytes covers. It's none if the reading
+// has a pair anywhere but between fields.
+pub fn Shortened.covered(self, reading: Reading) -> Size? {
+  if not @begins_as_it_did(entry_at(reading.fields.size)) { return none }
+  if reading.fields.any(field => @has_pair(field.start, field.end)) { return none }
+  @origins.get(reading.size)
+}
+
+// Turns a ruling on the shortened bytes into one on the stretch.
+pub fn Shortened.lengthen(self, ruling: Ruling) -> Ruling? { moved(ruling, at => @origins.get(at)) }
+
+// Turns a ruling on the stretch into one on the shortened bytes. It's none if a field would hold
+// any part of a pair.
+pub fn Shortened.shorten(self, ruling: Ruling) -> Ruling? {
+  short = try moved(ruling, at => {
+    place = @origins.partition_point(origin => origin < at)
+    if @origins.get(place) == at { place } else { none }
+  })
+
+  if short.ranges.map(range => range.size) == ruling.ranges.map(range => range.size) {
+    short
+  } else {
+    none
+  }
+}
+
+fn Shortened.has_pair(self, start: Size, end: Size) -> Bool {
+  (@origins.get(end) else return true) - (@origins.get(start) else return true) != end - start
+}
+
+fn moved(ruling: Ruling, place_of: fn(Int) -> Size?) -> Ruling? {
+  var ranges = List<Range>()
+  for range in ruling.ranges {
+    start = try place_of(range.start)
+    end = try place_of(try range.start.checked_add(range.size))
+    ranges.push(Range { start, size: end - start })
+  }
+
+  Ruling { covered: try place_of(ruling.covered), ranges }
+}
