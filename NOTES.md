@@ -46,7 +46,7 @@
 - If a record has more stand-ins or fewer, it's repaired only if each field has its entry's length, in bytes or characters, and no field that lacks its closing character holds one.
 - A record that's quarantined under those rules alone has the reason `terminator_or_text`.
 - A record with stand-ins that would otherwise be repaired is quarantined as `cut_short` if no record terminator closes it, and the field that's stored last has fewer bytes than its entry says. A stray record terminator in its text doesn't close it.
-- A *pair* is CR LF, or a field terminator and a line feed. A record whose directory a pair closes gets the repair, the reason and the proposals that it would with a lone line feed for each, and is accepted if it then would be. But it's never repaired or accepted with a pair in a field.
+- A *pair* is CR LF, or a field terminator and a line feed. A record whose directory a pair closes gets the repair, the reason and the proposals that it would with a lone line feed for each, and is accepted if it then would be. One that would be sound with real terminators is repaired without weighing. No other is repaired or accepted with a pair in a field, even one that may be text.
 - That takes a pair for the directory and each field, or else that it has no other field terminator, or lone carriage return for one. It doesn't hold for a whole record whose fields only begin with line feeds, as when it shares its last terminator and its lengths count them.
 - The record terminator is taken to close the last field if a field terminator opens that field, and an entry has its length, counting that byte, and ends where the record's length does. The record is then judged as if it had both terminators, so a control character that the length counts as text is kept. The field's length is only read as characters if the record's length is true in characters.
 - A terminator is only supplied or removed where the directory confirms the size of the fields that it touches. Spare terminators beside a real one are always removed.

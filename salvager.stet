@@ -136,6 +136,7 @@ export fn Salvager.next(edit self) -> Finding? {
     size = finding.original.size
     (repaired.record.size == size + 1 and rules.shares_terminator(window, repaired.record))
       or (repaired.record.size == size and rules.has_stand_ins(window, repaired.record))
+      or rules.has_pairs(finding.original, repaired.record)
       or repair.is_best_repair(stretch, size, repaired.record)
   }
 
@@ -350,6 +351,7 @@ fn judge(bytes: [u8]) -> (Int, Verdict) {
   claim if result.1 is :repaired(repaired) {
     (repaired.record.size == result.0 + 1 and rules.shares_terminator(bytes, repaired.record))
       or (repaired.record.size == result.0 and rules.has_stand_ins(bytes, repaired.record))
+      or rules.has_pairs(bytes[..result.0], repaired.record)
       or repair.is_best_repair(bytes[..framing.stretch_size(bytes)], result.0, repaired.record)
   }
 
@@ -374,6 +376,10 @@ fn judge(bytes: [u8]) -> (Int, Verdict) {
   if stand_ins.whole_record(bytes) is some(record) {
     proof stand_ins.whole_record_is_a_repair(bytes, record)
     return (record.size, :repaired(Repair { record, changes: repair.terminators_replaced }))
+  }
+
+  if line_breaks.whole_record(bytes) is some((size, record)) {
+    return (size, :repaired(Repair { record, changes: repair.terminators_replaced }))
   }
 
   stretch = bytes[..framing.stretch_size(bytes)]

@@ -551,6 +551,17 @@ test "a record with two-byte terminators gets the verdict that it would with lin
   expect verdicts(with_pairs(lone)) == verdicts(closed_by(lone))
 }
 
+test "one that would be sound comes out, however odd it is, and keeps a line break that's text" {
+  whole = each(
+    spliced(book(), 48, 1, "?"),
+    record_of(["001a", "500  $aIt was 00041nam a2200037 a 4500001000300000id"]),
+    record_of(["001a", "500  $aTwo\r\nlines", "500  $aTwo\nmore"]),
+  )
+
+  expect verdicts(whole.replace(raw("^"), with_pairs("~")) + book())
+    == [:repaired(Repair { record: whole, changes: repair.terminators_replaced }), :sound]
+}
+
 test "it isn't accepted where a line feed would be kept in a field" {
   damaged = with_pairs("{moby_head}~67026020~1 $aMelville,\nHerman~10$aMoby Dick.~]")
   expect accepted(damaged, :terminator_or_text) is none

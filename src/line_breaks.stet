@@ -8,6 +8,43 @@ import ./rules
 import ./rulings { Range, Ruling }
 import ./stand_ins
 
+// If the bytes begin with such a record, and it has no other damage, returns its size and the sound
+// record. Its directory says which pairs are terminators, so there's nothing to weigh.
+pub fn whole_record(bytes: [u8]) -> (Size, List<u8>)? {
+  claim if result is some((size, record)) {
+    0 < size <= min(bytes.size, 131_072)
+      and rules.has_pairs(bytes[..size], record)
+      and every at in 0..size { not rules.begins_sound(bytes[at..]) }
+  }
+
+  base = try marc.base_address(bytes)
+  opener = try opener_at(bytes, try Size.of(base - 1))
+  var closes = List.filled(try marc.record_length(bytes), false)
+  if base > closes.size { return none }
+  closes[base - 1] = true
+  for entry in 0..(base - 1 - marc.leader_size) / marc.entry_size {
+    end = base + (try marc.field_position(bytes, entry)) + (try marc.field_length(bytes, entry))
+    if end > closes.size { return none }
+    closes[end - 1] = true
+  }
+
+  var record = List<u8>(), at = 0
+  for is_terminator in closes {
+    byte = try bytes.get(at)
+    if is_terminator {
+      if opener_at(bytes, at) != opener { return none }
+      record.push(field_terminator)
+      at += 2
+    } else {
+      if byte == field_terminator { return none }
+      record.push(byte)
+      at += 1
+    }
+  }
+
+  if marc.is_sound(record) and not marc.has_sound_start(bytes, at) { (at, record) } else { none }
+}
+
 // A stretch with a lone line feed for each pair.
 pub type Shortened {
   pub readonly bytes: List<u8>,

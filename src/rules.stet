@@ -107,6 +107,17 @@ pub spec fn has_stand_ins(bytes: [u8], whole: [u8]) -> Bool {
   }
 }
 
+// The bytes are `whole`, a sound record, except that each of its field terminators has become CR
+// LF, or each is followed by a line feed.
+pub spec fn has_pairs(bytes: [u8], whole: [u8]) -> Bool {
+  sound(whole) and (bytes == paired(whole, 0x0d) or bytes == paired(whole, 0x1e))
+}
+
+pub spec fn paired(bytes: [u8], opener: u8) -> [u8] {
+  last = bytes.last() else return []
+  paired(bytes[..bytes.size - 1], opener) + if last == 0x1e { [opener, 0x0a] } else { [last] }
+}
+
 // The bytes begin with a record that has one such character where its base address says that the
 // directory ends, one after each field, and no other. Its only terminator is the record terminator
 // that follows the last. Its lengths and positions may be anything.
