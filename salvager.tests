@@ -586,3 +586,44 @@ test "fields that are stored out of order between two-byte terminators keep thei
     + "~67026020~10$aMoby Dick.~1 $aMelville, Herman.~]"
   expect loaded(with_pairs(damaged)) == [raw(damaged.replace("~", "^"))]
 }
+
+const the_red = "{moby_head}^67026020^1 $aMelville, Herman.^10$aThe red"
+
+test "the end of a title isn't taken for the next record's leader" {
+  damaged = raw(the_red + each(moby[6..], "00000{moby[5..]}"))
+  expect verdicts(damaged) is [:quarantined(_), :quarantined(_)]
+  expect loaded(damaged).is_empty()
+}
+
+test "a record whose length agrees with something is still loaded after one that was cut short" {
+  second_edition =
+    record_of(["00167026020", "1001 $aMelville, Herman.", "24510$aMoby Dick, 2nd ed."])
+  edited = raw(moby.replace("Dick.", "Dick, 2nd ed."))
+  in_characters = stored_in(["001a", "24510$aétudes"], [0, 1], in_characters: true)
+  (next, wanted) = each(
+    (raw(moby), raw(moby)),
+    (edited, second_edition),
+    (spliced(edited, 0, 5, "00116"), second_edition),
+    (sharing_terminator(swapped(raw(moby), "Herman.", "Herman")), raw(moby_edited)),
+    (spliced(in_characters, 27, 9, "000000000"), record_of(["001a", "24510$aétudes"])),
+    (raw(whale), raw(whale_mended)),
+  )
+
+  expect salvage(raw(the_red) + next).map(finding => finding.original.size) == [103, next.size]
+  expect loaded(raw(the_red) + next) == [wanted]
+}
+
+test "a record with no length is still repaired after anything that wasn't cut short" {
+  before = each(
+    "",
+    "TAPE 7",
+    "10$aTypee.^]",
+    moby[..107],
+    whale,
+    whale[..whale.size - 1],
+    whale + "TAPE 7",
+    the_red + moby,
+  )
+
+  expect salvage(raw("{before}00000{moby[5..]}")).last()?.verdict is some(:repaired(_))
+}
