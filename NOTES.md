@@ -25,6 +25,7 @@
 14. Sound, repaired and reviewed records come out the same with `--accept` as without it.
 15. `--accept` never loads a record whose last field is unclosed and shorter than its entry says.
 16. A whole record with CR LF for its field terminators is never loaded with part of those line breaks in a field, or with text under another tag than a lone line feed would give.
+17. No byte of one record's text is erased or changed to repair the next record's leader, short of a coincidence that README.md names.
 
 ## Other rules
 - Records have the layout that MARC 21 and UNIMARC share: a 24-byte leader, and directory entries with a 3-byte tag, a 4-digit length and a 5-digit position.
@@ -56,6 +57,9 @@
 - A record that has lost both of its last terminators is repaired if its last field has the declared length. One that was cut short can have that by chance, if junk makes up the missing bytes or the length counts characters with no other field to show it. Any other that stops inside its text is quarantined.
 - A record that has lost its last two terminators is still quarantined if its last field is shorter than its length, stops in the middle of a UTF-8 character, or fits only in bytes where another field fits only in characters. So is one whose last field has no terminator before it, and a blank after it.
 - If the record terminator alone closes the last field, the record is quarantined as `cut_short` when that field has fewer whole characters than its entry says, and another field fits only in characters.
+- A damaged record that directly follows one that was cut short is only repaired or accepted if its leader's length agrees with its size or its directory. Otherwise its reason is `unsure_leader`, unless it has one already and wouldn't be accepted.
+- That size is in bytes or characters, as it came or as it's repaired. The directory gives the sum of its lengths, or the end of its last field, and may count a shared terminator.
+- For that rule, a quarantined stretch was cut short if that's its reason, or if it has no proposal, or if `--accept` would hold back its last field. But it wasn't if it ends in both terminators, or is junk with no leader, field terminator or subfield.
 - Line breaks and padding between records are quarantined with a reason of their own, so that a loader can ignore them. It only goes to a stretch of nothing but NULs, tabs, line feeds, carriage returns, 0x1A, blanks and terminators. After a quarantined record, padding is part of its stretch.
 - An export can have up to 64 PiB, since offsets stop at 2^56.
 - No finding covers more than 128 KiB. Longer damage comes back in pieces.
@@ -79,7 +83,7 @@
 
 ## Accepting in bulk
 - With `--accept`, the loader loads a quarantined stretch by its first proposal, as it would by a ruling. Its ledger line says `accepted`, and it needs no more review. The bytes that it leaves over are quarantined, and never accepted in their turn.
-- A stretch isn't accepted if its reason is `cut_short` or `unsure_order`, or if a ruling line has its offset, even one that's refused. One that isn't accepted keeps its ledger line, and no later proposal is tried.
+- A stretch isn't accepted if its reason is `cut_short`, `unsure_order` or `unsure_leader`, or if a ruling line has its offset, even one that's refused. One that isn't accepted keeps its ledger line, and no later proposal is tried.
 - Nor is a tie accepted (rule 3), even if only one of its repairs is proposed, or if its reason is that no record begins there. A plain reading that differs from the best fit doesn't make a tie, and nor does having too many repairs to compare.
 - Whatever its reason, a stretch is only accepted if the field that its first proposal stores last is closed by a field terminator, or by a line feed or the like and then the record terminator, or has just its declared length. An empty field needs a terminator of its own.
 - That length is counted in whole characters if another field has its entry's length only in characters. Padding at the field's end doesn't count toward it, even blanks that may be text.

@@ -13,6 +13,7 @@ import ./src/closing
 import ./src/doubts
 import ./src/framing
 import ./src/last_field
+import ./src/leaders
 import ./src/line_breaks
 import ./src/marc
 import ./src/proposals { Proposals }
@@ -48,6 +49,8 @@ pub type Salvager {
   // How much of the export has.
   offset: Size = 0,
   is_finished: Bool = false,
+  // The last finding, if it was quarantined. It may have been cut short.
+  previous: Finding? = none,
 } where used <= buffer.size
 
 // The bytes that have been pushed, and not yet handed back.
@@ -60,6 +63,7 @@ spec fn Salvager.may_have_left(self, rest: [u8]) -> Bool {
 
 export fn Salvager.new() -> Salvager {
   claim result.waiting().size == 0 and result.offset == 0 and not result.is_finished
+  claim result.previous is none
 
   Salvager {}
 }
@@ -68,7 +72,7 @@ export fn Salvager.new() -> Salvager {
 export fn Salvager.push(edit self, bytes: [u8]) fails PushError {
   claim fails == old @is_finished
   claim @waiting() == if succeeds { (old self).waiting() + bytes } else { (old self).waiting() }
-  claim @offset == old @offset and @is_finished == old @is_finished
+  claim @offset == old @offset and @is_finished == old @is_finished and @previous == old @previous
 
   if @is_finished { fail :already_finished }
 
@@ -164,21 +168,26 @@ export fn Salvager.next(edit self) -> Finding? {
     prove rules.has_stand_ins(before.first_items(lookahead), whole)
   }
 
-  // The finding depends only on the rest of the export, and not on how much of that has been
-  // pushed.
+  // The finding depends only on the one before and the rest of the export, and not on how much of
+  // that has been pushed.
+  claim if result is some(finding) {
+    @previous == if finding.verdict is :quarantined(_) { result } else { none }
+  }
+
   claim every rest: List<u8> {
     if result is some(finding) and (old self).may_have_left(rest) {
-      (finding.original.size, finding.verdict) == judge(rest.first_items(lookahead))
+      (finding.original.size, finding.verdict) == judge(rest.first_items(lookahead), old @previous)
     }
   }
 
   waiting = @buffer[@used..]
   if waiting.is_empty() or (waiting.size < lookahead and not @is_finished) { return none }
 
-  (size, verdict) = judge(waiting.first_items(lookahead))
+  (size, verdict) = judge(waiting.first_items(lookahead), @previous)
   finding = Finding { offset: @offset, original: waiting[..size], verdict }
   @used += size
   @offset += size
+  @previous = if finding.verdict is :quarantined(_) { finding } else { none }
   finding
 }
 
@@ -235,7 +244,7 @@ export fn accept(finding: Finding) -> Ruled? {
   // No sound or repaired record is replaced, and none that's left to a person is loaded.
   claim if result is not none {
     finding.verdict is :quarantined(reason)
-      and reason is not :padding | :cut_short | :ambiguous | :unsure_order
+      and reason is not :padding | :cut_short | :ambiguous | :unsure_order | :unsure_leader
   }
 
   // It's just what a reviewer would get by choosing the first proposal.
@@ -266,7 +275,7 @@ export fn accept(finding: Finding) -> Ruled? {
   }
 
   :quarantined(reason) = finding.verdict else return none
-  if reason is :padding | :cut_short | :ambiguous | :unsure_order { return none }
+  if reason is :padding | :cut_short | :ambiguous | :unsure_order | :unsure_leader { return none }
 
   original = finding.original
   first = try propose(original).list.first()
@@ -329,7 +338,7 @@ export fn explain_refusal(refusal: Refusal) -> Str { refusal.explanation }
 export fn is_sound(record: [u8]) -> Bool { marc.is_sound(record) }
 
 // Returns the size of the stretch that the bytes begin with, and its verdict.
-fn judge(bytes: [u8]) -> (Int, Verdict) {
+fn judge(bytes: [u8], previous: Finding?) -> (Int, Verdict) {
   require not bytes.is_empty()
 
   claim 0 < result.0 <= min(bytes.size, framing.max_stretch_size)
@@ -387,8 +396,32 @@ fn judge(bytes: [u8]) -> (Int, Verdict) {
 
   if not framing.looks_like_record(stretch) { return (stretch.size, :quarantined(:no_leader)) }
   (size, repaired) = repair.repair(stretch) catch reason {
-    return (stretch.size, :quarantined(reason))
+    is_unsure = needs_true_size(stretch, previous) and is_accepted_despite_size(stretch, reason)
+    return (stretch.size, :quarantined(if is_unsure { :unsure_leader } else { reason }))
+  }
+
+  if needs_true_size(stretch, previous)
+      and not leaders.agrees_with_size(stretch[..size], repaired.record) {
+    return (stretch.size, :quarantined(:unsure_leader))
   }
 
   (size, :repaired(repaired))
+}
+
+// Says whether the stretch follows a record that was cut short, and only its size is left to show
+// that its leader is its own.
+fn needs_true_size(stretch: [u8], previous: Finding?) -> Bool {
+  previous is some(before)
+    and before.verdict is :quarantined(reason)
+    and not leaders.agrees_with_directory(stretch)
+    and leaders.was_cut_short(before.original, reason, stretch)
+}
+
+// `accept` can't see the record before, so a stretch that it would wrongly load needs a reason that
+// it leaves alone. Any other keeps its own.
+fn is_accepted_despite_size(stretch: [u8], reason: Reason) -> Bool {
+  ruled = accept(Finding { offset: 0, original: stretch, verdict: :quarantined(reason) })
+    else return false
+  covered = stretch.size - (ruled.rest?.original.size else 0)
+  not leaders.agrees_with_size(stretch[..covered], ruled.repair.record)
 }

@@ -590,9 +590,20 @@ test "fields that are stored out of order between two-byte terminators keep thei
 const the_red = "{moby_head}^67026020^1 $aMelville, Herman.^10$aThe red"
 
 test "the end of a title isn't taken for the next record's leader" {
-  damaged = raw(the_red + each(moby[6..], "00000{moby[5..]}"))
-  expect verdicts(damaged) is [:quarantined(_), :quarantined(_)]
+  damaged = raw(the_red + each(moby[6..], "00000{moby[5..]}", "00107{moby[5..]}", whale[6..]))
+  expect verdicts(damaged) == [:quarantined(:cut_short), :quarantined(:unsure_leader)]
   expect loaded(damaged).is_empty()
+}
+
+test "that holds whatever reason the record that was cut short has" {
+  before = each(the_red + "\u{0}".repeat(200), the_red + "]", the_red[50..], moby[..30])
+  expect verdicts(raw("{before}00000{moby[5..]}")).last() == :quarantined(:unsure_leader)
+}
+
+test "a ruling can still load the record that follows it" {
+  [_, finding] = salvage(raw("{the_red}00000{moby[5..]}")) else panic("it should be two stretches")
+  [proposal] = propose(finding.original).list else panic("it should have one proposal")
+  expect apply_ruling(finding.original, proposal.ruling).repair.record == raw(moby)
 }
 
 test "a record whose length agrees with something is still loaded after one that was cut short" {

@@ -1,5 +1,5 @@
 import random
-import ./loading { loaded }
+import ./loading { loaded, verdicts }
 import ./samples { moby, raw, sharing_terminator, spliced, stored_in, whale }
 import ./stand_ins { one_of }
 
@@ -34,6 +34,9 @@ test "wherever a lost block begins, no record is loaded with text for the start 
     if rng.below(6) == 0 { kept = spliced(kept, text_start - 5, 0, "]") }
     if rng.below(6) == 0 { kept = spliced(kept, 0, 30, "") }
     damaged = (kept + second[1 + rng.below(9)..]).replace(raw("^"), terminator)
-    expect not loaded(damaged).any(record => record.contains("67026020"))
+
+    // README.md names this coincidence: what's left of the first record passes for all of it.
+    if verdicts(damaged)[0] is :repaired(_) { continue }
+    expect not loaded(damaged).any(record => record[24..].starts_with("0010009"))
   }
 }

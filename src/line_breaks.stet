@@ -85,6 +85,11 @@ pub fn shortened(stretch: [u8]) -> Shortened? {
   Shortened { bytes, origins }
 }
 
+// Returns the stretch as it's judged, which is as it is unless it has pairs.
+pub fn with_lone_line_feeds(stretch: [u8]) -> List<u8> {
+  if shortened(stretch) is some(lone) { lone.bytes } else { stretch }
+}
+
 // Returns the first byte of the pair that begins there, if one does.
 fn opener_at(bytes: [u8], at: Size) -> u8? {
   first = try bytes.get(at)

@@ -13,4 +13,5 @@ pub table Reason       | explanation: Str {
   terminator_or_text   | "a byte stands where a terminator belongs, and it may be catalog text"
   too_long             | "a field or the record is longer than MARC's digits can say"
   too_tangled          | "there are too many possible repairs to compare them all"
+  unsure_leader        | "it follows a record that was cut short, and its leader may hold that record's text"
 }

@@ -9,7 +9,7 @@ from catalog import FT, RT, random_fields, record
 from review_test import HEAD, MENDED, MENDED_CHANGES, MOBY, WHALE, load, raw, review, ruling_lines, run_loader
 from review_test import heavily_damaged, mistaken, recoded_to_latin_1
 
-LEFT_TO_A_PERSON = "the record stops", "two repairs", "the fields seem"
+LEFT_TO_A_PERSON = "the record stops", "two repairs", "the fields seem", "it follows"
 
 
 def accept(export, sheet=None):
