@@ -388,6 +388,7 @@ fn judge(bytes: [u8], previous: Finding?) -> (Int, Verdict) {
   }
 
   if line_breaks.whole_record(bytes) is some((size, record)) {
+    proof line_breaks.whole_record_keeps_text(bytes[..size], record)
     return (size, :repaired(Repair { record, changes: repair.terminators_replaced }))
   }
 

@@ -5,6 +5,7 @@ import ./cuts { characters_in }
 import ./framing
 import ./marc { Number, entry_at, field_terminator, is_terminator, record_terminator }
 import ./rebuild { Reading }
+import ./rules
 import ./rulings { Ruling }
 import ./stand_ins
 
@@ -17,6 +18,14 @@ pub fn is_whole(stretch: [u8], ruling: Ruling) -> Bool {
     length: marc.field_length(stretch, field.entry),
   })
 
+  prove every entry, range in ruling.ranges {
+    if range.size > 0 and every other in ruling.ranges { other.start <= range.start } {
+      reading.fields.last()?.entry == entry
+    }
+  } by {
+    rulings.latest_is_last(reading.fields, ruling.ranges, entry)
+  }
+
   is_closed(stretch, reading) or surplus(pieces) == 0
 }
 
@@ -26,6 +35,12 @@ data Piece { text: [u8], length: Number? }
 // Returns how much longer the last piece is than its entry says, padding aside. That's counted in
 // whole characters if another fits only in characters.
 fn surplus(pieces: [Piece]) -> Int? {
+  claim if result == 0 {
+    pieces.last() is some(last)
+      and last.length is some(length)
+      and rules.reaches_length(last.text, length)
+  }
+
   last = try pieces.last()
   text = without_terminators(without_padding(last.text))
   in_characters = pieces[..pieces.size - 1].any(piece => piece.fits_only_in_characters())

@@ -1,7 +1,10 @@
 // Recognizes a record that has a pair of bytes for each field terminator: CR LF, or the terminator
 // and a line feed. It's judged as it would be with a lone line feed for each pair.
 
+part proofs/line_breaks
+
 import ./cuts { characters_in }
+import ./framing
 import ./marc { entry_at, field_terminator, record_terminator }
 import ./rebuild { Reading }
 import ./rules
@@ -12,7 +15,7 @@ import ./stand_ins
 // record. Its directory says which pairs are terminators, so there's nothing to weigh.
 pub fn whole_record(bytes: [u8]) -> (Size, List<u8>)? {
   claim if result is some((size, record)) {
-    0 < size <= min(bytes.size, 131_072)
+    0 < size <= min(bytes.size, framing.max_stretch_size)
       and rules.has_pairs(bytes[..size], record)
       and every at in 0..size { not rules.begins_sound(bytes[at..]) }
   }
@@ -30,6 +33,8 @@ pub fn whole_record(bytes: [u8]) -> (Size, List<u8>)? {
 
   var record = List<u8>(), at = 0
   for is_terminator in closes {
+    invariant record.size <= at <= bytes.size and bytes[..at] == rules.paired(record, opener)
+
     byte = try bytes.get(at)
     if is_terminator {
       if opener_at(bytes, at) != opener { return none }
@@ -42,7 +47,8 @@ pub fn whole_record(bytes: [u8]) -> (Size, List<u8>)? {
     }
   }
 
-  if marc.is_sound(record) and not marc.has_sound_start(bytes, at) { (at, record) } else { none }
+  if at > framing.max_stretch_size or marc.has_sound_start(bytes, at) { return none }
+  if marc.is_sound(record) { (at, record) } else { none }
 }
 
 // A stretch with a lone line feed for each pair.
@@ -54,12 +60,16 @@ pub type Shortened {
 
 pub spec fn Shortened.origin(self, at: Int) -> Int { @origins.get(at) else -1 }
 
-// Each start of the bytes has just the text of the stretch, as far as its origin.
 pub spec fn Shortened.is_made_from(self, stretch: [u8]) -> Bool {
-  @origins.size == @bytes.size + 1 and every at, origin in @origins {
+  are_origins(@origins, @bytes, stretch)
+}
+
+// Each start of the bytes has just the text of the stretch, as far as its origin.
+spec fn are_origins(origins: [Size], bytes: [u8], stretch: [u8]) -> Bool {
+  origins.size == bytes.size + 1 and every at, origin in origins {
     at <= origin <= stretch.size
-      and rules.text_of(@bytes[..at]) == rules.text_of(stretch[..origin])
-      and if origin == at { @bytes[..at] == stretch[..at] }
+      and rules.text_of(bytes[..at]) == rules.text_of(stretch[..origin])
+      and if origin == at { bytes[..at] == stretch[..at] }
   }
 }
 
@@ -76,6 +86,8 @@ pub fn shortened(stretch: [u8]) -> Shortened? {
 
   var bytes = List<u8>(), origins: List<Size> = [0], at = 0
   while at < stretch.size {
+    invariant are_origins(origins, bytes, stretch) and origins[bytes.size] == at
+
     if at >= start and opener_at(stretch, at) == opener { at += 1 }
     bytes.push(stretch[at])
     at += 1
@@ -123,9 +135,9 @@ fn is_whole_if_shared(stretch: [u8], fields: [u8], count: Size) -> Bool {
   if texts.size != count { return false }
 
   sizes = List.filled_by(count, entry => (marc.field_length(stretch, entry) else 0) - 1).sorted()
-  marc.record_length(stretch) == entry_at(count) + 1 + sizes.sum() + count
-    and (sizes == texts.map(text => text.size).sorted()
-      or sizes == texts.map(characters_in).sorted())
+  size = (marc.record_length(stretch) else return false) - entry_at(count) - 2
+  (size == fields.size and sizes == texts.map(text => text.size).sorted())
+    or (size == characters_in(fields) and sizes == texts.map(characters_in).sorted())
 }
 
 // Says whether there's no pair in that many of the stretch's first bytes.

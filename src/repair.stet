@@ -115,7 +115,9 @@ pub fn repair(stretch: [u8]) -> (Size, Repair) fails Reason {
   lone = line_breaks.shortened(stretch)
   (reading, record) = weigh_stand_ins(if lone is some(short) { short.bytes } else { stretch })
   size = if lone is some(short) {
-    short.covered(reading) else fail :terminator_or_text
+    covered = short.covered(reading) else fail :terminator_or_text
+    proof line_breaks.keeps_text(stretch, short, reading.size, record)
+    covered
   } else {
     reading.size
   }
@@ -129,6 +131,7 @@ fn weigh_stand_ins(stretch: [u8]) -> (Reading, List<u8>) fails Reason {
   claim never fails :padding
   claim if succeeds and result is (reading, record) {
     marc.entry_at(reading.fields.size) <= min(reading.size, record.size)
+      and marc.entry_at(reading.fields.size) + 1 == rules.number(record, 12, 5)
       and reading.size <= stretch.size
       and rules.sound(record)
       and rules.keeps_text(stretch[..reading.size], record)
@@ -153,6 +156,7 @@ fn weigh(stretch: [u8]) -> (Reading, List<u8>) fails Reason {
   claim never fails :padding
   claim if succeeds and result is (reading, record) {
     marc.entry_at(reading.fields.size) <= min(reading.size, record.size)
+      and marc.entry_at(reading.fields.size) + 1 == rules.number(record, 12, 5)
       and reading.size <= stretch.size
       and rules.sound(record)
       and rules.keeps_text(stretch[..reading.size], record)

@@ -42,6 +42,16 @@ proof fn ranges_lie_apart(fields: [Field], ranges: [Range]) {
   }
 }
 
+pub proof fn latest_is_last(fields: [Field], ranges: [Range], entry: Int) {
+  require has_ranges(fields, ranges), are_in_order(fields), 0 <= entry < ranges.size
+  require ranges[entry].size > 0, every other in ranges { other.start <= ranges[entry].start }
+
+  claim fields[fields.size - 1].entry == entry
+
+  place = rebuild.place_of(fields, entry)
+  if place < fields.size - 1 { comes_before(fields, place, fields.size - 1) }
+}
+
 proof fn is_stored_before(record: [u8], fields: [Field], a: Int, b: Int) {
   require 0 <= a <= b < fields.size
   require every i in 1..fields.size {
