@@ -22,6 +22,8 @@ pub fn whole_record(bytes: [u8]) -> (Size, List<u8>)? {
 
   base = try marc.base_address(bytes)
   opener = try opener_at(bytes, try Size.of(base - 1))
+
+  // Each byte of the sound record is marked if its numbers say that it's a field terminator.
   var closes = List.filled(try marc.record_length(bytes), false)
   if base > closes.size { return none }
   closes[base - 1] = true

@@ -159,6 +159,26 @@ class BulkTest(unittest.TestCase):
         for pair in b"\r\n", FT + b"\n":
             self.assertTrue(accept(export.replace(FT, pair)).records == lone.records)
 
+    def assert_is_left(self, export):
+        for loaded in load(export), accept(export):
+            self.assertTrue((loaded.code, loaded.records, loaded.quarantine) == (1, b"", export))
+
+    def test_no_record_that_was_cut_in_its_last_field_and_padded_is_loaded(self):
+        rng = random.Random(11)
+        export = bytearray()
+        for _ in range(5000):
+            data = record(random_fields(rng))
+            export += data[: rng.randrange(data[:-2].rindex(FT) + 1, len(data) - 3)] + rng.choice([b"\0", b" "]) * 200
+        self.assert_is_left(export)
+
+    def test_no_record_whose_leader_lost_its_start_is_loaded_after_one_that_was_cut(self):
+        rng = random.Random(12)
+        export = bytearray()
+        for _ in range(5000):
+            first, second = record(random_fields(rng)), record(random_fields(rng))
+            export += first[: first[:-2].rindex(FT) + 1] + b"red"[: rng.randint(0, 3)] + second[rng.randint(5, 7) :]
+        self.assert_is_left(export)
+
     def test_it_is_like_choosing_first_proposals_and_changes_no_other_record(self):
         rng = random.Random(9)
         export = b"".join(rng.choice([b"", record(random_fields(rng))]) + heavily_damaged(rng) for _ in range(3000))
@@ -196,6 +216,9 @@ class BulkTest(unittest.TestCase):
         loaded = accept((longest + most).replace(FT, b"\n\r") + tied)
         self.assertEqual((loaded.code, verdicts(loaded)), (1, ["accepted", "accepted", "quarantined"]))
         self.assertTrue((loaded.records, loaded.quarantine) == (longest + most, tied))
+
+        self.assert_is_left(longest[:-900] + most[6:] + most[:-5] + bytes(999) + b"00000" + longest[5:])
+        self.assert_is_left(tied.replace(FT, b"\r\n"))
 
 
 if __name__ == "__main__":
