@@ -1,9 +1,9 @@
 # Notes
 
 ## Open questions
-- Should `--accept` load a tie? The ticket makes no exception for one, but rule 3 gives it to a person, and the order of tied proposals means nothing. So it stays in quarantine. So does a record of rule 8 whose lengths fit two ends.
-- Should `--accept` load a proposal that breaks rule 9? The ticket only frees a ruling that a reviewer writes or chooses, and nobody sees this one. So it stays in quarantine.
-- Should `--accept` leave rule 8's misshapen records too? I took that exception to say where the rule promises nothing, so they're accepted. A few that have empty fields then get text under another tag.
+- Should other two-byte terminators, such as LF CR, be read as line feeds too? The ticket names two pairs, and says that other answers stay. So such a record can still be loaded with a carriage return at the start of each field.
+- Should a record with pairs be loaded where a lone line feed would be kept in a field? The ticket asks for the same record, but rule 16 forbids that one. So it stays in quarantine.
+- Are the blanks that end an unclosed last field padding, if they just make up its length? Nothing tells them from a tape's fill, so I took them for that. `--accept` leaves such a record, as when an 008 is stored last.
 
 ## Rules that must always hold
 1. A sound record comes out byte for byte, whatever damage lies around it.
@@ -48,7 +48,7 @@
 - A record that's quarantined under those rules alone has the reason `terminator_or_text`.
 - A record with stand-ins that would otherwise be repaired is quarantined as `cut_short` if no record terminator closes it, and the field that's stored last has fewer bytes than its entry says. A stray record terminator in its text doesn't close it.
 - A *pair* is CR LF, or a field terminator and a line feed. A record whose directory a pair closes gets the repair, the reason and the proposals that it would with a lone line feed for each, and is accepted if it then would be. One that would be sound with real terminators is repaired without weighing. No other is repaired or accepted with a pair in a field, even one that may be text.
-- That takes a pair for the directory and each field, or else that it has no other field terminator, or lone carriage return for one. It doesn't hold for a whole record whose fields only begin with line feeds, as when it shares its last terminator and its lengths count them.
+- A record with too few pairs only counts if it has no other field terminator, and for CR LF no lone carriage return. One whose fields just begin with line feeds doesn't count: its last field has a terminator with none after it, or shares the record terminator and the lengths count those line feeds.
 - The record terminator is taken to close the last field if a field terminator opens that field, and an entry has its length, counting that byte, and ends where the record's length does. The record is then judged as if it had both terminators, so a control character that the length counts as text is kept. The field's length is only read as characters if the record's length is true in characters.
 - A terminator is only supplied or removed where the directory confirms the size of the fields that it touches. Spare terminators beside a real one are always removed.
 - A field that doesn't have its tag's form (no subfields in 00X, and otherwise two indicators and a subfield) is repaired only if a terminator comes before it, and the directory has its exact size.
@@ -84,7 +84,8 @@
 ## Accepting in bulk
 - With `--accept`, the loader loads a quarantined stretch by its first proposal, as it would by a ruling. Its ledger line says `accepted`, and it needs no more review. The bytes that it leaves over are quarantined, and never accepted in their turn.
 - A stretch isn't accepted if its reason is `cut_short`, `unsure_order` or `unsure_leader`, or if a ruling line has its offset, even one that's refused. One that isn't accepted keeps its ledger line, and no later proposal is tried.
-- Nor is a tie accepted (rule 3), even if only one of its repairs is proposed, or if its reason is that no record begins there. A plain reading that differs from the best fit doesn't make a tie, and nor does having too many repairs to compare.
+- Nor is a tie accepted (rule 3), even if only one of its repairs is proposed, or if its reason is that no record begins there. Nor is a record of rule 8 whose lengths fit two ends. A plain reading that differs from the best fit doesn't make a tie, and nor does having too many repairs to compare.
+- Rule 8's misshapen records are accepted like any other, so a few that have empty fields can get text under another tag.
 - Whatever its reason, a stretch is only accepted if the field that its first proposal stores last is closed by a field terminator, or by a line feed or the like and then the record terminator, or has just its declared length. An empty field needs a terminator of its own.
 - That length is counted in whole characters if another field has its entry's length only in characters. Padding at the field's end doesn't count toward it, even blanks that may be text.
 - Wherever the proposal puts the last field, a stretch isn't accepted if its terminators mark out fields of the declared lengths until the text stops, and the directory lists more.
