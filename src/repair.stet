@@ -115,9 +115,7 @@ pub fn repair(stretch: [u8]) -> (Size, Repair) fails Reason {
   lone = line_breaks.shortened(stretch)
   (reading, record) = weigh_stand_ins(if lone is some(short) { short.bytes } else { stretch })
   size = if lone is some(short) {
-    covered = short.covered(reading) else fail :terminator_or_text
-    proof line_breaks.keeps_text(stretch, short, reading.size, record)
-    covered
+    short.covered(reading) else fail :terminator_or_text
   } else {
     reading.size
   }

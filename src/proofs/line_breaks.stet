@@ -1,4 +1,4 @@
-// Why dropping the first byte of each pair changes no text.
+// Why putting a field terminator in each pair's place changes no text.
 
 part of line_breaks
 
@@ -11,7 +11,6 @@ pub proof fn whole_record_keeps_text(bytes: [u8], whole: [u8]) {
   end = rules.number(whole, 12, 5) - 1
   head_is_kept(whole, end, opener)
   text_is_kept(whole[end..], opener)
-  prove bytes[end..] == rules.paired(whole[end..], opener)
 }
 
 proof fn head_is_kept(whole: [u8], end: Int, opener: u8) {
@@ -31,24 +30,4 @@ proof fn text_is_kept(bytes: [u8], opener: u8) {
   claim rules.text_of(rules.paired(bytes, opener)) == rules.text_of(bytes)
 
   if bytes.size > 0 { text_is_kept(bytes[..bytes.size - 1], opener) }
-}
-
-// A record that has the text of the first `size` shortened bytes has that of their origin too.
-pub proof fn keeps_text(stretch: [u8], lone: Shortened, size: Int, record: [u8]) {
-  spec end = rules.number(record, 12, 5) - 1
-
-  require lone.is_made_from(stretch), 0 <= size <= lone.bytes.size, lone.origin(end) == end
-  require rules.keeps_text(lone.bytes[..size], record)
-
-  claim size <= lone.origin(size) <= stretch.size
-  claim rules.keeps_text(stretch[..lone.origin(size)], record)
-
-  covered = lone.origin(size)
-  head = stretch[..end]
-  prove lone.bytes[..end] == head
-  prove lone.bytes[..size] == head + lone.bytes[end..size]
-  prove stretch[..covered] == head + stretch[end..covered]
-  rules.text_of_join(head, lone.bytes[end..size])
-  rules.text_of_join(head, stretch[end..covered])
-  prove rules.text_of(lone.bytes[end..size]) == rules.text_of(stretch[end..covered])
 }
