@@ -1,23 +1,15 @@
-"""Has the built loader, whose path is in LOADER, accept first proposals for exports that are written here."""
+"""Tests the loader's --accept."""
 
 import collections
 import random
 import re
 import unittest
 
-from catalog import FT, RT, random_fields, record
-from review_test import HEAD, MENDED, MENDED_CHANGES, MOBY, WHALE, load, raw, review, ruling_lines, run_loader
-from review_test import heavily_damaged, mistaken, recoded_to_latin_1
+from catalog import FT, RT, heavily_damaged, mistaken, random_fields, recoded_to_latin_1, record
+from harness import accept, load, review, ruling_lines, run_loader, verdicts
+from samples import HEAD, LONGEST, MENDED, MENDED_CHANGES, MOBY, MOST, MOST_TIED, WHALE, raw
 
 LEFT_TO_A_PERSON = "the record stops", "two repairs", "the fields seem", "it follows"
-
-
-def accept(export, sheet=None):
-    return load(export, sheet, ["--accept"])
-
-
-def verdicts(loaded):
-    return [line.split("\t")[2] for line in loaded.ledger]
 
 
 class AcceptTest(unittest.TestCase):
@@ -66,7 +58,7 @@ class AcceptTest(unittest.TestCase):
         self.assertEqual((loaded.code, loaded.errors, loaded.records), (0, [], ruled + MENDED))
         self.assertEqual(verdicts(loaded), ["reviewed", "accepted"])
 
-    def test_so_does_one_that_is_refused(self):
+    def test_a_ruling_that_is_refused_holds_the_proposal_back(self):
         ledger = [load(WHALE).ledger[0], f"118\t118\taccepted\t{MENDED_CHANGES}"]
         errors = ["loader: sheet: line 1: some of the covered text is in no range"]
         self.assertEqual(accept(WHALE * 2, "0 118 61+8 70+15 87+29\n"), (1, ledger, errors, MENDED, WHALE))
@@ -151,7 +143,7 @@ class BulkTest(unittest.TestCase):
         self.assertGreater(verdicts(loaded).count("accepted"), 500)
         self.assertTrue(loaded.records == wanted)
 
-    def test_so_is_each_that_also_has_a_pair_for_each_terminator(self):
+    def test_recoded_records_with_a_pair_for_each_terminator_are_restored_as_with_line_feeds(self):
         export, wanted = recoded_to_latin_1(random.Random(10), 5000)
         lone = accept(export.replace(FT, b"\n"))
         self.assertGreater(lone.records.count(RT), 4900)
@@ -179,7 +171,7 @@ class BulkTest(unittest.TestCase):
             export += first[: first[:-2].rindex(FT) + 1] + b"red"[: rng.randint(0, 3)] + second[rng.randint(5, 7) :]
         self.assert_is_left(export)
 
-    def test_it_is_like_choosing_first_proposals_and_changes_no_other_record(self):
+    def test_accepting_is_like_choosing_first_proposals_and_changes_no_other_record(self):
         rng = random.Random(9)
         export = b"".join(rng.choice([b"", record(random_fields(rng))]) + heavily_damaged(rng) for _ in range(3000))
         sheet = review(export)[1]
@@ -198,7 +190,8 @@ class BulkTest(unittest.TestCase):
         ledger = [line.replace("\taccepted\t", "\treviewed\t") for line in loaded.ledger]
         self.assertTrue(loaded._replace(ledger=ledger) == chosen)
 
-        # Whether rule 9 holds back a record with stand-ins or pairs is left to the library's tests.
+        # A stretch with no field terminator is also held back if text would cross the line feeds that stand for
+        # them. The library's own tests cover that, so here it may be accepted or not.
         for offset, size, why in re.findall(r"^# Offset (\d+), size (\d+): (.*)", sheet, re.MULTILINE):
             offset, size = int(offset), int(size)
             original = export[offset : offset + size]
@@ -210,15 +203,12 @@ class BulkTest(unittest.TestCase):
                 self.assertIn(offset, accepted)
 
     def test_the_largest_records(self):
-        longest = record([(b"505", b"0 \x1fa" + b"x" * size) for size in [9994] * 9 + [9857]])
-        most = record([(b"001", b"67026020"), (b"100", b"1 \x1faM.")] * 2498 + [(b"245", b"10\x1faOde")])
-        tied = most.replace(raw("20^1"), raw("201^"))
-        loaded = accept((longest + most).replace(FT, b"\n\r") + tied)
+        loaded = accept((LONGEST + MOST).replace(FT, b"\n\r") + MOST_TIED)
         self.assertEqual((loaded.code, verdicts(loaded)), (1, ["accepted", "accepted", "quarantined"]))
-        self.assertTrue((loaded.records, loaded.quarantine) == (longest + most, tied))
+        self.assertTrue((loaded.records, loaded.quarantine) == (LONGEST + MOST, MOST_TIED))
 
-        self.assert_is_left(longest[:-900] + most[6:] + most[:-5] + bytes(999) + b"00000" + longest[5:])
-        self.assert_is_left(tied.replace(FT, b"\r\n"))
+        self.assert_is_left(LONGEST[:-900] + MOST[6:] + MOST[:-5] + bytes(999) + b"00000" + LONGEST[5:])
+        self.assert_is_left(MOST_TIED.replace(FT, b"\r\n"))
 
 
 if __name__ == "__main__":

@@ -1,4 +1,4 @@
-"""Makes up catalog records, and damages them as conversions do. It shares nothing with the library."""
+"""Makes up catalog records, and damages them and their rulings. It shares nothing with the library."""
 
 FT, RT = b"\x1e", b"\x1d"
 WORDS = "the of a history sea poems London 1922 45 Brontë études Москва 東京 v. (OCoLC)22450".split()
@@ -84,3 +84,39 @@ def add_stray(rng, data, count):
 
 
 DAMAGES = [spoil_number, spoil_number, blank_directory, spoil_terminator, drop_record_terminator, add_stray]
+
+
+def recoded_to_latin_1(rng, count):
+    """Returns an export of such records, and what it should give."""
+    export, wanted = bytearray(), bytearray()
+    for _ in range(count):
+        fields = random_fields(rng)
+        export += record(fields).decode().encode("latin-1", "replace")
+        wanted += record([(tag, text.decode().encode("latin-1", "replace")) for tag, text in fields])
+    return export, wanted
+
+
+def heavily_damaged(rng):
+    fields = random_fields(rng)
+    order = rng.choice([None, rng.sample(range(len(fields)), len(fields))])
+    data = record(fields, rng.choice([len, characters]), order)
+    data = bytearray(rng.choice([data, data, sharing_terminator(data)]))
+    for damage in rng.choices(DAMAGES, k=rng.randrange(3)):
+        damage(rng, data, len(fields))
+    for _ in range(rng.randrange(4)):
+        at = rng.randrange(25 + 12 * len(fields), len(data))
+        data[at : at + rng.randrange(3)] = rng.randbytes(rng.randrange(3))
+    return bytes(data).replace(FT, rng.choice([FT, FT, b"\n", b"\r\n"])) + rng.choice([b"", b"\r\n", b"TAPE 7"])
+
+
+def mistaken(rng, line):
+    """Moves some of a ruling's boundaries, or gives its ranges to other entries."""
+    offset, covered, *ranges = line.split()
+    ranges = [[int(number) for number in word.split("+")] for word in ranges]
+    for span in rng.choices(ranges, k=rng.randrange(3)):
+        earlier = rng.choice([0, 0, 1, 2, -1])
+        span[:] = span[0] - earlier, max(0, span[1] + earlier + rng.choice([0, 0, 1, 2, -1]))
+    if rng.random() < 0.5:
+        rng.shuffle(ranges)
+    covered = int(covered) + rng.choice([0, 0, 0, -1, -2, -3, 1])
+    return f"{offset} {covered} " + " ".join(f"{start}+{size}" for start, size in ranges)

@@ -1,60 +1,13 @@
-"""Has the built loader, whose path is in LOADER, print sheets and take rulings for exports that are written here."""
+"""Tests the loader's sheet, and the rulings that it takes."""
 
 import collections
-import os
-import pathlib
 import random
 import re
-import subprocess
-import tempfile
 import unittest
 
-from catalog import DAMAGES, FT, RT, characters, fields_of, random_fields, record, sharing_terminator
-
-
-def raw(text):
-    """`^` and `]` are the terminators, `$` is the subfield delimiter, and `%~` is a line break."""
-    return text.encode().translate(bytes.maketrans(b"^]$%~", b"\x1e\x1d\x1f\r\n"))
-
-
-HEAD = raw("00108nam a2200061 a 4500001000900000100002200009245001500031")
-MOBY = HEAD + raw("^67026020^1 $aMelville, Herman.^10$aMoby Dick.^]")
-WHALE = HEAD + raw("^67026020^1 $aMelville, H.^10$aMoby Dick; or, The whale.^]")
-MENDED = raw("00118nam a2200061 a 4500001000900000100001700009245003000026") + WHALE[60:]
-MENDED_CHANGES = "record_length=1 base_address=0 field_lengths=2 field_positions=1 terminators=0"
-
-# A file that wasn't made is None.
-Load = collections.namedtuple("Load", "code ledger errors records quarantine")
-
-
-def run_loader(files, *arguments):
-    """Runs the loader in a folder that has those files. Returns the run, and the files that it made."""
-    with tempfile.TemporaryDirectory() as name:
-        folder = pathlib.Path(name)
-        for name, data in files.items():
-            (folder / name).write_bytes(data)
-        command = [os.environ["LOADER"], *arguments]
-        run = subprocess.run(command, cwd=folder, capture_output=True, encoding="utf-8", timeout=120)
-        return run, {path.name: path.read_bytes() for path in folder.iterdir() if path.name not in files}
-
-
-def load(export, sheet=None, options=()):
-    files = {"export": export, "sheet": (sheet or "").encode()}
-    run, made = run_loader(files, *options, "export", "records", "quarantine", *([] if sheet is None else ["sheet"]))
-    lines = run.stdout.splitlines(), run.stderr.splitlines()
-    return Load(run.returncode, *lines, made.get("records"), made.get("quarantine"))
-
-
-def review(export):
-    """Returns the exit code and the sheet."""
-    run, made = run_loader({"export": export}, "--review", "export")
-    assert (run.stderr, made) == ("", {})
-    assert re.fullmatch(r"(#[ 0-9][^\0-\x1f\x7f-\x9f]*\n)*", run.stdout)
-    return run.returncode, run.stdout
-
-
-def ruling_lines(sheet):
-    return re.findall(r"^#(\d.*)", sheet, re.MULTILINE)
+from catalog import FT, RT, fields_of, heavily_damaged, mistaken, recoded_to_latin_1, record
+from harness import load, review, ruling_lines, run_loader
+from samples import HEAD, LONGEST, MENDED, MENDED_CHANGES, MOBY, MOST, MOST_TIED, WHALE, raw
 
 
 class SheetTest(unittest.TestCase):
@@ -73,7 +26,7 @@ class SheetTest(unittest.TestCase):
         loaded = load(export, sheet.replace("#108", "108"))
         self.assertEqual((loaded.code, loaded.records, loaded.quarantine), (1, MOBY + MENDED + MOBY, b"TAPE 7"))
 
-    def test_with_no_proposal_it_shows_the_runs_of_text(self):
+    def test_with_no_proposal_the_sheet_shows_the_runs_of_text(self):
         lines = [
             "# Offset 0, size 80: the record stops before its declared end",
             "# There's no proposal. These are its runs of text:",
@@ -94,12 +47,12 @@ class SheetTest(unittest.TestCase):
         self.assertIn('#   69+22 100 "1 <1f>aMelville, Herman."\n#   92+14 245 "10<1f>aMob<ff><0a>Dick."', sheet)
         self.assertNotIn("More", sheet)
 
-    def test_it_says_if_more_repairs_tie(self):
+    def test_the_sheet_says_if_more_repairs_tie(self):
         fields = [(b"001", b"67026020"), (b"100", raw("1 $aMelville, Herman."))] * 4 + [(b"245", raw("10$aOde"))]
         _, sheet = review(record(fields).replace(raw("20^1"), raw("201^")))
         self.assertIn("# More repairs tie for best than are shown.\n", sheet)
 
-    def test_it_exits_as_a_load_would(self):
+    def test_a_review_exits_as_a_load_would(self):
         self.assertEqual(review(MOBY + b"\r\n" + MOBY[:-1]), (0, ""))
         for arguments in [], ["missing"], ["."], ["export", "records"], ["export", "records", "quarantine"]:
             run, made = run_loader({"export": MOBY}, "--review", *arguments)
@@ -138,7 +91,7 @@ class RulingsTest(unittest.TestCase):
         loaded = load(MOBY, "5 108 61+8 70+21 92+14\n0 108 61+8 70+21 92+14\n")
         self.assertEqual(loaded, (1, ["0\t108\tsound"], errors, MOBY, b""))
 
-    def test_the_loader_carries_on_after_such_rulings(self):
+    def test_the_loader_carries_on_after_rulings_that_are_refused_or_have_no_finding(self):
         sheet = ["0 118 61+8 70+15 87+29", "1 118 61+8", "# ", "118 118 61+8 70+16 87+29", "236 2 0+2", "238 1 0+1"]
         loaded = load(WHALE * 2 + b"\r\n", "\n".join(sheet))
         self.assertEqual((loaded.code, loaded.records, loaded.quarantine), (1, MENDED, WHALE + b"\r\n"))
@@ -154,46 +107,10 @@ class RulingsTest(unittest.TestCase):
             self.assertEqual(loaded._replace(errors=None), (2, [], None, None, None), line)
             self.assertIn("sheet: line 3: ", loaded.errors[0])
 
-    def test_nor_does_one_that_cannot_be_read(self):
+    def test_a_sheet_that_cannot_be_read_makes_no_file(self):
         for sheet in "missing", ".":
             run, made = run_loader({"export": MOBY}, "export", "records", "quarantine", sheet)
             self.assertEqual((run.returncode, made), (2, {}))
-
-
-def recoded_to_latin_1(rng, count):
-    """Returns an export of such records, and what it should give."""
-    export, wanted = bytearray(), bytearray()
-    for _ in range(count):
-        fields = random_fields(rng)
-        export += record(fields).decode().encode("latin-1", "replace")
-        wanted += record([(tag, text.decode().encode("latin-1", "replace")) for tag, text in fields])
-    return export, wanted
-
-
-def heavily_damaged(rng):
-    fields = random_fields(rng)
-    order = rng.choice([None, rng.sample(range(len(fields)), len(fields))])
-    data = record(fields, rng.choice([len, characters]), order)
-    data = bytearray(rng.choice([data, data, sharing_terminator(data)]))
-    for damage in rng.choices(DAMAGES, k=rng.randrange(3)):
-        damage(rng, data, len(fields))
-    for _ in range(rng.randrange(4)):
-        at = rng.randrange(25 + 12 * len(fields), len(data))
-        data[at : at + rng.randrange(3)] = rng.randbytes(rng.randrange(3))
-    return bytes(data).replace(FT, rng.choice([FT, FT, b"\n", b"\r\n"])) + rng.choice([b"", b"\r\n", b"TAPE 7"])
-
-
-def mistaken(rng, line):
-    """Moves some of a ruling's boundaries, or gives its ranges to other entries."""
-    offset, covered, *ranges = line.split()
-    ranges = [[int(number) for number in word.split("+")] for word in ranges]
-    for span in rng.choices(ranges, k=rng.randrange(3)):
-        earlier = rng.choice([0, 0, 1, 2, -1])
-        span[:] = span[0] - earlier, max(0, span[1] + earlier + rng.choice([0, 0, 1, 2, -1]))
-    if rng.random() < 0.5:
-        rng.shuffle(ranges)
-    covered = int(covered) + rng.choice([0, 0, 0, -1, -2, -3, 1])
-    return f"{offset} {covered} " + " ".join(f"{start}+{size}" for start, size in ranges)
 
 
 def text_of(data):
@@ -238,7 +155,7 @@ class RoundTripTest(unittest.TestCase):
         self.assertEqual((loaded.code, loaded.quarantine), (0, b""))
         self.assertTrue(loaded.records == wanted)
 
-    def test_every_proposal_is_accepted_and_no_mistaken_ruling_costs_text(self):
+    def test_no_proposal_is_refused_and_no_mistaken_ruling_costs_text(self):
         rng = random.Random(8)
         export = b"".join(heavily_damaged(rng) for _ in range(3000))
         proposed = collections.defaultdict(list)
@@ -252,10 +169,8 @@ class RoundTripTest(unittest.TestCase):
         self.assertTrue(200 < len(loaded.errors) < len(proposed) - 200)
 
     def test_the_largest_records(self):
-        longest = record([(b"505", b"0 \x1fa" + b"x" * size) for size in [9994] * 9 + [9857]])
-        most = record([(b"001", b"67026020"), (b"100", b"1 \x1faM.")] * 2498 + [(b"245", b"10\x1faOde")])
-        tied = most.replace(raw("20^1"), raw("201^"))
-        for sound, damaged in (longest, longest.replace(FT, b"\n\r")), (most, most.replace(FT, b"\n\r")), (None, tied):
+        cases = [(sound, sound.replace(FT, b"\n\r")) for sound in (LONGEST, MOST)]
+        for sound, damaged in *cases, (None, MOST_TIED):
             lines = ruling_lines(review(damaged)[1])
             self.assertIn(len(lines), [1] if sound else [8, 9])
             loaded = self.load_and_check(damaged, lines[-1:])
@@ -263,7 +178,7 @@ class RoundTripTest(unittest.TestCase):
             self.assertTrue(sound is None or loaded.records == sound)
 
         # Each has 2,498 ties. If listing them took quadratic time, this would outlast the loader's timeout.
-        self.assertEqual(review(tied * 10)[1].count("# More repairs tie"), 10)
+        self.assertEqual(review(MOST_TIED * 10)[1].count("# More repairs tie"), 10)
 
 
 if __name__ == "__main__":
