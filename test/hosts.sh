@@ -10,6 +10,4 @@ done
 
 dist/api_test
 export LOADER="$PWD/dist/loader"
-python3 -B hosts/c/loader_test.py
-python3 -B hosts/c/review_test.py
-python3 -B hosts/c/accept_test.py
+python3 -B -m unittest discover --start-directory hosts/c --pattern '*_test.py'
