@@ -1,10 +1,11 @@
 // Recognizes a record whose last field is closed by the record terminator alone, as in some old
 // exports. The field's length and the record's both count that byte as their last.
 
-import ./cuts { characters_in }
+import ./cuts
 import ./directory
 import ./framing
 import ./marc { Number, field_terminator, record_terminator }
+import ./measures { characters_in }
 import ./reason { Reason }
 import ./rebuild { Field, Reading }
 import ./rules

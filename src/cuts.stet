@@ -3,9 +3,10 @@
 // The terminators alone may mark out a field. But a terminator is only supplied or overruled if the
 // directory vouches for the size of each field that it touches.
 
-import ./directory { Distance, Entry }
+import ./directory { Entry }
 import ./framing
 import ./marc { Number, field_terminator, is_terminator, record_terminator }
+import ./measures { fit, has_its_length, is_continuation, is_vouched_for }
 import ./weights
 
 // A field's text ends at `end`, and whatever follows its terminator begins at `next`.
@@ -17,37 +18,6 @@ pub spec fn Cut.follows(self, stretch: [u8], start: Int) -> Bool {
   start <= @end <= @next <= stretch.size
     and @misfit <= 2 * weights.wrong_number + (2 + @end - start) * weights.wrong_terminator
 }
-
-// How well a number from the directory describes some text.
-table Fit       | misfit: Int {
-  exact         | 0
-  in_characters | weights.counted_characters
-  wrong         | weights.wrong_number
-}
-
-fn fit(declared: Distance?, text: [u8]) -> Fit {
-  size = (declared else return :wrong) - 1
-
-  // A stray terminator may have come before or after the field was measured.
-  if size == text.size or size == text.size - text.count(is_terminator) { return :exact }
-  if size == characters_in(text) { :in_characters } else { :wrong }
-}
-
-pub fn has_its_length(entry: Entry, text: [u8]) -> Bool { fit(entry.length, text) != :wrong }
-
-pub fn has_its_room(entry: Entry, text: [u8]) -> Bool { fit(entry.room, text) != :wrong }
-
-pub fn is_vouched_for(entry: Entry, text: [u8]) -> Bool {
-  has_its_length(entry, text) or has_its_room(entry, text)
-}
-
-pub fn fits_exactly(entry: Entry, text: [u8]) -> Bool {
-  fit(entry.length, text) == :exact or fit(entry.room, text) == :exact
-}
-
-pub fn characters_in(text: [u8]) -> Int { text.count(byte => not is_continuation(byte)) }
-
-pub fn is_continuation(byte: u8) -> Bool { byte is 0x80..=0xbf }
 
 // Returns the ways to get from the directory's last entry to the first field.
 pub fn after_directory(stretch: [u8], end: Size) -> List<Cut> {

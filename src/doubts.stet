@@ -4,7 +4,9 @@
 import ./cuts
 import ./directory { Entry, Form }
 import ./framing
+import ./last_field
 import ./marc { Number, field_terminator }
+import ./measures { Piece, Unit }
 import ./reason { Reason }
 import ./rebuild { Field, Reading }
 import ./search { Candidate }
@@ -16,8 +18,9 @@ pub fn doubt(stretch: [u8], candidate: Candidate, is_shared: Bool) -> Reason? {
   proved require candidate.reads(stretch)
 
   fields = candidate.reading.fields
+  entries = candidate.layout.entries
   placed = List.filled_by(fields.size, i => Placed {
-    entry: candidate.layout.entries[i],
+    entry: entries[i],
     position: marc.field_position(stretch, fields[i].entry),
     text: stretch[fields[i].start..fields[i].end],
     next_byte: stretch.get(fields[i].end),
@@ -29,7 +32,10 @@ pub fn doubt(stretch: [u8], candidate: Candidate, is_shared: Bool) -> Reason? {
   closing = cuts.terminators_around(stretch, candidate.reading.size)
   ends_at_record_terminator =
     is_shared or (closing.has(marc.record_terminator) and not closing.has(field_terminator))
-  if ends_at_record_terminator and lacks_characters(placed) { return :cut_short }
+  if ends_at_record_terminator
+      and last_field.lacks_characters(entries, placed.map(field => field.text)) {
+    return :cut_short
+  }
 
   if placed.any(is_unlike_tag) { return :unlike_tag }
   if doubt_about_end(placed, stretch[candidate.reading.size..]) is some(reason) { return reason }
@@ -39,36 +45,21 @@ pub fn doubt(stretch: [u8], candidate: Candidate, is_shared: Bool) -> Reason? {
   if may_misread_stand_ins(stretch, fields, placed) { :terminator_or_text } else { none }
 }
 
-// What a directory's numbers count.
-type Unit = bytes | characters
-
-fn Unit.counts(self, byte: u8) -> Bool {
-  not marc.is_terminator(byte) and (self is :bytes or not cuts.is_continuation(byte))
-}
-
-fn Unit.length_of(self, text: [u8]) -> Int { text.count(byte => @counts(byte)) + 1 }
-
 // An entry with its declared position, the text that the repair gives it, and the byte after that.
 data Placed { entry: Entry, position: Number?, text: [u8], next_byte: u8? }
 
 fn Placed.is_closed(self) -> Bool { @next_byte == field_terminator }
 
-// The room only speaks for an entry that doesn't have its field's length in either unit.
-fn Placed.fits(self, unit: Unit) -> Bool {
-  length = unit.length_of(@text)
-  if cuts.has_its_length(@entry, @text) { @entry.length == length } else { @entry.room == length }
-}
-
-fn Placed.fits_only_in_characters(self) -> Bool { @fits(:characters) and not @fits(:bytes) }
+fn Placed.piece(self) -> Piece { measures.piece_of(@entry, @text) }
 
 // Says whether the positions leave the entry just the room that its length or its text needs.
 fn Placed.is_in_sequence(self) -> Bool {
-  (@entry.room is not none and @entry.room == @entry.length) or cuts.has_its_room(@entry, @text)
+  (@entry.room is not none and @entry.room == @entry.length) or measures.has_its_room(@entry, @text)
 }
 
 // Catalogs do have misshapen fields, but it takes an exact number to believe in one.
 fn is_unlike_tag(field: Placed) -> Bool {
-  not cuts.fits_exactly(field.entry, field.text) and not field.entry.form.suits(field.text)
+  not measures.fits_exactly(field.entry, field.text) and not field.entry.form.suits(field.text)
 }
 
 // Without its last field terminator, a record has only numbers to say that its text is all there.
@@ -79,7 +70,7 @@ fn doubt_about_end(placed: [Placed], rest: [u8]) -> Reason? {
   if last.next_byte == marc.record_terminator {
     splits_a_character = last.text.trim_partial_char() != last.text
       and rest.first() is some(byte)
-      and cuts.is_continuation(byte)
+      and measures.is_continuation(byte)
     may_be_stray = splits_a_character or (mixes_units(placed) and not rest.all(framing.is_padding))
     return if may_be_stray { :no_fit } else { none }
   }
@@ -97,44 +88,8 @@ fn doubt_about_end(placed: [Placed], rest: [u8]) -> Reason? {
 // A count of characters also fits the start of its field, if it's read as bytes. Says whether a
 // field was ended by reading it so, though another shows that the directory counts characters.
 fn mixes_units(placed: [Placed]) -> Bool {
-  placed.any(field => not field.is_closed() and field.fits(:bytes) and not field.fits(:characters))
-    and placed.any(field => field.fits_only_in_characters())
-}
-
-// Says whether the last field is too short in characters, though another shows that the directory
-// counts them. Part of a character doesn't count.
-fn lacks_characters(placed: [Placed]) -> Bool {
-  last = placed.last() else return false
-  entry = last.entry
-  goes_by_room = not cuts.has_its_length(entry, last.text) and cuts.has_its_room(entry, last.text)
-  characters = Unit.characters.length_of(last.text.trim_partial_char())
-  is_short =
-    (entry.length else 0) > characters or (goes_by_room and (entry.room else 0) > characters)
-  is_short and placed[..placed.size - 1].any(field => field.fits_only_in_characters())
-}
-
-// Where there's no best repair to doubt, says whether the terminators mark out such a last field,
-// which the record terminator alone closes.
-pub fn seems_cut_and_closed(stretch: [u8]) -> Bool {
-  (record, rest) = stretch.cut(marc.record_terminator)
-  if record.last() == field_terminator or (rest else return false).has(field_terminator) {
-    return false
-  }
-
-  layouts = directory.layouts(record)
-  entries = (layouts.min_by(layout => layout.misfit) else return false).entries
-
-  // Whatever closes the directory may stand for each field terminator.
-  body = record[marc.entry_at(entries.size)..]
-  terminator = body.first() else return false
-  texts = body[1..].split(terminator).list()
-  if texts.size != entries.size or body.last() == terminator { return false }
-  lacks_characters(List.filled_by(texts.size, i => Placed {
-    entry: entries[i],
-    position: none,
-    text: texts[i],
-    next_byte: none,
-  }))
+  placed.any(field => not field.is_closed() and field.piece().fits_only_in_bytes())
+    and measures.show_characters(placed.map(field => field.piece()))
 }
 
 // It takes a whole character before the partial one to show that the text is UTF-8.
@@ -158,7 +113,8 @@ fn may_misread_stand_ins(stretch: [u8], fields: [Field], placed: [Placed]) -> Bo
 
   any i, field in placed {
     is_closed = field.next_byte == stand_in and fields.get(i + 1)?.start != fields[i].end
-    not cuts.has_its_length(field.entry, field.text) or (field.text.has(stand_in) and not is_closed)
+    not measures.has_its_length(field.entry, field.text)
+      or (field.text.has(stand_in) and not is_closed)
   }
 }
 
@@ -192,7 +148,7 @@ fn looks_spliced(placed: [Placed]) -> Bool {
 // Returns how much longer the text is than the directory says. It's none unless the directory has
 // one opinion, and the text contradicts it.
 fn growth(field: Placed) -> Int? {
-  if cuts.is_vouched_for(field.entry, field.text) { return none }
+  if measures.is_vouched_for(field.entry, field.text) { return none }
   opinions = [field.entry.length else 0, field.entry.room else 0].filter(size => size > 0)
   declared = try opinions.first()
   if opinions.all(size => size == declared) { field.text.size + 1 - declared } else { none }
@@ -207,8 +163,8 @@ type Gain = Int where 0 <= it <= 3
 fn growth_by_character(placed: [Placed]) -> Map<Char, Gain> {
   var known = Map<Char, Gain>()
   for field in placed {
-    if not cuts.is_vouched_for(field.entry, field.text) { break }
-    is_unchanged = cuts.fits_exactly(field.entry, field.text)
+    if not measures.is_vouched_for(field.entry, field.text) { break }
+    is_unchanged = measures.fits_exactly(field.entry, field.text)
     for character in outside_ascii(field.text) {
       known[character] = if is_unchanged { 0 } else { character.utf8_size() - 1 }
     }
@@ -283,7 +239,7 @@ fn skips_a_field(placed: [Placed]) -> Bool {
     expected = none
     if field.position is some(at)
         and field.entry.length is some(length)
-        and cuts.has_its_length(field.entry, field.text)
+        and measures.has_its_length(field.entry, field.text)
         and (was_expected or field.entry.room == length) {
       expected = at + length
     }
@@ -298,7 +254,11 @@ fn positions_run_backward(placed: [Placed]) -> Bool {
   is_zero_taken = placed.first() is some(first) and first.position == 0
   positions = placed.filter_map(field => {
     is_unfilled = is_zero_taken and field.position == 0
-    if is_unfilled or cuts.has_its_length(field.entry, field.text) { none } else { field.position }
+    if is_unfilled or measures.has_its_length(field.entry, field.text) {
+      none
+    } else {
+      field.position
+    }
   })
 
   not positions.is_sorted()
@@ -311,7 +271,7 @@ fn moves_a_terminator(placed: [Placed]) -> Bool {
     and any i, field in placed {
       is_supplied = i + 1 < placed.size and not field.is_closed()
       not field.is_in_sequence()
-        and (is_supplied or not cuts.has_its_length(field.entry, field.text))
+        and (is_supplied or not measures.has_its_length(field.entry, field.text))
     }
 }
 
@@ -328,7 +288,7 @@ fn support_for(placed: [Placed], unit: Unit) -> (Size, Size) {
   lengths = Set.of(placed.map(field => unit.length_of(field.text)))
   (
     placed.count(field => field.entry.length is some(length) and lengths.has(length)),
-    placed.count(field => field.fits(unit)),
+    placed.count(field => field.piece().fits(unit)),
   )
 }
 

@@ -1,9 +1,10 @@
 // Says whether a record that nobody will look at has all of the field that's stored last. A cut
 // can't always be told from an edit, so the field has to be closed, or have just its length.
 
-import ./cuts { characters_in }
+import ./directory { Entry }
 import ./framing
-import ./marc { Number, entry_at, field_terminator, is_terminator, record_terminator }
+import ./marc { entry_at, field_terminator, is_terminator, record_terminator }
+import ./measures { Piece, Unit, characters_in }
 import ./rebuild { Reading }
 import ./rules
 import ./rulings { Ruling }
@@ -15,7 +16,7 @@ pub fn is_whole(stretch: [u8], ruling: Ruling) -> Bool {
   reading = rulings.reading_of(ruling, stretch) else return false
   pieces = reading.fields.map(field => Piece {
     text: stretch[field.start..field.end],
-    length: marc.field_length(stretch, field.entry),
+    declared: marc.field_length(stretch, field.entry),
   })
 
   prove every entry, range in ruling.ranges {
@@ -29,32 +30,20 @@ pub fn is_whole(stretch: [u8], ruling: Ruling) -> Bool {
   is_closed(stretch, reading) or surplus(pieces) == 0
 }
 
-// Some bytes that are taken for a field, and the length that its entry declares.
-data Piece { text: [u8], length: Number? }
-
 // Returns how much longer the last piece is than its entry says, padding aside. That's counted in
 // whole characters if another fits only in characters.
 fn surplus(pieces: [Piece]) -> Int? {
   claim if result == 0 {
     pieces.last() is some(last)
-      and last.length is some(length)
+      and last.declared is some(length)
       and rules.reaches_length(last.text, length)
   }
 
   last = try pieces.last()
   text = without_terminators(without_padding(last.text))
-  in_characters = pieces[..pieces.size - 1].any(piece => piece.fits_only_in_characters())
+  in_characters = measures.show_characters(pieces[..pieces.size - 1])
   size = if in_characters { characters_in(text.trim_partial_char()) } else { text.size }
-  size + 1 - (try last.length)
-}
-
-fn Piece.fits(self) -> Bool {
-  @length == without_terminators(@text).size + 1 or @fits_only_in_characters()
-}
-
-fn Piece.fits_only_in_characters(self) -> Bool {
-  text = without_terminators(@text)
-  characters_in(text) < text.size and @length == characters_in(text) + 1
+  size + 1 - (try last.declared)
 }
 
 fn is_closed(stretch: [u8], reading: Reading) -> Bool {
@@ -78,25 +67,64 @@ fn closes(ending: [u8], count: Int) -> Bool {
 // A ruling can hide a cut, by splitting or shifting earlier fields to make up a last one. Says
 // whether the terminators agree with the directory until the text stops, and it lists more.
 pub fn stops_early(record: [u8], count: Size) -> Bool {
-  // Whatever closes the directory may stand for each field terminator.
-  terminator = record.get(entry_at(count)) else return false
-  body = record[entry_at(count) + 1..]
-  text = without_padding(body)
-  texts = text.split(terminator).list()
-  if texts.size > count or closes(body[text.size..], count + 1 - texts.size) { return false }
+  if record.size <= entry_at(count) { return false }
+  end = max(without_padding(record).size, entry_at(count) + 1)
+  texts = marked_out(record[..end], count)
+  if texts.size > count or closes(record[end..], count + 1 - texts.size) { return false }
 
   stored = List
     .filled_by(count, entry => entry)
     .sorted_by(entry => marc.field_position(record, entry) else 0)
   pieces = List.filled_by(texts.size, i => Piece {
     text: texts[i],
-    length: marc.field_length(record, stored[i]),
+    declared: marc.field_length(record, stored[i]),
   })
 
   last = pieces.last() else return false
   is_short = surplus(pieces) is some(more) and more < 0
-  (is_short or (last.fits() and pieces.size < count))
-    and pieces[..pieces.size - 1].all(piece => piece.fits())
+  (is_short or (last.fits_either() and pieces.size < count))
+    and pieces[..pieces.size - 1].all(piece => piece.fits_either())
+}
+
+// Says whether the last of the texts is too short in characters, though another shows that the
+// directory counts them. Part of a character doesn't count.
+pub fn lacks_characters(entries: [Entry], texts: [[u8]]) -> Bool {
+  require entries.size == texts.size
+
+  text = texts.last() else return false
+  entry = entries[texts.size - 1]
+  goes_by_room = not measures.has_its_length(entry, text) and measures.has_its_room(entry, text)
+  characters = Unit.characters.length_of(text.trim_partial_char())
+  is_short =
+    (entry.length else 0) > characters or (goes_by_room and (entry.room else 0) > characters)
+  is_short
+    and measures.show_characters(
+      List.filled_by(texts.size - 1, i => measures.piece_of(entries[i], texts[i]))
+    )
+}
+
+// Where there's no best repair to doubt, says whether the terminators mark out such a last field,
+// which the record terminator alone closes.
+pub fn seems_cut_and_closed(stretch: [u8]) -> Bool {
+  (record, rest) = stretch.cut(record_terminator)
+  if record.last() == field_terminator or (rest else return false).has(field_terminator) {
+    return false
+  }
+
+  layouts = directory.layouts(record)
+  entries = (layouts.min_by(layout => layout.misfit) else return false).entries
+  texts = marked_out(record, entries.size)
+  texts.size == entries.size
+    and texts.last() is some(last)
+    and not last.is_empty()
+    and lacks_characters(entries, texts)
+}
+
+// Splits what follows a directory of that many entries at whatever closes it, since that byte may
+// stand for each field terminator.
+fn marked_out(record: [u8], count: Size) -> List<[u8]> {
+  terminator = record.get(entry_at(count)) else return []
+  record[entry_at(count) + 1..].split(terminator).list()
 }
 
 fn without_padding(bytes: [u8]) -> [u8] {

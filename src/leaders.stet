@@ -2,11 +2,11 @@
 // leader's first bytes. Nothing shows where a loss ended. But a leader begins with its length, so
 // one whose length agrees with the rest of the record is taken to be whole.
 
-import ./cuts { characters_in }
 import ./framing
 import ./last_field
 import ./line_breaks
 import ./marc { entry_at, field_terminator, record_terminator }
+import ./measures { characters_in }
 import ./proposals
 import ./reason { Reason }
 import ./rulings

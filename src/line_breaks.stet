@@ -3,9 +3,9 @@
 
 part proofs/line_breaks
 
-import ./cuts { characters_in }
 import ./framing
 import ./marc { entry_at, field_terminator, record_terminator }
+import ./measures { characters_in }
 import ./rebuild { Reading }
 import ./rules
 import ./rulings { Range, Ruling }

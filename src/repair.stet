@@ -4,6 +4,7 @@ import ./closing
 import ./cuts { Cut }
 import ./directory { Layout }
 import ./doubts
+import ./last_field
 import ./line_breaks
 import ./marc
 import ./reason { Reason }
@@ -165,7 +166,7 @@ fn weigh(stretch: [u8]) -> (Reading, List<u8>) fails Reason {
   rewritten = closing.with_both_terminators(stretch)
   clues: [u8] = if rewritten is some(bytes) { bytes } else { stretch }
   winner = choose(stretch, clues) catch reason {
-    is_cut = reason is :no_fit | :ambiguous and doubts.seems_cut_and_closed(stretch)
+    is_cut = reason is :no_fit | :ambiguous and last_field.seems_cut_and_closed(stretch)
     fail if is_cut { Reason.cut_short } else { reason }
   }
 
