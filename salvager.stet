@@ -10,7 +10,6 @@
 must not panic
 
 import ./src/closing
-import ./src/doubts
 import ./src/framing
 import ./src/last_field
 import ./src/leaders
@@ -22,6 +21,7 @@ import ./src/repair { Repair }
 import ./src/rules
 import ./src/rulings { Range, Refusal, Ruled, Ruling }
 import ./src/stand_ins
+import ./src/wrong_order
 
 // One stretch of the export, and what became of it.
 pub data Finding {
@@ -301,7 +301,7 @@ fn has_hidden_doubt(stretch: [u8], ruling: Ruling, record: [u8]) -> Bool {
   has_stand_ins = stand_ins.with_terminators(stretch) is not none
   (has_stand_ins and not stand_ins.keeps_text_in_place(stretch, record))
     or last_field.stops_early(stretch[..reading.size], reading.fields.size)
-    or doubts.fits_in_another_order(stretch, reading)
+    or wrong_order.fits_in_another_order(stretch, reading)
     or repair.is_tie(stretch)
 }
 

@@ -1,15 +1,120 @@
-// Says whether a record that nobody will look at has all of the field that's stored last. A cut
-// can't always be told from an edit, so the field has to be closed, or have just its length.
+// Says whether a record has all of the field that's stored last, or was cut short.
+//
+// A cut can't always be told from an edit, and the two halves of this file lean opposite ways. A
+// repair has beaten every other reading, so it's only stopped by a sign of a cut. A proposal that
+// nobody will look at has been doubted already, so it has to show that its last field is whole.
 
+import ./cuts
 import ./directory { Entry }
 import ./framing
 import ./marc { entry_at, field_terminator, is_terminator, record_terminator }
 import ./measures { Piece, Unit, characters_in }
+import ./placing { Placed }
+import ./reason { Reason }
 import ./rebuild { Reading }
 import ./rules
 import ./rulings { Ruling }
+import ./search { Candidate }
 import ./stand_ins
 
+// Signs that stop a repair
+
+// Says whether the record terminator alone closes the last field, and that lacks characters. With
+// `is_shared`, the field terminator before it was only added for the weighing.
+pub fn is_cut_and_closed(stretch: [u8], candidate: Candidate, is_shared: Bool) -> Bool {
+  proved require candidate.reads(stretch)
+
+  closing = cuts.terminators_around(stretch, candidate.reading.size)
+  (is_shared or (closing.has(record_terminator) and not closing.has(field_terminator)))
+    and lacks_characters(
+      candidate.layout.entries,
+      candidate.reading.fields.map(field => stretch[field.start..field.end]),
+    )
+}
+
+// Asks the same where there's no best repair, of the fields that the terminators mark out.
+pub fn seems_cut_and_closed(stretch: [u8]) -> Bool {
+  (record, rest) = stretch.cut(record_terminator)
+  if record.last() == field_terminator or (rest else return false).has(field_terminator) {
+    return false
+  }
+
+  layouts = directory.layouts(record)
+  entries = (layouts.min_by(layout => layout.misfit) else return false).entries
+  texts = marked_out(record, entries.size)
+  texts.size == entries.size
+    and texts.last() is some(last)
+    and not last.is_empty()
+    and lacks_characters(entries, texts)
+}
+
+// Says whether the last of the texts is too short in characters, though another shows that the
+// directory counts them. Part of a character doesn't count.
+fn lacks_characters(entries: [Entry], texts: [[u8]]) -> Bool {
+  require entries.size == texts.size
+
+  text = texts.last() else return false
+  entry = entries[texts.size - 1]
+  goes_by_room = not measures.has_its_length(entry, text) and measures.has_its_room(entry, text)
+  characters = Unit.characters.length_of(text.trim_partial_char())
+  is_short =
+    (entry.length else 0) > characters or (goes_by_room and (entry.room else 0) > characters)
+  is_short
+    and measures.show_characters(
+      List.filled_by(texts.size - 1, i => measures.piece_of(entries[i], texts[i]))
+    )
+}
+
+// Without its last field terminator, a record has only numbers to say that its text is all there.
+// It isn't enough for one of them to fit, if another clue says that the text went on.
+pub fn doubt_if_unclosed(placed: [Placed], rest: [u8]) -> Reason? {
+  last = try placed.last()
+  if last.is_closed() { return none }
+  if last.next_byte == record_terminator {
+    splits_a_character = last.text.trim_partial_char() != last.text
+      and rest.first() is some(byte)
+      and measures.is_continuation(byte)
+    may_be_stray = splits_a_character or (mixes_units(placed) and not rest.all(framing.is_padding))
+    return if may_be_stray { :no_fit } else { none }
+  }
+
+  // The room is one short if the record shared its last terminator, so it can't overrule the
+  // length.
+  is_short = last.entry.length is some(length) and length > last.text.size + 1
+  if is_short or mixes_units(placed) or stops_in_a_character(last.text) { return :cut_short }
+
+  // With no terminator on either side, the field may lie further on, and end in those blanks.
+  is_adrift = placed.get(placed.size - 2) is some(before) and not before.is_closed()
+  if is_adrift and last.next_byte == ' ' { :terminator_or_text } else { none }
+}
+
+// A count of characters also fits the start of its field, if it's read as bytes. Says whether a
+// field was ended by reading it so, though another shows that the directory counts characters.
+fn mixes_units(placed: [Placed]) -> Bool {
+  placed.any(field => not field.is_closed() and field.piece().fits_only_in_bytes())
+    and measures.show_characters(placed.map(field => field.piece()))
+}
+
+// It takes a whole character before the partial one to show that the text is UTF-8.
+fn stops_in_a_character(text: [u8]) -> Bool {
+  whole = text.trim_partial_char()
+  whole.size < text.size and not whole.is_ascii() and whole.utf8() is not none
+}
+
+// The stand-in that closes the last field may be padding after a record that was cut short. Says
+// whether it looks so: the field has too few bytes, and no record terminator closes the record.
+pub fn may_end_in_padding(restored: [u8], reading: Reading) -> Bool {
+  require reading.size <= restored.size
+
+  last = reading.fields.last() else return false
+  marc.field_length(restored, last.entry) is some(length)
+    and length > last.end - last.start + 1
+    and not cuts.terminators_around(restored, reading.size).has(record_terminator)
+}
+
+// What a proposal has to show
+
+// Says whether the ruling's last field is closed, or has just its length.
 pub fn is_whole(stretch: [u8], ruling: Ruling) -> Bool {
   claim if result { ruling.keeps_last_field(stretch) }
 
@@ -84,40 +189,6 @@ pub fn stops_early(record: [u8], count: Size) -> Bool {
   is_short = surplus(pieces) is some(more) and more < 0
   (is_short or (last.fits_either() and pieces.size < count))
     and pieces[..pieces.size - 1].all(piece => piece.fits_either())
-}
-
-// Says whether the last of the texts is too short in characters, though another shows that the
-// directory counts them. Part of a character doesn't count.
-pub fn lacks_characters(entries: [Entry], texts: [[u8]]) -> Bool {
-  require entries.size == texts.size
-
-  text = texts.last() else return false
-  entry = entries[texts.size - 1]
-  goes_by_room = not measures.has_its_length(entry, text) and measures.has_its_room(entry, text)
-  characters = Unit.characters.length_of(text.trim_partial_char())
-  is_short =
-    (entry.length else 0) > characters or (goes_by_room and (entry.room else 0) > characters)
-  is_short
-    and measures.show_characters(
-      List.filled_by(texts.size - 1, i => measures.piece_of(entries[i], texts[i]))
-    )
-}
-
-// Where there's no best repair to doubt, says whether the terminators mark out such a last field,
-// which the record terminator alone closes.
-pub fn seems_cut_and_closed(stretch: [u8]) -> Bool {
-  (record, rest) = stretch.cut(record_terminator)
-  if record.last() == field_terminator or (rest else return false).has(field_terminator) {
-    return false
-  }
-
-  layouts = directory.layouts(record)
-  entries = (layouts.min_by(layout => layout.misfit) else return false).entries
-  texts = marked_out(record, entries.size)
-  texts.size == entries.size
-    and texts.last() is some(last)
-    and not last.is_empty()
-    and lacks_characters(entries, texts)
 }
 
 // Splits what follows a directory of that many entries at whatever closes it, since that byte may

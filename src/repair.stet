@@ -142,7 +142,7 @@ fn weigh_stand_ins(stretch: [u8]) -> (Reading, List<u8>) fails Reason {
   (reading, record) = weigh(bytes)
   if restored is not none {
     if not stand_ins.keeps_cuts(stretch, record) { fail :terminator_or_text }
-    if doubts.may_end_in_padding(bytes, reading) { fail :cut_short }
+    if last_field.may_end_in_padding(bytes, reading) { fail :cut_short }
     proof stand_ins.keeps_text(stretch[..reading.size], bytes[..reading.size], record)
   }
 
