@@ -15,7 +15,8 @@ import ./src/last_field
 import ./src/leaders
 import ./src/line_breaks
 import ./src/marc
-import ./src/proposals { Proposals }
+import ./src/preparation { Prepared, prepare }
+import ./src/proposals { Proposal, Proposals }
 import ./src/reason { Reason }
 import ./src/repair { Repair }
 import ./src/rules
@@ -281,28 +282,20 @@ export fn accept(finding: Finding) -> Ruled? {
   first = try propose(original).list.first()
   if not last_field.is_whole(original, first.ruling) { return none }
 
-  // A record with a pair for each terminator is judged as it would be with lone line feeds.
-  is_doubted = if line_breaks.shortened(original) is some(lone) {
-    ruling = try lone.shorten(first.ruling)
-    not last_field.is_whole(lone.bytes, ruling)
-      or has_hidden_doubt(lone.bytes, ruling, first.record)
-  } else {
-    has_hidden_doubt(original, first.ruling, first.record)
-  }
-
-  if is_doubted { return none }
+  if has_hidden_doubt(prepare(original), first) { return none }
   apply_ruling(original, first.ruling) catch _ { panic("a proposal's ruling is never refused") }
 }
 
 // Says whether a person should look at a proposal, whatever its stretch's reason is. Other damage,
 // such as a spoiled leader, can hide a cut, a tie or fields that are out of order.
-fn has_hidden_doubt(stretch: [u8], ruling: Ruling, record: [u8]) -> Bool {
-  reading = rulings.reading_of(ruling, stretch) else return true
-  has_stand_ins = stand_ins.with_terminators(stretch) is not none
-  (has_stand_ins and not stand_ins.keeps_text_in_place(stretch, record))
-    or last_field.stops_early(stretch[..reading.size], reading.fields.size)
-    or wrong_order.fits_in_another_order(stretch, reading)
-    or repair.is_tie(stretch)
+fn has_hidden_doubt(prepared: Prepared, proposal: Proposal) -> Bool {
+  shortened = prepared.shortened()
+  ruling = prepared.ruling_on_shortened(proposal.ruling) else return true
+  reading = rulings.reading_of(ruling, shortened) else return true
+  (prepared.had_stand_ins() and not stand_ins.keeps_text_in_place(shortened, proposal.record))
+    or last_field.may_be_cut(shortened, ruling)
+    or wrong_order.fits_in_another_order(shortened, reading)
+    or repair.is_tie(prepared)
 }
 
 // Returns where each run of catalog text lies, for a reviewer who has no proposal to choose.

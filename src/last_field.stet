@@ -114,16 +114,16 @@ pub fn may_end_in_padding(restored: [u8], reading: Reading) -> Bool {
 
 // What a proposal has to show
 
+// Says whether a record that's read by the ruling may have lost the end of its text.
+pub fn may_be_cut(stretch: [u8], ruling: Ruling) -> Bool {
+  not is_whole(stretch, ruling) or stops_early(stretch[..ruling.covered], ruling.ranges.size)
+}
+
 // Says whether the ruling's last field is closed, or has just its length.
 pub fn is_whole(stretch: [u8], ruling: Ruling) -> Bool {
   claim if result { ruling.keeps_last_field(stretch) }
 
   reading = rulings.reading_of(ruling, stretch) else return false
-  pieces = reading.fields.map(field => Piece {
-    text: stretch[field.start..field.end],
-    declared: marc.field_length(stretch, field.entry),
-  })
-
   prove every entry, range in ruling.ranges {
     if range.size > 0 and every other in ruling.ranges { other.start <= range.start } {
       reading.fields.last()?.entry == entry
@@ -132,7 +132,13 @@ pub fn is_whole(stretch: [u8], ruling: Ruling) -> Bool {
     rulings.latest_is_last(reading.fields, ruling.ranges, entry)
   }
 
-  is_closed(stretch, reading) or surplus(pieces) == 0
+  if is_closed(stretch, reading) { return true }
+  pieces = reading.fields.map(field => Piece {
+    text: stretch[field.start..field.end],
+    declared: marc.field_length(stretch, field.entry),
+  })
+
+  surplus(pieces) == 0
 }
 
 // Returns how much longer the last piece is than its entry says, padding aside. That's counted in
@@ -171,7 +177,7 @@ fn closes(ending: [u8], count: Int) -> Bool {
 
 // A ruling can hide a cut, by splitting or shifting earlier fields to make up a last one. Says
 // whether the terminators agree with the directory until the text stops, and it lists more.
-pub fn stops_early(record: [u8], count: Size) -> Bool {
+fn stops_early(record: [u8], count: Size) -> Bool {
   if record.size <= entry_at(count) { return false }
   end = max(without_padding(record).size, entry_at(count) + 1)
   texts = marked_out(record[..end], count)

@@ -4,12 +4,11 @@
 
 import ./framing
 import ./last_field
-import ./line_breaks
 import ./marc { entry_at, field_terminator, record_terminator }
 import ./measures { characters_in }
+import ./preparation { prepare }
 import ./proposals
 import ./reason { Reason }
-import ./rulings
 
 // Says whether a quarantined stretch is a record, or part of one, whose text may have gone on.
 // Other damage can give it any reason. `next` is the stretch that follows it.
@@ -20,11 +19,9 @@ pub fn was_cut_short(stretch: [u8], reason: Reason, next: [u8]) -> Bool {
   last = stretch.find_last_where(byte => not framing.is_padding(byte)) else return false
   if stretch[last] == record_terminator and not closes_text(stretch, last) { return false }
 
-  bytes = line_breaks.with_lone_line_feeds(stretch)
-  first = proposals.propose(bytes).list.first() else return true
-  covered = bytes.slice(0, first.ruling.covered) else return true
-  not last_field.is_whole(bytes, first.ruling)
-    or last_field.stops_early(covered, first.ruling.ranges.size)
+  prepared = prepare(stretch)
+  first = proposals.propose(prepared.shortened()).list.first() else return true
+  last_field.may_be_cut(prepared.shortened(), first.ruling)
 }
 
 // Says whether the record terminator that lies there has no field terminator or stand-in before it.
@@ -45,7 +42,7 @@ fn is_junk(stretch: [u8], next: [u8]) -> Bool {
 pub fn agrees_with_directory(stretch: [u8]) -> Bool {
   length = marc.record_length(stretch) else return false
   may_be_shared = stretch.find(record_terminator) is some(end) and closes_text(stretch, end)
-  for count in rulings.entry_counts(stretch) {
+  for count in preparation.entry_counts(stretch) {
     var total = 0, furthest = 0
     for entry in 0..count {
       size = marc.field_length(stretch, entry) else continue
@@ -66,6 +63,7 @@ pub fn agrees_with_directory(stretch: [u8]) -> Bool {
 // it's repaired.
 pub fn agrees_with_size(covered: [u8], record: [u8]) -> Bool {
   length = marc.record_length(covered) else return false
-  original = line_breaks.with_lone_line_feeds(covered)
+  prepared = prepare(covered)
+  original = prepared.shortened()
   [original.size, characters_in(original), record.size, characters_in(record)].has(length)
 }

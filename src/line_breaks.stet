@@ -81,10 +81,10 @@ pub fn shortened(stretch: [u8]) -> Shortened? {
     lone.is_made_from(stretch) and not rules.has_one_stand_in_each(stretch)
   }
 
-  count = try stand_ins.entry_count(stretch)
+  count = try stand_ins.entries_before_control(stretch)
   start = entry_at(count)
   opener = try opener_at(stretch, start)
-  if not has_pairs(stretch, count, opener) { return none }
+  if not are_pairs_terminators(stretch, count, opener) { return none }
 
   var bytes = List<u8>(), origins: List<Size> = [0], at = 0
   while at < stretch.size {
@@ -99,11 +99,6 @@ pub fn shortened(stretch: [u8]) -> Shortened? {
   Shortened { bytes, origins }
 }
 
-// Returns the stretch as it's judged, which is as it is unless it has pairs.
-pub fn with_lone_line_feeds(stretch: [u8]) -> List<u8> {
-  if shortened(stretch) is some(lone) { lone.bytes } else { stretch }
-}
-
 // Returns the first byte of the pair that begins there, if one does.
 fn opener_at(bytes: [u8], at: Size) -> u8? {
   first = try bytes.get(at)
@@ -116,7 +111,7 @@ fn opener_at(bytes: [u8], at: Size) -> u8? {
 
 // A pair closes the directory, but its line feed may just be the first field's first byte. Says
 // whether the rest of the record shows otherwise.
-fn has_pairs(stretch: [u8], count: Size, opener: u8) -> Bool {
+fn are_pairs_terminators(stretch: [u8], count: Size, opener: u8) -> Bool {
   require entry_at(count) < stretch.size
 
   // Whatever follows it, a record may have just the opener for its terminators, or share the last.

@@ -1,7 +1,7 @@
 // Suggests rulings for a quarantined stretch, so that a reviewer only has to choose.
 
-import ./line_breaks
 import ./marc { entry_at }
+import ./preparation { Prepared, prepare }
 import ./rebuild { Reading }
 import ./repair
 import ./rulings { Range, Ruling }
@@ -31,31 +31,36 @@ spec fn are_faithful(list: [Proposal], stretch: [u8]) -> Bool {
 pub fn propose(stretch: [u8]) -> Proposals {
   claim are_faithful(result.list, stretch) and result.list.size <= max_ties + 1
 
-  // A record with a pair for each terminator gets the proposals that it would with lone line feeds.
-  lone = line_breaks.shortened(stretch) else return propose_as_it_is(stretch)
-  found = propose_as_it_is(lone.bytes)
-  var list = List<Proposal>()
-  for proposal in found.list {
-    if lone.lengthen(proposal.ruling) is some(ruling) { offer(edit list, stretch, ruling) }
-  }
-
-  Proposals { list, has_more: found.has_more }
-}
-
-fn propose_as_it_is(stretch: [u8]) -> Proposals {
-  claim are_faithful(result.list, stretch) and result.list.size <= max_ties + 1
+  prepared = prepare(stretch)
+  shortened = prepared.shortened()
 
   // Where no repair can be weighed against the others, none fits best.
-  readings = repair.best_fits(stretch, max_ties + 1) catch _ { [] }
+  readings = repair.best_fits(prepared, max_ties + 1) catch _ { [] }
   var list = List<Proposal>()
   for reading in readings {
-    if list.size <= max_ties { offer(edit list, stretch, ruling_for(reading)) }
+    if list.size <= max_ties { offer(edit list, shortened, ruling_for(reading)) }
   }
 
   has_more = list.size > max_ties
   list.truncate(max_ties)
-  if plain_reading(stretch) is some(ruling) { offer(edit list, stretch, ruling) }
-  Proposals { list, has_more }
+  if plain_reading(shortened) is some(ruling) { offer(edit list, shortened, ruling) }
+  Proposals { list: carried_back(list, prepared), has_more }
+}
+
+// A reviewer rules on the stretch as it came. So if that differs from the shortened bytes, each
+// proposal for those is tried again on it.
+fn carried_back(take found: List<Proposal>, prepared: Prepared) -> List<Proposal> {
+  claim if are_faithful(found, prepared.shortened()) { are_faithful(result, prepared.stretch) }
+  claim result.size <= found.size
+
+  if prepared.shortened() == prepared.stretch { return found }
+  var list = List<Proposal>()
+  for proposal in found {
+    ruling = prepared.ruling_on_stretch(proposal.ruling) else continue
+    offer(edit list, prepared.stretch, ruling)
+  }
+
+  list
 }
 
 fn ruling_for(reading: Reading) -> Ruling {
@@ -77,7 +82,7 @@ fn offer(edit list: List<Proposal>, stretch: [u8], ruling: Ruling) {
 // Goes by the terminators and line breaks, whatever the lengths and positions say.
 fn plain_reading(stretch: [u8]) -> Ruling? {
   covered = if stretch.find(marc.record_terminator) is some(end) { end + 1 } else { stretch.size }
-  for count in rulings.entry_counts(stretch) {
+  for count in preparation.entry_counts(stretch) {
     ranges = runs(stretch[..covered], entry_at(count), is_in_piece)
     if ranges.size == count { return Ruling { covered, ranges } }
   }

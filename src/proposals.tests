@@ -187,7 +187,7 @@ test "the ties that are proposed are those that trying every reading finds" {
     expect shown <= records.size <= shown + 1 and Set.of(records).size == records.size
     expect records[..shown].all(record => wanted.has(record))
     expect found.list[shown..].all(proposal => proposal.ruling == plain_reading(stretch))
-    expect wanted.size <= 1 or repair.is_tie(stretch)
+    expect wanted.size <= 1 or repair.is_tie(prepare(stretch))
     if wanted.size > 1 { tied += 1 }
     if wanted.size > 8 { crowded += 1 }
   }

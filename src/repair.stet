@@ -7,6 +7,7 @@ import ./doubts
 import ./last_field
 import ./line_breaks
 import ./marc
+import ./preparation { Prepared, prepare }
 import ./reason { Reason }
 import ./rebuild { Changes, Reading }
 import ./rules
@@ -63,14 +64,14 @@ pub spec fn is_best_repair(stretch: [u8], size: Int, record: [u8]) -> Bool {
   opaque
 
   if stretch.size > 1 << 48 { return false }
-  lone = line_breaks.shortened(stretch) else return is_best_as_it_is(stretch, size, record)
+  lone = line_breaks.shortened(stretch) else return is_best_without_pairs(stretch, size, record)
   not rules.has_one_stand_in_each(stretch) and any short in 0..=lone.bytes.size {
-    lone.origin(short) == size and is_best_as_it_is(lone.bytes, short, record)
+    lone.origin(short) == size and is_best_without_pairs(lone.bytes, short, record)
   }
 }
 
 // If it was weighed with field terminators in place of stand-ins, it's cut at just those.
-spec fn is_best_as_it_is(stretch: [u8], size: Int, record: [u8]) -> Bool {
+spec fn is_best_without_pairs(stretch: [u8], size: Int, record: [u8]) -> Bool {
   opaque
 
   if stretch.size > 1 << 48 { return false }
@@ -113,72 +114,45 @@ pub fn repair(stretch: [u8]) -> (Size, Repair) fails Reason {
 
   claim if succeeds { is_best_repair(stretch, result.0, result.1.record) }
 
-  lone = line_breaks.shortened(stretch)
-  (reading, record) = weigh_stand_ins(if lone is some(short) { short.bytes } else { stretch })
-  size = if lone is some(short) {
-    short.covered(reading) else fail :terminator_or_text
-  } else {
-    reading.size
+  prepared = prepare(stretch)
+  (reading, record) = weigh(prepared)
+  if prepared.had_stand_ins() {
+    shortened = prepared.shortened()
+    restored = prepared.restored()
+    if not stand_ins.keeps_cuts(shortened, record) { fail :terminator_or_text }
+    if last_field.may_end_in_padding(restored, reading) { fail :cut_short }
+    proof stand_ins.keeps_text(shortened[..reading.size], restored[..reading.size], record)
   }
 
+  size = prepared.covered(reading) else fail :terminator_or_text
   changes = rebuild.changes(stretch[..size], record, reading.fields.size)
   (size, Repair { record, changes })
 }
 
-// A record that has stand-ins for its field terminators is weighed as if it had real ones.
-fn weigh_stand_ins(stretch: [u8]) -> (Reading, List<u8>) fails Reason {
-  claim never fails :padding
-  claim if succeeds and result is (reading, record) {
-    marc.entry_at(reading.fields.size) <= min(reading.size, record.size)
-      and marc.entry_at(reading.fields.size) + 1 == rules.number(record, 12, 5)
-      and reading.size <= stretch.size
-      and rules.sound(record)
-      and rules.keeps_text(stretch[..reading.size], record)
-      and is_best_as_it_is(stretch, reading.size, record)
-  }
-
-  restored = stand_ins.with_terminators(stretch)
-  bytes: [u8] = if restored is some(real) { real } else { stretch }
-  (reading, record) = weigh(bytes)
-  if restored is not none {
-    if not stand_ins.keeps_cuts(stretch, record) { fail :terminator_or_text }
-    if last_field.may_end_in_padding(bytes, reading) { fail :cut_short }
-    proof stand_ins.keeps_text(stretch[..reading.size], bytes[..reading.size], record)
-  }
-
-  (reading, record)
-}
-
 // Returns the reading that fits best, and the record that it gives, unless there's a doubt about
 // it.
-fn weigh(stretch: [u8]) -> (Reading, List<u8>) fails Reason {
+fn weigh(prepared: Prepared) -> (Reading, List<u8>) fails Reason {
   claim never fails :padding
   claim if succeeds and result is (reading, record) {
     marc.entry_at(reading.fields.size) <= min(reading.size, record.size)
       and marc.entry_at(reading.fields.size) + 1 == rules.number(record, 12, 5)
-      and reading.size <= stretch.size
+      and reading.size <= prepared.restored().size
       and rules.sound(record)
-      and rules.keeps_text(stretch[..reading.size], record)
-      and is_winner(stretch, reading.size, record)
+      and rules.keeps_text(prepared.restored()[..reading.size], record)
+      and is_winner(prepared.restored(), reading.size, record)
   }
 
-  // A record whose last field shares the record terminator is weighed as if it had its own.
-  rewritten = closing.with_both_terminators(stretch)
-  clues: [u8] = if rewritten is some(bytes) { bytes } else { stretch }
-  winner = choose(stretch, clues) catch reason {
-    is_cut = reason is :no_fit | :ambiguous and last_field.seems_cut_and_closed(stretch)
+  restored = prepared.restored()
+  clues = prepared.clues()
+  winner = choose(restored, clues) catch reason {
+    is_cut = reason is :no_fit | :ambiguous and last_field.seems_cut_and_closed(restored)
     fail if is_cut { Reason.cut_short } else { reason }
   }
 
-  if doubts.doubt(clues, winner, is_shared: rewritten is not none) is some(reason) { fail reason }
+  if doubts.doubt(clues, winner, prepared.had_shared_terminator()) is some(reason) { fail reason }
 
-  reading = if rewritten is none {
-    winner.reading
-  } else {
-    closing.in_stretch(winner.reading, clues)
-  }
-
-  record = rebuild.rebuild(stretch, reading)
+  reading = prepared.reading_of_shortened(take winner.reading)
+  record = rebuild.rebuild(restored, reading)
   (reading, record)
 }
 
@@ -203,33 +177,28 @@ fn choose(stretch: [u8], clues: [u8]) -> Candidate fails Reason {
   candidates.swap_remove(index)
 }
 
-// Returns the readings that fit best, whatever doubts there are about them. The stretch is weighed
-// as it is for a repair, and each layout gives up to `most`.
-pub fn best_fits(stretch: [u8], most: Size) -> List<Reading> fails Reason {
-  restored = stand_ins.with_terminators(stretch)
-  bytes: [u8] = if restored is some(real) { real } else { stretch }
-  rewritten = closing.with_both_terminators(bytes)
-  clues: [u8] = if rewritten is some(both) { both } else { bytes }
-
+// Returns the readings of the shortened bytes that fit best, whatever doubts there are about them.
+// Each layout gives up to `most`.
+pub fn best_fits(prepared: Prepared, most: Size) -> List<Reading> fails Reason {
+  clues = prepared.clues()
   candidates = best_readings(clues, directory.layouts(clues))
   least = candidates.map(candidate => candidate.misfit).min()
   var readings = List<Reading>()
   for candidate in candidates {
-    if candidate.misfit == least { readings.append(ties.readings(clues, candidate, most)) }
+    if candidate.misfit != least { continue }
+    for reading in take ties.readings(clues, candidate, most) {
+      readings.push(prepared.reading_of_shortened(reading))
+    }
   }
 
-  if rewritten is none { return readings }
-  readings.map(reading => closing.in_stretch(reading, clues))
+  readings
 }
 
 // Says whether two repairs fit equally well, or a shared terminator's lengths fit two ends. The
-// stretch is weighed as it is for a repair, whether or not it looks like a record.
-pub fn is_tie(stretch: [u8]) -> Bool {
-  restored = stand_ins.with_terminators(stretch)
-  bytes: [u8] = if restored is some(real) { real } else { stretch }
-  rewritten = closing.with_both_terminators(bytes) catch reason { return reason is :no_fit }
-  clues: [u8] = if rewritten is some(both) { both } else { bytes }
-  _ = choose(bytes, clues) catch reason { return reason is :ambiguous }
+// stretch needn't look like a record.
+pub fn is_tie(prepared: Prepared) -> Bool {
+  clues = prepared.clues() catch reason { return reason is :no_fit }
+  _ = choose(prepared.restored(), clues) catch reason { return reason is :ambiguous }
   false
 }
 

@@ -3,10 +3,9 @@
 
 part proofs/rulings
 
-import ./directory
 import ./framing
-import ./line_breaks
 import ./marc { entry_at, field_terminator }
+import ./preparation
 import ./reason { Reason }
 import ./rebuild { Field, Reading }
 import ./repair { Repair }
@@ -121,7 +120,7 @@ pub fn apply(stretch: [u8], ruling: Ruling) -> Ruled fails Refusal {
   }
 
   if marc.has_sound_start(stretch, stretch.size) { fail :sound_record }
-  if not entry_counts(stretch).has(ruling.ranges.size) { fail :wrong_count }
+  if not preparation.entry_counts(stretch).has(ruling.ranges.size) { fail :wrong_count }
   reading = reading_of(ruling, stretch) else fail :out_of_place
 
   covered = stretch[..reading.size]
@@ -131,27 +130,6 @@ pub fn apply(stretch: [u8], ruling: Ruling) -> Ruled fails Refusal {
   proof ruling_is_followed(stretch, cleared, ruling, reading, record)
   changes = rebuild.changes(covered, record, reading.fields.size)
   Ruled { repair: Repair { record, changes }, rest: rest_of(stretch[reading.size..]) }
-}
-
-// Returns each number of entries that a repair could read the directory with.
-pub fn entry_counts(stretch: [u8]) -> List<Size> {
-  claim every count in result { directory.has_directory(stretch, count) }
-
-  var counts = counts_as_it_is(stretch)
-  if line_breaks.shortened(stretch) is some(lone) {
-    for count in counts_as_it_is(lone.bytes) {
-      if lone.begins_as_it_did(entry_at(count)) { counts.push_unique(count) }
-    }
-  }
-
-  counts
-}
-
-fn counts_as_it_is(stretch: [u8]) -> List<Size> {
-  claim every count in result { directory.has_directory(stretch, count) }
-
-  restored = stand_ins.with_terminators(stretch) else return directory.entry_counts(stretch)
-  directory.entry_counts(restored)
 }
 
 // Puts the ranges in the order of their starts. It's none if they're out of place.

@@ -3,6 +3,7 @@
 
 part proofs/stand_ins
 
+import ./directory
 import ./framing
 import ./marc { entry_at, entry_size, field_terminator, record_terminator }
 import ./rules
@@ -33,7 +34,7 @@ pub fn with_terminators(stretch: [u8]) -> List<u8>? {
   claim if result is some(restored) { rules.restores(stretch, restored) }
   claim if rules.has_one_stand_in_each(stretch) { result is not none }
 
-  count = try entry_count(stretch)
+  count = try entries_before_control(stretch)
   stand_in = stretch[entry_at(count)]
   if not can_stand_in(stand_in) or stretch[..entry_at(count)].has(stand_in) { return none }
 
@@ -67,8 +68,17 @@ pub fn with_terminators(stretch: [u8]) -> List<u8>? {
   replaced(stretch[..end], stand_in) + stretch[end..]
 }
 
+// Returns each number of entries that the directory can be read with, once its stand-in is
+// replaced.
+pub fn entry_counts(stretch: [u8]) -> List<Size> {
+  claim every count in result { directory.has_directory(stretch, count) }
+
+  restored = with_terminators(stretch) else return directory.entry_counts(stretch)
+  directory.entry_counts(restored)
+}
+
 // No tag begins with a control character, so the first in such a place may close the directory.
-pub fn entry_count(stretch: [u8]) -> Size? {
+pub fn entries_before_control(stretch: [u8]) -> Size? {
   claim if result is some(count) { 36 <= entry_at(count) < stretch.size }
   claim if rules.has_one_stand_in_each(stretch) {
     result is some(count) and entry_at(count) + 1 == rules.number(stretch, 12, 5)
