@@ -9,31 +9,15 @@
 
 must not panic
 
-import ./src/closing
+import ./src/accepting
 import ./src/framing
-import ./src/last_field
-import ./src/leaders
-import ./src/line_breaks
+import ./src/judging { Finding, judge }
 import ./src/marc
-import ./src/preparation { Prepared, prepare }
-import ./src/proposals { Proposal, Proposals }
+import ./src/proposals { Proposals }
 import ./src/reason { Reason }
-import ./src/repair { Repair }
+import ./src/repair
 import ./src/rules
 import ./src/rulings { Range, Refusal, Ruled, Ruling }
-import ./src/stand_ins
-import ./src/wrong_order
-
-// One stretch of the export, and what became of it.
-pub data Finding {
-  // Where the stretch begins in the export.
-  offset: Size,
-  // The stretch as it was pushed. If it's sound, this is the record.
-  original: List<u8>,
-  verdict: Verdict,
-}
-
-pub type Verdict = sound | repaired(Repair) | quarantined(Reason)
 
 pub type PushError = already_finished
 
@@ -169,12 +153,13 @@ export fn Salvager.next(edit self) -> Finding? {
     prove rules.has_stand_ins(before.first_items(lookahead), whole)
   }
 
-  // The finding depends only on the one before and the rest of the export, and not on how much of
-  // that has been pushed.
+  // A finding is kept for the next one to look at just if it's quarantined.
   claim if result is some(finding) {
     @previous == if finding.verdict is :quarantined(_) { result } else { none }
   }
 
+  // The finding depends only on the one before and the rest of the export, and not on how much of
+  // that has been pushed.
   claim every rest: List<u8> {
     if result is some(finding) and (old self).may_have_left(rest) {
       (finding.original.size, finding.verdict) == judge(rest.first_items(lookahead), old @previous)
@@ -224,7 +209,7 @@ export fn apply_ruling(original: [u8], ruling: Ruling) -> Ruled fails Refusal {
 export fn propose(original: [u8]) -> Proposals {
   claim terminates
 
-  // Each ruling is accepted, and gives just the record that's shown with it.
+  // No ruling is refused, and each gives just the record that's shown with it.
   claim every proposal in result.list {
     apply_ruling(original, proposal.ruling) returns _
       and apply_ruling(original, proposal.ruling).repair.record == proposal.record
@@ -236,9 +221,9 @@ export fn propose(original: [u8]) -> Proposals {
 }
 
 // Reads a quarantined finding by its first proposal, with no reviewer. It's none if there's no
-// proposal, if the record may be cut short, if a person has to decide a tie or the fields' order,
-// or if the proposal would move text across the line feeds, or the like, that stand for the
-// terminators.
+// proposal, or if a person should look first: the record may be cut short, its leader may hold the
+// text of the one before, two repairs tie, its fields seem to be out of order, or the proposal
+// would move text across the line feeds, or the like, that stand for its terminators.
 export fn accept(finding: Finding) -> Ruled? {
   claim terminates
 
@@ -276,26 +261,7 @@ export fn accept(finding: Finding) -> Ruled? {
   }
 
   :quarantined(reason) = finding.verdict else return none
-  if reason is :padding | :cut_short | :ambiguous | :unsure_order | :unsure_leader { return none }
-
-  original = finding.original
-  first = try propose(original).list.first()
-  if not last_field.is_whole(original, first.ruling) { return none }
-
-  if has_hidden_doubt(prepare(original), first) { return none }
-  apply_ruling(original, first.ruling) catch _ { panic("a proposal's ruling is never refused") }
-}
-
-// Says whether a person should look at a proposal, whatever its stretch's reason is. Other damage,
-// such as a spoiled leader, can hide a cut, a tie or fields that are out of order.
-fn has_hidden_doubt(prepared: Prepared, proposal: Proposal) -> Bool {
-  shortened = prepared.shortened()
-  ruling = prepared.ruling_on_shortened(proposal.ruling) else return true
-  reading = rulings.reading_of(ruling, shortened) else return true
-  (prepared.had_stand_ins() and not stand_ins.keeps_text_in_place(shortened, proposal.record))
-    or last_field.may_be_cut(shortened, ruling)
-    or wrong_order.fits_in_another_order(shortened, reading)
-    or repair.is_tie(prepared)
+  accepting.accept(finding.original, reason)
 }
 
 // Returns where each run of catalog text lies, for a reviewer who has no proposal to choose.
@@ -329,93 +295,3 @@ export fn explain_refusal(refusal: Refusal) -> Str { refusal.explanation }
 
 // Says whether the bytes are one record whose lengths, directory and terminators all agree.
 export fn is_sound(record: [u8]) -> Bool { marc.is_sound(record) }
-
-// Returns the size of the stretch that the bytes begin with, and its verdict.
-fn judge(bytes: [u8], previous: Finding?) -> (Int, Verdict) {
-  require not bytes.is_empty()
-
-  claim 0 < result.0 <= min(bytes.size, framing.max_stretch_size)
-  claim (result.1 is :sound) == rules.begins_sound(bytes)
-  claim if result.1 is :sound {
-    rules.sound(bytes[..result.0])
-  } else {
-    every at in 0..result.0 { not rules.begins_sound(bytes[at..]) }
-  }
-
-  claim if result.1 is :repaired(repaired) {
-    rules.sound(repaired.record) and rules.keeps_text(bytes[..result.0], repaired.record)
-  }
-
-  claim if result.1 is :quarantined(reason) {
-    (reason is :padding) == rules.is_padding(bytes[..result.0])
-  }
-
-  claim if result.1 is :repaired(repaired) {
-    (repaired.record.size == result.0 + 1 and rules.shares_terminator(bytes, repaired.record))
-      or (repaired.record.size == result.0 and rules.has_stand_ins(bytes, repaired.record))
-      or rules.has_pairs(bytes[..result.0], repaired.record)
-      or repair.is_best_repair(bytes[..framing.stretch_size(bytes)], result.0, repaired.record)
-  }
-
-  claim every whole: List<u8> {
-    if rules.shares_terminator(bytes, whole) and rules.ends_plainly(bytes, whole.size - 1) {
-      result.0 == whole.size - 1 and result.1 is :repaired(repaired) and repaired.record == whole
-    }
-  }
-
-  claim every whole: List<u8> {
-    if rules.has_stand_ins(bytes, whole) {
-      result.0 == whole.size and result.1 is :repaired(repaired) and repaired.record == whole
-    }
-  }
-
-  if marc.sound_size(bytes) is some(size) { return (size, :sound) }
-  if closing.whole_record(bytes) is some(record) {
-    proof closing.whole_record_keeps_text(bytes, record)
-    return (record.size - 1, :repaired(Repair { record, changes: repair.terminator_supplied }))
-  }
-
-  if stand_ins.whole_record(bytes) is some(record) {
-    proof stand_ins.whole_record_is_a_repair(bytes, record)
-    return (record.size, :repaired(Repair { record, changes: repair.terminators_replaced }))
-  }
-
-  if line_breaks.whole_record(bytes) is some((size, record)) {
-    proof line_breaks.whole_record_keeps_text(bytes[..size], record)
-    return (size, :repaired(Repair { record, changes: repair.terminators_replaced }))
-  }
-
-  stretch = bytes[..framing.stretch_size(bytes)]
-  if framing.is_all_padding(stretch) { return (stretch.size, :quarantined(:padding)) }
-
-  if not framing.looks_like_record(stretch) { return (stretch.size, :quarantined(:no_leader)) }
-  (size, repaired) = repair.repair(stretch) catch reason {
-    is_unsure = needs_true_size(stretch, previous) and is_accepted_despite_size(stretch, reason)
-    return (stretch.size, :quarantined(if is_unsure { :unsure_leader } else { reason }))
-  }
-
-  if needs_true_size(stretch, previous)
-      and not leaders.agrees_with_size(stretch[..size], repaired.record) {
-    return (stretch.size, :quarantined(:unsure_leader))
-  }
-
-  (size, :repaired(repaired))
-}
-
-// Says whether the stretch follows a record that was cut short, and only its size is left to show
-// that its leader is its own.
-fn needs_true_size(stretch: [u8], previous: Finding?) -> Bool {
-  previous is some(before)
-    and before.verdict is :quarantined(reason)
-    and not leaders.agrees_with_directory(stretch)
-    and leaders.was_cut_short(before.original, reason, stretch)
-}
-
-// `accept` can't see the record before, so a stretch that it would wrongly load needs a reason that
-// it leaves alone. Any other keeps its own.
-fn is_accepted_despite_size(stretch: [u8], reason: Reason) -> Bool {
-  ruled = accept(Finding { offset: 0, original: stretch, verdict: :quarantined(reason) })
-    else return false
-  covered = stretch.size - (ruled.rest?.original.size else 0)
-  not leaders.agrees_with_size(stretch[..covered], ruled.repair.record)
-}

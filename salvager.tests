@@ -1,5 +1,7 @@
+import ./src/judging { Verdict }
 import ./src/loading { loaded, salvage, verdicts }
 import ./src/rebuild { Changes }
+import ./src/repair { Repair }
 import ./src/samples {
   book, book_fields, moby, moby_head, raw, record_of, sharing_terminator, spliced, stored_in,
   swapped, whale, whale_mended, without_codes,

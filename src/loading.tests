@@ -1,6 +1,7 @@
 // Runs an export through the library, as a loader would.
 
-import ../salvager { Finding, Salvager, Verdict, accept }
+import ../salvager { Salvager, accept }
+import ./judging { Finding, Verdict }
 
 // Pushes an export in pieces of the given size, and returns all the findings.
 pub fn salvage(bytes: [u8], piece_size: Int = 4096) -> List<Finding> {

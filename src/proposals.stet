@@ -6,7 +6,7 @@ import ./rebuild { Reading }
 import ./repair
 import ./rulings { Range, Ruling }
 
-// A ruling that will be accepted, and the record that it gives.
+// A ruling that won't be refused, and the record that it gives.
 pub data Proposal { ruling: Ruling, record: List<u8> }
 
 pub data Proposals {
@@ -18,7 +18,7 @@ pub data Proposals {
 
 const max_ties = 8
 
-// Each ruling is accepted and gives its record, and no record is repeated.
+// No ruling is refused, each gives its record, and no record is repeated.
 spec fn are_faithful(list: [Proposal], stretch: [u8]) -> Bool {
   stretch.size <= 1 << 48
     and list.all_distinct(proposal => proposal.record)

@@ -1,5 +1,6 @@
 import random
-import ../salvager { Finding, Salvager, Verdict }
+import ../salvager { Salvager }
+import ./judging { Finding, Verdict }
 import ./samples { raw, spliced, stored_in }
 
 // Those that MARC allows in a field are left out, and so are the terminators.

@@ -234,7 +234,7 @@ static void load(Loader *loader, const salvager_Finding *finding) {
 // Prints a line of the sheet for a field, or for a run of text, which has no tag.
 static void print_range(salvager_Range range, const uint8_t *tag, const uint8_t *text, size_t size) {
   printf("#   %" PRId64 "+%" PRId64 " ", range.start, range.size);
-  if (tag) printf("%.3s ", (const char *)tag);  // A ruling is only accepted for letters and digits.
+  if (tag) printf("%.3s ", (const char *)tag);  // A ruling is refused unless its tags are letters and digits.
   salvager_Text shown = salvager_visible((salvager_Bytes){text, size});
   printf("\"%.*s\"\n", (int)shown.size, shown.size ? shown.data : "");
   salvager_drop_Text(&shown);
