@@ -61,6 +61,8 @@ fn has_usual_head(record: [u8]) -> Bool {
 // for its last field, and a length that counts both. It's one byte longer, and its text hasn't
 // moved.
 pub fn with_both_terminators(stretch: [u8]) -> List<u8>? fails Reason {
+  claim if succeeds and result is some(both) { hides_no_terminator(both, stretch) }
+
   declared = try marc.record_length(stretch)
   ends = possible_ends(stretch).filter(end => closes_last_field(stretch, declared, end))
   end = try ends.first()
@@ -71,6 +73,16 @@ pub fn with_both_terminators(stretch: [u8]) -> List<u8>? fails Reason {
 
   terminators = stretch[end..cuts.skip_terminators(stretch, end)]
   concat([(declared + 1).zero_pad(5), stretch[5..end], [field_terminator], terminators])
+}
+
+// The rewritten record is at most a byte longer, and has a terminator wherever the stretch does. So
+// a directory that it has is the stretch's too.
+pub spec fn hides_no_terminator(both: [u8], stretch: [u8]) -> Bool {
+  1 < both.size <= stretch.size + 1
+    and rules.is_terminator(both[both.size - 1])
+    and every at in 0..both.size - 1 {
+      if rules.is_terminator(stretch[at]) { rules.is_terminator(both[at]) }
+    }
 }
 
 // Takes the added byte back out of a reading of the rewritten record.

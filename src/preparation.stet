@@ -17,10 +17,22 @@ pub type Prepared {
   without_stand_ins: List<u8>?,
   ending: Ending,
 }
+  claim @ending is not :unclear(:padding) and if @ending is :shared(both) { both.size > 0 }
 
 // What closes the last field. If it shares the record terminator, this has the record with both, or
 // else the reason that it can't be written so.
 type Ending = own | shared(List<u8>) | unclear(Reason)
+
+// It's what step 3 makes of the bytes, for the claim that a repair is the best reading of those.
+pub spec fn Prepared.has_true_ending(self) -> Bool {
+  if @restored().size > 1 << 48 { return false }
+  if @ending is :shared(kept) and not closing.hides_no_terminator(kept, @restored()) {
+    return false
+  }
+
+  both = closing.with_both_terminators(@restored()) catch _ { return @ending is :unclear(_) }
+  if both is some(bytes) { @ending is :shared(kept) and kept == bytes } else { @ending is :own }
+}
 
 // Each step works on what the one before it gave.
 pub fn prepare(stretch: [u8]) -> Prepared {

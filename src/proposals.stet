@@ -38,6 +38,8 @@ pub fn propose(stretch: [u8]) -> Proposals {
   readings = repair.best_fits(prepared, max_ties + 1) catch _ { [] }
   var list = List<Proposal>()
   for reading in readings {
+    invariant are_faithful(list, shortened)
+
     if list.size <= max_ties { offer(edit list, shortened, ruling_for(reading)) }
   }
 

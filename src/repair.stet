@@ -132,6 +132,8 @@ pub fn repair(stretch: [u8]) -> (Size, Repair) fails Reason {
 // Returns the reading that fits best, and the record that it gives, unless there's a doubt about
 // it.
 fn weigh(prepared: Prepared) -> (Reading, List<u8>) fails Reason {
+  proved require prepared.has_true_ending()
+
   claim never fails :padding
   claim if succeeds and result is (reading, record) {
     marc.entry_at(reading.fields.size) <= min(reading.size, record.size)
@@ -151,7 +153,11 @@ fn weigh(prepared: Prepared) -> (Reading, List<u8>) fails Reason {
 
   if doubts.doubt(clues, winner, prepared.had_shared_terminator()) is some(reason) { fail reason }
 
-  reading = prepared.reading_of_shortened(take winner.reading)
+  spec count = winner.reading.fields.size
+  reading = prepared.reading_of_shortened(winner.reading)
+  prove directory.has_directory(restored, count)
+  prove reading.fields.size == count
+  prove marc.entry_at(reading.fields.size) <= reading.size <= restored.size
   record = rebuild.rebuild(restored, reading)
   (reading, record)
 }
