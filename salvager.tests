@@ -1,10 +1,10 @@
 import ./src/judging { Verdict }
-import ./src/loading { loaded, salvage, verdicts }
+import ./src/loading { accepted, loaded, only_repair, ruling_of, salvage, verdicts }
 import ./src/rebuild { Changes }
 import ./src/repair { Repair }
 import ./src/samples {
-  book, book_fields, moby, moby_head, raw, record_of, sharing_terminator, spliced, stored_in,
-  swapped, whale, whale_mended, without_codes,
+  book, book_fields, closed_by, moby, moby_head, pairs, raw, record_of, sharing_terminator, spliced,
+  stored_in, swapped, whale, whale_mended, without_codes,
 }
 
 test "an empty export has no findings" { expect salvage([]).is_empty() }
@@ -206,22 +206,13 @@ test "a sound record comes out even if the bytes before it would make a whole re
     == Finding { offset: outer.size - inner.size, original: inner, verdict: :sound }
 }
 
-// Returns the bytes of a record in which `~` is that character.
-fn closed_by(text: Str, stand_in: u8 = '\n') -> List<u8> {
-  raw(text).map(byte => if byte == '~' { stand_in } else { byte })
-}
-
-fn only_repair(bytes: [u8]) -> Repair {
-  [:repaired(repaired)] = verdicts(bytes) else panic("it should be one repaired record")
-  repaired
-}
-
 const moby_edited = "00107nam a2200061 a 4500001000900000100002100009245001500030"
   + "^67026020^1 $aMelville, Herman^10$aMoby Dick.^]"
 
 test "a line feed that closes a field isn't kept to make up for a lost period" {
-  damaged = "{moby_head}~67026020~1 $aMelville, Herman~10$aMoby Dick.~]"
-  expect only_repair(closed_by(damaged, each('\n', 0))) == Repair {
+  stale = raw("{moby_head}^67026020^1 $aMelville, Herman^10$aMoby Dick.^]")
+  damaged = closed_by(stale, each("\n", "\u{0}"))
+  expect only_repair(damaged) == Repair {
     record: raw(moby_edited),
     changes: Changes {
       record_length: true,
@@ -232,7 +223,7 @@ test "a line feed that closes a field isn't kept to make up for a lost period" {
     },
   }
 
-  expect salvage(closed_by(damaged)).map(finding => finding.original) == [closed_by(damaged)]
+  expect salvage(damaged).map(finding => finding.original) == [damaged]
 }
 
 test "control fields that are closed by line feeds aren't shifted to fit their lengths" {
@@ -240,19 +231,19 @@ test "control fields that are closed by line feeds aren't shifted to fit their l
     + "~670260~D~19990101120000.0~10$aMoby Dick.~]"
   wanted = "00115nam a2200073 a 4500001000700000003000200007005001700009245001500026"
     + "^670260^D^19990101120000.0^10$aMoby Dick.^]"
-  expect only_repair(closed_by(damaged)).record == raw(wanted)
+  expect only_repair(raw(damaged)).record == raw(wanted)
 }
 
 test "a field that's closed by a line feed may have grown" {
   damaged = "{moby_head}~67026020~1 $aMelville, Herman.~10$aMoby Dick..~]"
   wanted = "00109nam a2200061 a 4500001000900000100002200009245001600031"
     + "^67026020^1 $aMelville, Herman.^10$aMoby Dick..^]"
-  expect only_repair(closed_by(damaged)).record == raw(wanted)
+  expect only_repair(raw(damaged)).record == raw(wanted)
 }
 
 test "a line feed after the last field's is padding" {
   damaged = "{moby_head}~67026020~1 $aMelville, Herman~10$aMoby Dick.~~"
-  [:repaired(repaired), :quarantined(:padding), :sound] = verdicts(closed_by(damaged + moby))
+  [:repaired(repaired), :quarantined(:padding), :sound] = verdicts(raw(damaged + moby))
     else panic("it should be a repaired record, padding and a sound record")
   expect repaired.record == raw(moby_edited)
 }
@@ -260,14 +251,14 @@ test "a line feed after the last field's is padding" {
 const moby_cut_short = "{moby_head}~67026020~1 $aMelville, Herman.~10$aMoby~"
 
 test "with line feeds and no record terminator, a last field that's too short was cut short" {
-  expect salvage(closed_by(moby_cut_short + moby)) == [
-    Finding { offset: 0, original: closed_by(moby_cut_short), verdict: :quarantined(:cut_short) },
+  expect salvage(raw(moby_cut_short + moby)) == [
+    Finding { offset: 0, original: raw(moby_cut_short), verdict: :quarantined(:cut_short) },
     Finding { offset: 101, original: raw(moby), verdict: :sound },
   ]
 }
 
 test "that holds wherever the field was cut, with any padding, and despite an earlier stray" {
-  whole = closed_by(moby.replace("^", "~").replace("Herman", each("Herman", "Her]man")))
+  whole = raw(moby.replace("^", "~").replace("Herman", each("Herman", "Her]man")))
   padding = each("\n", "\n\n", "\n\u{0} ")
   for lost in 1..=11 {
     expect verdicts(concat([whole[..whole.size - 2 - lost], padding])) == [:quarantined(:cut_short)]
@@ -276,33 +267,33 @@ test "that holds wherever the field was cut, with any padding, and despite an ea
 
 test "it's still a hand edit with a record terminator, with real terminators, or in characters" {
   edited = record_of(["00167026020", "1001 $aMelville, Herman.", "24510$aMoby"])
-  expect only_repair(closed_by(moby_cut_short + "]")).record == edited
+  expect only_repair(raw(moby_cut_short + "]")).record == edited
   expect only_repair(raw(moby_cut_short.replace("~", "^"))).record == edited
-  expect only_repair(closed_by(moby_cut_short.replace("Moby", "Moby éék"))).record
+  expect only_repair(raw(moby_cut_short.replace("Moby", "Moby éék"))).record
     == swapped(raw(moby), "Dick.", "éék")
 }
 
 test "line feeds don't hide that the directory describes other text" {
   damaged = "{moby_head}~67026020~1 $aMelville, H.~10$aMoby Dick; or, The whale.~]"
-  expect verdicts(closed_by(damaged)) == [:quarantined(:different_text)]
+  expect verdicts(raw(damaged)) == [:quarantined(:different_text)]
 }
 
 test "a record with a line feed too many or too few is repaired by its lengths" {
   more = "{moby_head}~67026020~1 $aMelville,~Herman.~10$aMoby Dick.~]"
   fewer = "{moby_head}~67026020~1 $aMelville, Herman.10$aMoby Dick.~]"
-  expect only_repair(closed_by(more)).record == swapped(raw(moby), ", ", ",\n")
-  expect only_repair(closed_by(fewer)).record == raw(moby)
+  expect only_repair(raw(more)).record == swapped(raw(moby), ", ", ",\n")
+  expect only_repair(raw(fewer)).record == raw(moby)
 }
 
 test "it's quarantined if a length makes text of the line feed that closes a field" {
   damaged = "{moby_head}~67026020~1 $aMelville,~Herman~10$aMoby Dick.~]"
-  expect verdicts(closed_by(damaged)) == [:quarantined(:terminator_or_text)]
+  expect verdicts(raw(damaged)) == [:quarantined(:terminator_or_text)]
 }
 
 test "line feeds aren't taken for terminators if the repair would then cut elsewhere" {
   damaged = "{moby_head}~670260201 $aMelville, Herman.~~10$aMoby Dick.~]"
   expect only_repair(raw(damaged.replace("~", "^"))).record == raw(moby)
-  expect verdicts(closed_by(damaged)) == [:quarantined(:terminator_or_text)]
+  expect verdicts(raw(damaged)) == [:quarantined(:terminator_or_text)]
 }
 
 test "a line break after a record doesn't make up for a line feed that it has lost" {
@@ -314,20 +305,19 @@ test "a line break after a record doesn't make up for a line feed that it has lo
     "~67026020~1 $aMelville, Herman.~10$aMoby Dick.\r~",
   )
 
-  [:repaired(repaired), :quarantined(_)] = verdicts(closed_by(moby_head + damaged))
+  [:repaired(repaired), :quarantined(_)] = verdicts(raw(moby_head + damaged))
     else panic("it should be a repaired record, and what follows it")
   expect repaired.record == raw(moby)
 }
 
 test "a stray record terminator doesn't make padding of the last field's line feed" {
   damaged = "{moby_head}~67026020~1 $aMelville, Herman~{each("]10$aMoby", "10$aMo]by")} Dick.~"
-  expect only_repair(closed_by(damaged)).record == raw(moby_edited)
+  expect only_repair(raw(damaged)).record == raw(moby_edited)
 }
 
 test "a last field may be empty or end in a tab, with no record terminator after its line feed" {
   whole = record_of(["001a", each("500", "500  $a\t")])
-  expect verdicts(whole[..whole.size - 1].replace(raw("^"), "\n"))
-    == verdicts(whole[..whole.size - 1])
+  expect verdicts(closed_by(whole[..whole.size - 1], "\n")) == verdicts(whole[..whole.size - 1])
 }
 
 test "with a line feed too many or too few, the positions alone don't vouch for a field" {
@@ -336,13 +326,13 @@ test "with a line feed too many or too few, the positions alone don't vouch for 
     "{moby_head}~67026020~1 $aMelville, Herman.10$aMoby Dick.~]",
   )
 
-  expect verdicts(swapped(closed_by(damaged), "1000022", "1000000"))
+  expect verdicts(swapped(raw(damaged), "1000022", "1000000"))
     == [:quarantined(:terminator_or_text)]
 }
 
 test "a record that has a field terminator may keep a line feed in a field that has lost its own" {
   damaged = "{moby_head}~67026020^1 $aMelville,~Herman.10$aMoby Dick.^]"
-  expect only_repair(closed_by(damaged)).record == swapped(raw(moby), ", ", ",\n")
+  expect only_repair(raw(damaged)).record == swapped(raw(moby), ", ", ",\n")
 }
 
 test "a record that would be sound with real terminators comes out, however odd it is" {
@@ -360,13 +350,13 @@ test "a record that would be sound with real terminators comes out, however odd 
     terminators: true,
   }
 
-  expect verdicts(whole.replace(raw("^"), "\n") + book())
+  expect verdicts(closed_by(whole, "\n") + book())
     == [:repaired(Repair { record: whole, changes }), :sound]
 }
 
 test "an escape or a subfield delimiter in each terminator's place may be text" {
-  damaged = "{moby_head}~67026020~1 $aMelville, Herman.~10$aMoby Dick.~]"
-  expect verdicts(closed_by(damaged, each(0x1b, 0x1f))) == [:quarantined(:terminator_or_text)]
+  expect verdicts(closed_by(raw(moby), each("\u{1b}", "\u{1f}")))
+    == [:quarantined(:terminator_or_text)]
 }
 
 test "a record with some other two bytes for each terminator is left for a reviewer" {
@@ -392,15 +382,6 @@ test "control characters, and bytes that aren't UTF-8, are made visible" {
   expect visible(concat(["Bront", [0xeb], ", E."])) == "Bront<eb>, E."
 }
 
-// Returns the record that's accepted for a stretch that's quarantined for that reason, and has a
-// proposal.
-fn accepted(stretch: [u8], reason: Reason) -> List<u8>? {
-  [finding] = salvage(stretch) else panic("it should be one stretch")
-  if finding.verdict != :quarantined(reason) { panic("its verdict is {finding.verdict}") }
-  if propose(stretch).list.is_empty() { panic("it should have a proposal") }
-  (try accept(finding)).repair.record
-}
-
 test "a quarantined record is accepted by its first proposal" {
   expect accepted(raw(whale + each("", "TAPE 7")), :different_text) == raw(whale_mended)
   expect accepted(without_codes(raw(whale)), :no_leader) == without_codes(raw(whale_mended))
@@ -415,7 +396,7 @@ test "nothing is accepted for a sound or repaired record, or without a proposal"
 
 test "a record that was cut short isn't accepted" {
   damaged = "{moby_head}~67026020~1 $aMelville, Herman.~10$aMoby~"
-  expect accepted(closed_by(damaged), :cut_short) is none
+  expect accepted(raw(damaged), :cut_short) is none
 }
 
 test "a tie isn't accepted, even if its leader is spoiled" {
@@ -435,22 +416,21 @@ test "nor is a record whose lengths fit two ends" {
 }
 
 test "a record with too many repairs to compare is accepted by its plain reading" {
-  uniform = record_of(List.filled(300, "009aaa"[..]))
+  uniform = record_of(List<Text>.filled(300, "009aaa"))
   expect accepted(uniform.replace(raw("a^"), "a\r\n"), :too_tangled) == uniform
 }
 
 test "a record with line feeds for terminators is accepted only if it's cut at those" {
-  stand_in = each(u8('\n'), 0)
-  expect accepted(closed_by(whale.replace("^", "~"), stand_in), :different_text)
-    == raw(whale_mended)
+  stand_in = each("\n", "\u{0}")
+  expect accepted(closed_by(raw(whale), stand_in), :different_text) == raw(whale_mended)
 
-  moved = "{moby_head}~670260201 $aMelville, Herman.~~10$aMoby Dick.~]"
+  moved = raw("{moby_head}^670260201 $aMelville, Herman.^^10$aMoby Dick.^]")
   expect accepted(closed_by(moved, stand_in), :terminator_or_text) is none
 }
 
 test "with a line feed too many, the first proposal is accepted though it keeps some" {
   damaged = "{moby_head}~67026020~1 $aMelville,~Herman~10$aMoby Dick.~]"
-  expect accepted(closed_by(damaged), :terminator_or_text)
+  expect accepted(raw(damaged), :terminator_or_text)
     == swapped(raw(moby), ", Herman.", ",\nHerman\n")
 }
 
@@ -494,8 +474,8 @@ test "or if the best repair would move a terminator to make the lengths fit" {
 }
 
 test "a ruling can give them their tags" {
-  fields: List<Str> = ["00167026020", "1001 $aMérimée, Prosper.", "24510$aThéâtre complet."]
-  expect apply_ruling(raw(merimee), rulings.ruling_of("118 61+8 93+23 70+22")).repair.record
+  fields: List<Text> = ["00167026020", "1001 $aMérimée, Prosper.", "24510$aThéâtre complet."]
+  expect apply_ruling(raw(merimee), ruling_of("118 61+8 93+23 70+22")).repair.record
     == stored_in(fields, [0, 2, 1])
 }
 
@@ -527,8 +507,8 @@ test "a last field that was edited is accepted only if it's closed" {
 }
 
 test "one that isn't closed is accepted if it has just its length, padding aside" {
-  described: List<Str> = ["001a", "1001 $aЧехов", "24510$aЧайка", "260  $aМосква", "500  $aПьеса"]
-  stored: List<Str> = ["001a", "1001 $aЧехов", "24510$aДуэль.", "260  $aТула", "500  $aПьеса"]
+  described: List<Text> = ["001a", "1001 $aЧехов", "24510$aЧайка", "260  $aМосква", "500  $aПьеса"]
+  stored: List<Text> = ["001a", "1001 $aЧехов", "24510$aДуэль.", "260  $aТула", "500  $aПьеса"]
   whole = record_of(stored)
   damaged =
     stored_in(described, [0, 1, 2, 3, 4], each(false, true))[..85] + whole[85..whole.size - 2]
@@ -540,17 +520,15 @@ test "an empty last field needs a terminator of its own" {
   expect loaded(raw("{moby_head}^67026020^^^]")) == [record_of(["00167026020", "100", "245"])]
 }
 
-// Returns the bytes of a record in which `~` is CR LF, or a field terminator and a line feed.
-fn with_pairs(text: Str) -> List<u8> { raw(text.replace("~", each("\r\n", "^\n"))) }
-
 test "no part of a two-byte terminator is kept to make up for lost periods" {
-  expect loaded(with_pairs("{moby_head}~67026020~1 $aMelville, Herman~10$aMoby Dick~]"))
-    == [record_of(["00167026020", "1001 $aMelville, Herman", "24510$aMoby Dick"])]
+  expect loaded(
+    closed_by(raw("{moby_head}^67026020^1 $aMelville, Herman^10$aMoby Dick^]"), each(pairs))
+  ) == [record_of(["00167026020", "1001 $aMelville, Herman", "24510$aMoby Dick"])]
 }
 
 test "a record with two-byte terminators gets the verdict that it would with line feeds" {
-  lone = each(moby, moby_cut_short, whale, merimee).replace("^", "~")
-  expect verdicts(with_pairs(lone)) == verdicts(closed_by(lone))
+  record = raw(each(moby, moby_cut_short.replace("~", "^"), whale, merimee))
+  expect verdicts(closed_by(record, each(pairs))) == verdicts(closed_by(record, "\n"))
 }
 
 test "one that would be sound comes out, however odd it is, and keeps a line break that's text" {
@@ -560,12 +538,13 @@ test "one that would be sound comes out, however odd it is, and keeps a line bre
     record_of(["001a", "500  $aTwo\r\nlines", "500  $aTwo\nmore"]),
   )
 
-  expect verdicts(whole.replace(raw("^"), with_pairs("~")) + book())
+  expect verdicts(closed_by(whole, each(pairs)) + book())
     == [:repaired(Repair { record: whole, changes: repair.terminators_replaced }), :sound]
 }
 
 test "it isn't accepted where a line feed would be kept in a field" {
-  damaged = with_pairs("{moby_head}~67026020~1 $aMelville,\nHerman~10$aMoby Dick.~]")
+  damaged =
+    closed_by(raw("{moby_head}^67026020^1 $aMelville,\nHerman^10$aMoby Dick.^]"), each(pairs))
   expect accepted(damaged, :terminator_or_text) is none
 }
 
@@ -575,18 +554,18 @@ test "a line feed that begins each field is text, if no pair closes the last" {
 
   shared = stored_in(["001\nid", "003\né"], [0, 1], in_characters: true)
   expect loaded(sharing_terminator(shared)) == [whole]
-  expect loaded(shared.replace(raw("^"), "\r") + raw("\r\n")) == [whole]
+  expect loaded(closed_by(shared, "\r") + raw("\r\n")) == [whole]
 }
 
 test "no part of one is kept for want of a record terminator" {
-  damaged = "{moby_head}~67026020~1 $aMelville, Herman.~10$aMoby Dick.~{each("", "]")}"
-  expect loaded(with_pairs(damaged)) == [raw(moby)]
+  damaged = "{moby_head}^67026020^1 $aMelville, Herman.^10$aMoby Dick.^{each("", "]")}"
+  expect loaded(closed_by(raw(damaged), each(pairs))) == [raw(moby)]
 }
 
 test "fields that are stored out of order between two-byte terminators keep their tags" {
   damaged = "00108nam a2200061 a 4500001000900000100002200024245001500009"
-    + "~67026020~10$aMoby Dick.~1 $aMelville, Herman.~]"
-  expect loaded(with_pairs(damaged)) == [raw(damaged.replace("~", "^"))]
+    + "^67026020^10$aMoby Dick.^1 $aMelville, Herman.^]"
+  expect loaded(closed_by(raw(damaged), each(pairs))) == [raw(damaged)]
 }
 
 const the_red = "{moby_head}^67026020^1 $aMelville, Herman.^10$aThe red"

@@ -1,25 +1,14 @@
 import random
+import ./drawing { alphabets, written_in }
 import ./loading { loaded }
 import ./reason { Reason }
 import ./repair { repair }
-import ./samples { raw, record_of, sharing_terminator, spliced, stored_in, swapped, without_codes }
-
-// Returns the record with one column of its directory blanked in each of the entries.
-fn blanked(record: [u8], column: Column, entries: [Int]) -> List<u8> {
-  var bytes = copy record
-  for entry in entries {
-    bytes = spliced(bytes, 24 + 12 * entry + column.start, column.width, " ".repeat(column.width))
-  }
-
-  bytes
+import ./samples {
+  Column, blanked, closed_by, raw, record_of, sharing_terminator, spliced, stored_in, swapped,
+  without_codes,
 }
 
-table Column | start: Int | width: Int {
-  lengths    | 3          | 4
-  positions  | 7          | 5
-}
-
-const emily: List<Str> = ["1001 $aBrontë, Emily.", "24510$aPoems.", "650 0$aMoors"]
+const emily: List<Text> = ["1001 $aBrontë, Emily.", "24510$aPoems.", "650 0$aMoors"]
 
 test "an author and a subject that have each other's lengths aren't taken for two hand edits" {
   damaged = blanked(stored_in(emily, [2, 1, 0], in_characters: true), :positions, [0, 1, 2])
@@ -32,13 +21,13 @@ test "a control number and a title of one length aren't taken for two misshapen 
 }
 
 test "one lost position doesn't silence those that say the fields are out of order" {
-  fields: List<Str> = ["001a", "003DLC", "1001 $aBrontë, Emily.", "24510$aPoems."]
+  fields: List<Text> = ["001a", "003DLC", "1001 $aBrontë, Emily.", "24510$aPoems."]
   damaged = blanked(stored_in(fields, [0, 1, 3, 2], in_characters: true), :positions, [1])
   expect repair(damaged) fails :unsure_order
 }
 
 // No two of these have one length, in bytes or in characters, so each text has just one owner.
-const distinct_fields: List<Str> = [
+const distinct_fields: List<Text> = [
   "001ocm0123",
   "008850101s1847    enk",
   "1001 $aBrontë, Emily Jane.",
@@ -73,7 +62,7 @@ test "while its lengths or its positions are left, no record has text put under 
     for (before, after) in [("Jane", "Jane"), ("Jane", "Janet"), ("s18", "s1^8")] {
       (_, repaired) = repair(swapped(record, before, after)) catch _ { continue }
       fields = distinct_fields.map(field => field.replace(before, after.replace("^", "")))
-      expect repaired.record == stored_in(fields.map(field => field[..]), order)
+      expect repaired.record == stored_in(fields, order)
       repairs += 1
     }
   }
@@ -99,7 +88,7 @@ test "a record isn't closed in the middle of a character" {
 
 test "the blanks that end a last field aren't dropped as padding by shifting the field" {
   record = record_of(["24510$aOde", "008850101 eng "])
-  expect repair(record[..record.size - 2].replace(raw("^"), "\n")) fails :terminator_or_text
+  expect repair(closed_by(record[..record.size - 2], "\n")) fails :terminator_or_text
 }
 
 // The first field shows whether the record counts bytes or characters.
@@ -151,27 +140,11 @@ test "Chekhov's name and the end of Tolstoy's record aren't made one book" {
   expect repair(joined) fails :different_text
 }
 
-const alphabets: List<Str> = ["aeiou", "éèàçô", "авеикмно", "αβγδε", "東京都北海道"]
-
-// Returns a field that has the whole alphabet, and then a field for each count of letters.
-fn written_in(alphabet: Str, counts: [Int], edit rng: random.Rng) -> List<Text> {
-  letters = alphabet.char_list()
-  var fields: List<Text> = ["1001 $a{alphabet}"]
-  for count in counts {
-    var field = "500  $a"
-    for _ in 0..count { field.push_char(letters[rng.below(letters.size)]) }
-    fields.push(field)
-  }
-
-  fields
-}
-
 // Returns the leader and the directory of one record, followed by the fields of another.
 fn with_stale_directory(described: [Text], stored: [Text], in_characters: Bool) -> List<u8> {
   order = List.filled_by(stored.size, index => index)
   base = 25 + 12 * stored.size
-  stored_in(described.map(field => field[..]), order, in_characters)[..base]
-    + record_of(stored.map(field => field[..]))[base..]
+  stored_in(described, order, in_characters)[..base] + record_of(stored)[base..]
 }
 
 test "two records that have run together are quarantined in any script" (seed: u8) {
@@ -192,7 +165,7 @@ test "a record is still repaired when a conversion has widened any one of its le
     for letter in alphabet.chars {
       original = converted.map(field => field.replace("{letter}", "?"))
       expect repair(with_stale_directory(original, converted, false)).1.record
-        == record_of(converted.map(field => field[..]))
+        == record_of(converted)
     }
   }
 }
@@ -203,8 +176,7 @@ test "a later field that kept its size by chance doesn't speak against a convers
     "1001 $aТолстой", "24510$aВоскресение", "260  $aМосква", "651 0$aТоледо", "651 0$aТайшет",
   ]
   marc_8 = converted.map(field => field[..7] + "?".repeat(field[7..].char_count() + 6))
-  expect repair(with_stale_directory(marc_8, converted, false)).1.record
-    == record_of(converted.map(field => field[..]))
+  expect repair(with_stale_directory(marc_8, converted, false)).1.record == record_of(converted)
 }
 
 test "a record that counts characters is never repaired once it's cut and then closed" (seed: u8) {
@@ -213,7 +185,7 @@ test "a record that counts characters is never repaired once it's cut and then c
   alphabet = alphabets[1 + rng.below(alphabets.size - 1)]
   fields = written_in(alphabet, [rng.below(12), 1 + rng.below(12)], edit rng)
   order = if rng.below(2) == 0 { [0, 1, 2] } else { [0, 2, 1] }
-  written = stored_in(fields.map(field => field[..]), order, in_characters: true)
+  written = stored_in(fields, order, in_characters: true)
   whole = if rng.below(3) == 0 { blanked(written, :lengths, [0, 1, 2]) } else { written }
 
   // The first field has to be there, to show what the numbers count.
@@ -246,14 +218,14 @@ test "while every length is true in bytes, no text is loaded under another tag" 
     listed = List.filled_by(fields.size, index => index)
     var order = copy listed
     rng.shuffle(edit order)
-    whole = stored_in(fields.map(field => field[..]), order)
+    whole = stored_in(fields, order)
 
     // The positions are added up in the directory's order, or lost, or true.
     base = 25 + 12 * fields.size
-    added_up = record_of(fields.map(field => field[..]))[..base] + whole[base..]
+    added_up = record_of(fields)[..base] + whole[base..]
     record = [added_up, blanked(whole, :positions, listed), copy whole][rng.below(3)]
     terminator = ["^", "^", "\n", "\r\n", "^\n"][rng.below(5)]
-    var damaged = record.replace(raw("^"), raw(terminator))
+    var damaged = closed_by(record, raw(terminator))
 
     // With no codes in its leader, only --accept can load it.
     has_codes = rng.below(4) > 0

@@ -1,7 +1,7 @@
 import random
+import ./drawing { author_and_notes, one_of }
 import ./loading { loaded, verdicts }
-import ./samples { moby, raw, sharing_terminator, spliced, stored_in, whale }
-import ./stand_ins { one_of }
+import ./samples { closed_by, moby, raw, sharing_terminator, spliced, stored_in, whale }
 
 // None has a digit, since a text that ends in the very digits that were lost leaves no trace.
 const words: List<Str> = ["the red", " ", "whale", ".", "études", "Война и мир", "東京"]
@@ -11,17 +11,9 @@ test "wherever a lost block begins, no record is loaded with text for the start 
 ) {
   set_time_limit(120s)
   var rng = random.new(Int(seed))
-
-  // The first field shows whether the record counts bytes or characters.
-  var fields: List<Text> = ["1001 $aЧехов"]
-  for _ in 0..=rng.below(3) {
-    var field: Text = one_of(["005x", "500  $a"], edit rng)
-    for _ in 0..=rng.below(4) { field.add(one_of(words, edit rng)) }
-    fields.push(field)
-  }
-
+  fields = author_and_notes(words, 1, edit rng)
   order = List.filled_by(fields.size, index => index)
-  first = stored_in(fields.map(field => field[..]), order, in_characters: rng.below(2) == 0)
+  first = stored_in(fields, order, in_characters: rng.below(2) == 0)
 
   // One of these is only loaded by --accept.
   second = one_of([raw(moby), raw(whale), sharing_terminator(raw(moby))], edit rng)
@@ -33,7 +25,7 @@ test "wherever a lost block begins, no record is loaded with text for the start 
     // The first record may have a stray in its first field, or have lost its own leader too.
     if rng.below(6) == 0 { kept = spliced(kept, text_start - 5, 0, "]") }
     if rng.below(6) == 0 { kept = spliced(kept, 0, 30, "") }
-    damaged = (kept + second[1 + rng.below(9)..]).replace(raw("^"), terminator)
+    damaged = closed_by(kept + second[1 + rng.below(9)..], terminator)
 
     // README.md names this coincidence: what's left of the first record passes for all of it.
     if verdicts(damaged)[0] is :repaired(_) { continue }

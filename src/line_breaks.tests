@@ -1,9 +1,7 @@
 import random
+import ./drawing { drawn_record, edited, followers, one_of, spoiled }
 import ./loading { loaded }
-import ./samples { raw, without_codes }
-import ./stand_ins { drawn_record, edited, followers, one_of, spoiled }
-
-const pairs: List<Str> = ["\r\n", "^\n"]
+import ./samples { closed_by, pairs, raw, without_codes }
 
 test "a record with a pair for each terminator loads what it would with lone line feeds" (
   seed: u16,
@@ -18,9 +16,7 @@ test "a record with a pair for each terminator loads what it would with lone lin
     after = raw(one_of(followers, edit rng))
 
     // The text has no line feed, so one in a field is a terminator's. That's never loaded.
-    wanted = loaded(record.replace(raw("^"), "\n") + after).filter(found => not found.has('\n'))
-    for pair in pairs {
-      expect loaded(record.replace(raw("^"), raw(pair)) + after) == wanted
-    }
+    wanted = loaded(closed_by(record, "\n") + after).filter(found => not found.has('\n'))
+    for pair in pairs { expect loaded(closed_by(record, pair) + after) == wanted }
   }
 }

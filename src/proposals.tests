@@ -1,8 +1,8 @@
 import random
 import ./cuts { Cut }
 import ./directory { Layout }
+import ./loading { ruling_of }
 import ./rebuild { Field }
-import ./rulings { ruling_of }
 import ./samples {
   moby, moby_head, raw, record_of, sharing_terminator, stored_in, swapped, whale, whale_mended,
 }
@@ -56,8 +56,8 @@ test "the repair that fits best is proposed despite a doubt, and only once" {
 test "so is one for a record with stand-ins that may have been cut short" {
   wanted = "00102nam a2200061 a 4500001000900000100002200009245000900031"
     + "^67026020^1 $aMelville, Herman.^10$aMoby^]"
-  damaged = "{moby_head}~67026020~1 $aMelville, Herman.~10$aMoby~"
-  expect proposed(damaged.replace("~", each("\n", "\u{0}")))
+  damaged = "{moby_head}^67026020^1 $aMelville, Herman.^10$aMoby^"
+  expect proposed(damaged.replace("^", each("\n", "\u{0}")))
     == [proposal("101 61+8 70+21 92+8", wanted)]
 }
 
@@ -98,7 +98,7 @@ test "a best fit that would overwrite text is left out" {
 
 // Returns a record with that many terminators that have moved, each of which makes a tie.
 fn with_ties(count: Size) -> List<u8> {
-  fields: List<Str> = ["00167026020", "1001 $aMelville, Herman."]
+  fields: List<Text> = ["00167026020", "1001 $aMelville, Herman."]
   record_of(fields.repeat(count) + ["24510$aOde"]).replace(raw("20^1"), raw("201^"))
 }
 
@@ -115,7 +115,7 @@ test "eight ties are given at most" {
 }
 
 test "a record with too many repairs to compare still has its plain reading" {
-  uniform = record_of(List.filled(300, "009aaa"[..]))
+  uniform = record_of(List<Text>.filled(300, "009aaa"))
   damaged = uniform.replace(raw("a^"), "a\r\n")
   expect repair.repair(damaged) fails :too_tangled
   expect propose(damaged).list.map(proposal => proposal.record) == [uniform]
@@ -134,7 +134,7 @@ fn all_readings(stretch: [u8], layout: Layout, fields: [Field], cut: Cut) -> Lis
   })
 }
 
-// Returns the records of all the best readings that are accepted as rulings.
+// Returns the records of all the best readings that aren't refused as rulings.
 fn best_records(stretch: [u8]) -> Set<List<u8>> {
   weighed = directory.layouts(stretch).flat_map(layout => {
     cuts.after_directory(stretch, 24 + 12 * layout.entries.size)
@@ -153,12 +153,12 @@ fn best_records(stretch: [u8]) -> Set<List<u8>> {
 }
 
 // Returns a record of short fields, many of whose terminators have moved, gone or been overwritten.
-fn tangled(edit rng: random.Rng, count: Size, filler: Str) -> List<u8> {
+fn with_moved_terminators(edit rng: random.Rng, count: Size, filler: Str) -> List<u8> {
   fields = List.filled_by(count, _ => "001{filler.repeat(1 + rng.below(3))}")
   var order = List.filled_by(count, index => index)
   if rng.below(3) == 0 { rng.shuffle(edit order) }
 
-  var bytes = stored_in(fields.map(field => field[..]), order)
+  var bytes = stored_in(fields, order)
   for place, at in reverse bytes[..bytes.size - 2].find_all_bytes(raw("^")) {
     // Damage makes the most ties if it spares its neighbors.
     if place % 2 == 0 and rng.below(8) > 0 { continue }
@@ -178,7 +178,7 @@ test "the ties that are proposed are those that trying every reading finds" {
   filler = each("a", "\t")
   var rng = random.new(3), tied = 0, crowded = 0
   for _ in 0..300 {
-    stretch = tangled(edit rng, 2 + rng.below(11), filler)
+    stretch = with_moved_terminators(edit rng, 2 + rng.below(11), filler)
     wanted = best_records(stretch)
     found = propose(stretch)
     records = found.list.map(proposal => proposal.record)

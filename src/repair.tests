@@ -34,7 +34,7 @@ test "a directory with no numbers is rebuilt from the terminators" {
 
 test "fields with no terminators are parted by the directory" {
   expect mended(book().filter(byte => not marc.is_terminator(byte))) == book()
-  holdings = record_of(List.filled(300, "852  $aStacks"[..]))
+  holdings = record_of(List<Text>.filled(300, "852  $aStacks"))
   expect mended(holdings.filter(byte => not marc.is_terminator(byte))) == holdings
 }
 
@@ -107,9 +107,10 @@ test "fields that were edited apart from each other, or all alike, are repaired"
 }
 
 test "neighboring fields may both have changed their character set" {
-  // In MARC-8 an accent is one byte before its letter. In UTF-8 it's two bytes after it.
-  marc_8 = record_of(["1001 $aBront~e", "24510$a~Et~e"])
-  expect mended(swapped(swapped(marc_8, "t~e^1", "te\u{308}^1"), "~Et~e", "E\u{301}te\u{301}"))
+  // In MARC-8 an accent is one byte before its letter, like this `*`. In UTF-8 it's two bytes after
+  // it.
+  marc_8 = record_of(["1001 $aBront*e", "24510$a*Et*e"])
+  expect mended(swapped(swapped(marc_8, "t*e^1", "te\u{308}^1"), "*Et*e", "E\u{301}te\u{301}"))
     == record_of(["1001 $aBronte\u{308}", "24510$aE\u{301}te\u{301}"])
 }
 
@@ -165,7 +166,7 @@ test "a misshapen field is believed only if a terminator comes before it" {
 }
 
 test "a record that could be cut in countless ways is given up on" {
-  uniform = record_of(List.filled(300, "009aaa"[..]))
+  uniform = record_of(List<Text>.filled(300, "009aaa"))
   expect repair(uniform.filter(byte => not marc.is_terminator(byte))) fails :too_tangled
 }
 
@@ -198,7 +199,7 @@ data DrawnField { is_control: Bool, letters: List<Letter>, place: u8 }
 
 type DrawnFields = List<DrawnField> where 1 <= it.size <= 6
 
-fn drawn_record(drawn: DrawnFields, ending: Str, in_characters: Bool = false) -> List<u8> {
+fn record_from(drawn: DrawnFields, ending: Str, in_characters: Bool = false) -> List<u8> {
   order = List.filled_by(drawn.size, index => index).sorted_by(index => drawn[index].place)
   var fields = drawn.map(field => {
     opening = if field.is_control { "001" } else { "24510$a" }
@@ -206,15 +207,15 @@ fn drawn_record(drawn: DrawnFields, ending: Str, in_characters: Bool = false) ->
   })
 
   fields[order[order.size - 1]].add(ending)
-  samples.stored_in(fields.map(field => field[..]), order, in_characters)
+  samples.stored_in(fields, order, in_characters)
 }
 
 test "a whole record that shares its last terminator is always put right" (drawn: DrawnFields) {
   set_time_limit(120s)
   for letter in Letter.all {
-    sound = drawn_record(drawn, letter.text)
+    sound = record_from(drawn, letter.text)
     for in_characters in [false, true] {
-      damaged = sharing_terminator(drawn_record(drawn, letter.text, in_characters))
+      damaged = sharing_terminator(record_from(drawn, letter.text, in_characters))
       for after in ["", "\r\n", "junk", "rest of^another^]"] {
         (size, repaired) = repair(damaged + raw(after))
         expect (size, repaired.record) == (damaged.size, sound)
@@ -224,7 +225,7 @@ test "a whole record that shares its last terminator is always put right" (drawn
 }
 
 test "a shared terminator closes an empty last field too" {
-  fields: List<Str> = ["001{each("id", "idé", "東京")}", "500"]
+  fields: List<Text> = ["001{each("id", "idé", "東京")}", "500"]
   damaged = sharing_terminator(samples.stored_in(fields, [0, 1], each(false, true)))
   expect mended(damaged + raw(each("", "\r\n"))) == record_of(fields)
 }
@@ -241,7 +242,7 @@ test "sharing the last terminator makes no tie and settles none, whatever comes 
 ) {
   // The last field is listed and stored last. Its entry and its terminators are spared.
   fields = drawn + [DrawnField { is_control: true, letters: [], place: 255 }]
-  var damaged = drawn_record(fields.last_items(6), "id")
+  var damaged = record_from(fields.last_items(6), "id")
   count = min(fields.size, 6)
   for (place, kind) in changes.first_items(3) {
     entry = 24 + 12 * (Int(place) % (count - 1))
@@ -269,7 +270,7 @@ test "two orders that fit equally well still tie when the last terminator is sha
 }
 
 test "a stray record terminator isn't taken for the shared one while the last field goes on" {
-  fields: List<Str> = ["001a", "24510$aétudes"]
+  fields: List<Text> = ["001a", "24510$aétudes"]
   shared = sharing_terminator(record_of(fields))
   for at in shared.size - 8..shared.size {
     expect mended(spliced(shared, at, 0, "]")) == record_of(fields)

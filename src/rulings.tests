@@ -1,13 +1,7 @@
 import random
+import ./loading { ruling_of }
 import ./rebuild { Changes }
 import ./samples { moby, moby_head, raw, record_of, spliced, stored_in, whale, whale_mended }
-
-// Reads `COVERED START+SIZE ...`.
-pub fn ruling_of(line: Str) -> Ruling {
-  numbers = line.replace("+", " ").words().map(word => word.to_int() else panic("it's a number"))
-  ranges = numbers[1..].chunks(2).map(pair => Range { start: pair[0], size: pair[1] })
-  Ruling { covered: numbers[0], ranges }
-}
 
 fn ruled(stretch: Str, line: Str) -> Ruled { apply(raw(stretch), ruling_of(line)) }
 
@@ -33,7 +27,7 @@ test "fields are stored in the order of their starts" {
 
 test "an empty range may stand at either end of another, but not inside it" {
   short = "{moby_head}^id"
-  fields: List<Str> = ["001id", "100", "245"]
+  fields: List<Text> = ["001id", "100", "245"]
   expect ruled(short, "63 61+2 61+0 61+0").repair.record == stored_in(fields, [1, 2, 0])
   expect ruled(short, "63 61+2 63+0 60+0").repair.record == stored_in(fields, [2, 0, 1])
   expect ruled(short, "63 61+2 62+0 63+0") fails :out_of_place
@@ -115,7 +109,8 @@ fn outcome(stretch: Str, ruling: Ruling) -> Outcome {
   :record(apply(raw(stretch), ruling).repair.record catch refusal { return :refused(refusal) })
 }
 
-// The ticket's words, for a short stretch that has `moby_head` and no sound record.
+// A slow model of what a ruling gives, for a short stretch that has `moby_head` and no sound
+// record.
 fn modeled(stretch: Str, ruling: Ruling) -> Outcome {
   ranges = ruling.ranges
   if ruling.covered > stretch.size { return :refused(:out_of_place) }
@@ -137,12 +132,12 @@ fn modeled(stretch: Str, ruling: Ruling) -> Outcome {
   })
 
   order = [0, 1, 2].sorted_by(i => (ranges[i].start, ranges[i].size))
-  :record(stored_in(fields.map(field => field[..]), order))
+  :record(stored_in(fields, order))
 }
 
 test "drawn rulings give the record or the refusal that a plain model does" {
   set_time_limit(120s)
-  var rng = random.new(7), accepted = 0
+  var rng = random.new(7), records = 0
   for _ in 0..20_000 {
     body = List.filled_by(6, _ => ["a", "b", "$", "^", "^", "]", "\n", "\n"][rng.below(8)])
     stretch = "{moby_head}^{body.join("")}"
@@ -150,8 +145,8 @@ test "drawn rulings give the record or the refusal that a plain model does" {
     ruling = Ruling { covered: 64 + rng.below(5), ranges }
     found = outcome(stretch, ruling)
     expect found == modeled(stretch, ruling)
-    if found is :record(_) { accepted += 1 }
+    if found is :record(_) { records += 1 }
   }
 
-  expect accepted >= 500
+  expect records >= 500
 }

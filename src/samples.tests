@@ -1,24 +1,25 @@
 // Records for the tests. They're written here without any of the library's code.
 
 // Turns a record that a person can read into bytes. `^` is a field terminator, `]` is a record
-// terminator, and `$` begins a subfield.
+// terminator, `$` begins a subfield, and `~` is a line feed.
 pub fn raw(text: Str) -> List<u8> {
   text.bytes.map(byte => match byte {
     ']' => u8(0x1d)
     '^' => 0x1e
     '$' => 0x1f
+    '~' => '\n'
     else => byte
   })
 }
 
 // Returns a sound record. Each field is written as its tag and then its text.
-pub fn record_of(fields: [Str]) -> List<u8> {
+pub fn record_of(fields: [Text]) -> List<u8> {
   stored_in(fields, List.filled_by(fields.size, i => i))
 }
 
 // Returns a sound record whose directory lists the fields as given, but whose texts are in `order`.
 // With `in_characters` its numbers count characters, so it's only sound if it's all ASCII.
-pub fn stored_in(fields: [Str], order: [Int], in_characters: Bool = false) -> List<u8> {
+pub fn stored_in(fields: [Text], order: [Int], in_characters: Bool = false) -> List<u8> {
   var entries = List.filled(fields.size, Text()), body = "", position = 0
   for index in order {
     field = fields[index]
@@ -39,7 +40,15 @@ pub fn sharing_terminator(record: [u8]) -> List<u8> {
   concat([(length - 1).zero_pad(5), record[5..record.size - 2], raw("]")])
 }
 
-pub const book_fields: List<Str> = [
+// Returns the record with something else for each field terminator.
+pub fn closed_by(record: [u8], terminator: [u8]) -> List<u8> {
+  record.replace(raw("^"), terminator)
+}
+
+// The two pairs of bytes that are read as a field terminator.
+pub const pairs: List<List<u8>> = [raw("\r~"), raw("^~")]
+
+pub const book_fields: List<Text> = [
   "001ocm0123",
   "008850101s1851    nyu",
   "1001 $aMelville, Herman.",
@@ -64,6 +73,21 @@ pub fn spliced(bytes: [u8], at: Int, count: Int, text: Str) -> List<u8> {
 // Returns the record with too few codes in its leader to be recognized.
 pub fn without_codes(record: [u8]) -> List<u8> {
   spliced(spliced(record, 10, 2, "  "), 20, 2, "  ")
+}
+
+// Returns the record with one column of its directory blanked in each of the entries.
+pub fn blanked(record: [u8], column: Column, entries: [Int]) -> List<u8> {
+  var bytes = copy record
+  for entry in entries {
+    bytes = spliced(bytes, 24 + 12 * entry + column.start, column.width, " ".repeat(column.width))
+  }
+
+  bytes
+}
+
+pub table Column | start: Int | width: Int {
+  lengths        | 3          | 4
+  positions      | 7          | 5
 }
 
 // A leader and a directory, without its terminator.

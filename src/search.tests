@@ -63,7 +63,7 @@ fn tangled(edit rng: random.Rng, count: Size) -> List<u8> {
   var order = List.filled_by(count, index => index)
   if rng.below(2) == 0 { rng.shuffle(edit order) }
 
-  var bytes = samples.stored_in(fields.map(field => field[..]), order)
+  var bytes = samples.stored_in(fields, order)
   body = 24 + 12 * count
   for _ in 0..1 + rng.below(3) {
     at = body + rng.below(bytes.size - body - 1)
