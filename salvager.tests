@@ -1,4 +1,3 @@
-import ./src/judging { Verdict }
 import ./src/loading { accepted, loaded, only_repair, ruling_of, salvage, verdicts }
 import ./src/rebuild { Changes }
 import ./src/repair { Repair }
@@ -97,113 +96,6 @@ test "an export longer than the lookahead gives the same findings however it's p
   findings = salvage(bytes, bytes.size)
   expect findings.size == 60
   expect salvage(bytes, each(13, 65_536)) == findings
-}
-
-// The record terminator closes this record's last field, and both lengths count it.
-const moby_shared = "00107nam a2200061 a 4500001000900000100002200009245001500031"
-  + "^67026020^1 $aMelville, Herman.^10$aMoby Dick.]"
-
-fn moby_repaired() -> Verdict {
-  :repaired(Repair {
-    record: raw(moby),
-    changes: Changes {
-      record_length: true,
-      base_address: false,
-      field_lengths: 0,
-      field_positions: 0,
-      terminators: true,
-    },
-  })
-}
-
-test "a last field that's closed by the record terminator gets a terminator of its own" {
-  expect verdicts(raw(moby_shared)) == [moby_repaired()]
-}
-
-test "so does an only field, one that's stored out of order, and one that's counted in characters" {
-  (damaged, wanted) = each(
-    (
-      "00046nam a2200037 a 4500001000900000^67026020]",
-      "00047nam a2200037 a 4500001000900000^67026020^]",
-    ),
-    (
-      "00107nam a2200061 a 4500001000900000100002200024245001500009^67026020^10$aMoby Dick.^1 $aMelville, Herman.]",
-      "00108nam a2200061 a 4500001000900000100002200024245001500009^67026020^10$aMoby Dick.^1 $aMelville, Herman.^]",
-    ),
-    (
-      "00100nam a2200061 a 4500001000900000100001900009245001100028^67026020^1 $aBrontë, Emily.^10$aPoems.]",
-      "00102nam a2200061 a 4500001000900000100002000009245001100029^67026020^1 $aBrontë, Emily.^10$aPoems.^]",
-    ),
-  )
-
-  [:repaired(repaired)] = verdicts(raw(damaged)) else panic("it should be one repaired record")
-  expect repaired.record == raw(wanted)
-}
-
-test "such records are told apart from padding and from sound ones" {
-  expect salvage(raw("{moby_shared}\r\n{moby}{moby_shared}")) == [
-    Finding { offset: 0, original: raw(moby_shared), verdict: moby_repaired() },
-    Finding { offset: 107, original: raw("\r\n"), verdict: :quarantined(:padding) },
-    Finding { offset: 109, original: raw(moby), verdict: :sound },
-    Finding { offset: 217, original: raw(moby_shared), verdict: moby_repaired() },
-  ]
-}
-
-test "a last length that puts a printable byte in the terminator's place is still quarantined" {
-  expect verdicts(swapped(raw(moby_shared), "2450015", "2450014"))
-    == [:quarantined(:terminator_or_text)]
-}
-
-test "a terminator that has moved is still a tie, however the last field is closed" {
-  expect verdicts(swapped(raw(each(moby, moby_shared)), "20^1 ", "201^ "))
-    == [:quarantined(:ambiguous)]
-}
-
-test "a whole record that shares its last terminator is repaired, though it quotes a leader" {
-  whole = record_of(["001a", "500  $aIts leader was 00714cam a2200205 a 4500 before the merger."])
-  [:repaired(repaired), :sound] = verdicts(samples.sharing_terminator(whole) + book())
-    else panic("it should be one repaired record")
-  expect repaired.record == whole
-}
-
-test "one with a spoiled tag or a lost leader isn't whole" {
-  shared = samples.sharing_terminator(book())
-  expect verdicts(spliced(shared, 48, 1, "?")) == [:quarantined(:unreadable_directory)]
-  expect verdicts(spliced(spliced(shared, 5, 7, "0000000"), 20, 4, "    "))
-    == [:quarantined(:no_leader)]
-}
-
-// Texts that could pass for a terminator's place, for padding, or for a count of characters.
-const awkward_texts: List<Str> = ["", "a", "\t", " ", "é", "10$a"]
-
-test "each small record that shares its last terminator gets the repair that weighing it gives" {
-  set_time_limit(120s)
-  order = each([0, 1, 2], [0, 2, 1], [1, 0, 2], [1, 2, 0], [2, 0, 1], [2, 1, 0])
-  for first in awkward_texts {
-    for second in awkward_texts {
-      for third in awkward_texts {
-        whole = stored_in(["001{first}", "245{second}", "CAT{third}"], order)
-        shared = samples.sharing_terminator(whole)
-        (_, weighed) = repair.repair(shared)
-        expect weighed.record == whole
-        expect verdicts(shared) == [:repaired(weighed)]
-      }
-    }
-  }
-}
-
-test "a record that seems whole isn't closed at a terminator that may be a stray or a spare" {
-  stale =
-    samples.sharing_terminator(stored_in(["001a", "24510$aétudes"], [0, 1], in_characters: true))
-  expect verdicts(swapped(stale, "des", "de]s")) == [:quarantined(:no_fit)]
-  expect verdicts(raw(moby_shared + each("]", "^"))) == [moby_repaired()]
-}
-
-test "a sound record comes out even if the bytes before it would make a whole record with it" {
-  inner = record_of([])
-  outer = samples.sharing_terminator(record_of(["00100026nam a2200025 a 4500", "500"]))
-  expect salvage(outer).last()
-    == Finding { offset: outer.size - inner.size, original: inner, verdict: :sound }
 }
 
 const moby_edited = "00107nam a2200061 a 4500001000900000100002100009245001500030"

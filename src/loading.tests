@@ -51,3 +51,6 @@ pub fn ruling_of(line: Str) -> Ruling {
   ranges = numbers[1..].chunks(2).map(pair => Range { start: pair[0], size: pair[1] })
   Ruling { covered: numbers[0], ranges }
 }
+
+// Returns the record that weighing gives, with none of the shortcuts for whole records.
+pub fn mended(stretch: [u8]) -> List<u8> { repair.repair(stretch).1.record }

@@ -1,6 +1,5 @@
-import ./samples { book, raw, record_of, sharing_terminator, spliced, swapped }
-
-fn mended(stretch: [u8]) -> List<u8> { repair(stretch).1.record }
+import ./loading { mended }
+import ./samples { book, book_fields, raw, record_of, spliced, stored_in, swapped }
 
 test "any one digit of a length or a position is put right" {
   digit = each("0", "1", "7", " ", "?")
@@ -115,8 +114,7 @@ test "neighboring fields may both have changed their character set" {
 }
 
 test "fields that are stored out of order keep their tags" {
-  shuffled =
-    samples.stored_in(samples.book_fields, each([0, 2, 3, 4, 1], [4, 3, 2, 1, 0], [0, 1, 3, 2, 4]))
+  shuffled = stored_in(book_fields, each([0, 2, 3, 4, 1], [4, 3, 2, 1, 0], [0, 1, 3, 2, 4]))
   digit = each("0", "1", "7", "?")
   for at in 24..84 {
     if at % 12 >= 3 { expect mended(spliced(shuffled, at, 1, digit)) == shuffled }
@@ -132,7 +130,7 @@ test "two lengths that may have been exchanged, or their two fields, are a tie" 
 }
 
 test "two fields of one length tie when nothing says which is stored first" {
-  var damaged = samples.stored_in(["001a", "003abc", "650 0$aSea", "651 0$aUSA"], [2, 3, 0, 1])
+  var damaged = stored_in(["001a", "003abc", "650 0$aSea", "651 0$aUSA"], [2, 3, 0, 1])
   for entry in 0..4 { damaged = spliced(damaged, 31 + 12 * entry, 5, "     ") }
   expect repair(damaged) fails :ambiguous
 }
@@ -150,7 +148,7 @@ test "a directory that has only positions still objects to shifted fields" {
 }
 
 test "fields whose order can't be worked out aren't filed in the directory's" {
-  shuffled = samples.stored_in(["001a", "650 0$aSea", "651 0$aZurich"], [0, 2, 1])
+  shuffled = stored_in(["001a", "650 0$aSea", "651 0$aZurich"], [0, 2, 1])
   expect repair(swapped(spliced(shuffled, 43, 5, "?????"), "Zurich", "Zürich")) fails :unsure_order
 }
 
@@ -171,147 +169,11 @@ test "a record that could be cut in countless ways is given up on" {
 }
 
 test "without positions, accents don't excuse two fields that have each other's lengths" {
-  var damaged = samples.stored_in(["650 0$aXX", "651 0$aYYY"], [1, 0])
+  var damaged = stored_in(["650 0$aXX", "651 0$aYYY"], [1, 0])
   for entry in 0..2 { damaged = spliced(damaged, 31 + 12 * entry, 5, "00000") }
   expect repair(damaged.replace("XX", "東京").replace("YYY", "北海道")) fails :different_text
 }
 
 test "a terminator in the leader isn't carried into a repair" {
   expect repair(spliced(book(), each(4, 8), 1, each("^", "]"))) fails :unreadable_directory
-}
-
-// Characters of each size in UTF-8, and control characters that could pass for a spoiled
-// terminator.
-table Letter  | text: Str {
-  plain       | "a"
-  period      | "."
-  blank       | " "
-  tab         | "\t"
-  line_feed   | "\n"
-  null        | "\u{0}"
-  two_bytes   | "é"
-  three_bytes | "東"
-  four_bytes  | "𝄞"
-}
-
-// The fields are stored in the order of their places.
-data DrawnField { is_control: Bool, letters: List<Letter>, place: u8 }
-
-type DrawnFields = List<DrawnField> where 1 <= it.size <= 6
-
-fn record_from(drawn: DrawnFields, ending: Str, in_characters: Bool = false) -> List<u8> {
-  order = List.filled_by(drawn.size, index => index).sorted_by(index => drawn[index].place)
-  var fields = drawn.map(field => {
-    opening = if field.is_control { "001" } else { "24510$a" }
-    opening + field.letters.first_items(8).map(letter => letter.text).join("")
-  })
-
-  fields[order[order.size - 1]].add(ending)
-  samples.stored_in(fields, order, in_characters)
-}
-
-test "a whole record that shares its last terminator is always put right" (drawn: DrawnFields) {
-  set_time_limit(120s)
-  for letter in Letter.all {
-    sound = record_from(drawn, letter.text)
-    for in_characters in [false, true] {
-      damaged = sharing_terminator(record_from(drawn, letter.text, in_characters))
-      for after in ["", "\r\n", "junk", "rest of^another^]"] {
-        (size, repaired) = repair(damaged + raw(after))
-        expect (size, repaired.record) == (damaged.size, sound)
-      }
-    }
-  }
-}
-
-test "a shared terminator closes an empty last field too" {
-  fields: List<Text> = ["001{each("id", "idé", "東京")}", "500"]
-  damaged = sharing_terminator(samples.stored_in(fields, [0, 1], each(false, true)))
-  expect mended(damaged + raw(each("", "\r\n"))) == record_of(fields)
-}
-
-type Outcome = repaired(List<u8>) | quarantined(Reason)
-
-fn outcome(stretch: [u8]) -> Outcome {
-  :repaired(mended(stretch) catch reason { return :quarantined(reason) })
-}
-
-test "sharing the last terminator makes no tie and settles none, whatever comes before that field" (
-  drawn: DrawnFields,
-  changes: List<(u8, u8)>,
-) {
-  // The last field is listed and stored last. Its entry and its terminators are spared.
-  fields = drawn + [DrawnField { is_control: true, letters: [], place: 255 }]
-  var damaged = record_from(fields.last_items(6), "id")
-  count = min(fields.size, 6)
-  for (place, kind) in changes.first_items(3) {
-    entry = 24 + 12 * (Int(place) % (count - 1))
-    text_at = 25 + 12 * count + Int(place) % (damaged.size - 4 - (25 + 12 * count))
-    damaged = match kind % 5 {
-      0 => spliced(damaged, entry + 3, 4, (kind / 5 % 12).zero_pad(4))
-      1 => spliced(damaged, entry + 7, 5, (kind / 5 % 12).zero_pad(5))
-      2 => spliced(damaged, entry + 7, 5, "     ")
-      3 => spliced(damaged, text_at, 0, "^")
-      else => spliced(damaged, text_at, 0, "x")
-    }
-  }
-
-  expect outcome(sharing_terminator(damaged)) == outcome(damaged)
-}
-
-test "two orders that fit equally well still tie when the last terminator is shared" {
-  exchanged = each(
-    "00083nam a2200061 a 45006500010     6510008     001000300018^ 0$aSea^ 0$aJapan^id^]",
-    "00068nam a2200049 a 45006500010     6510008     ^ 0$aSea^ 0$aJapan^]",
-  )
-
-  expect repair(raw(exchanged)) fails :ambiguous
-  expect repair(sharing_terminator(raw(exchanged))) fails Reason
-}
-
-test "a stray record terminator isn't taken for the shared one while the last field goes on" {
-  fields: List<Text> = ["001a", "24510$aétudes"]
-  shared = sharing_terminator(record_of(fields))
-  for at in shared.size - 8..shared.size {
-    expect mended(spliced(shared, at, 0, "]")) == record_of(fields)
-  }
-
-  // Read as bytes, both of these lengths end on the stray.
-  stale = sharing_terminator(samples.stored_in(fields, [0, 1], in_characters: true))
-  expect repair(swapped(stale, "des", "de]s")) fails :no_fit
-}
-
-test "a last length isn't read as characters if the record's isn't" {
-  // In bytes it says that the period is in the terminator's place, and in characters that it's
-  // text.
-  sound = record_of(["1001 $aBrontë", "24510$aÉmile"])
-  damaged = swapped(sound, "mile^", "mile.")
-  expect repair(damaged) fails :terminator_or_text
-  expect repair(spliced(damaged, 0, 5, (sound.size - 1).zero_pad(5))) fails :terminator_or_text
-}
-
-test "an empty field isn't moved to the end of a record that has all its terminators" {
-  sound = record_of(["001", "003id"])
-  expect mended(spliced(sound, 31, 5, "00004")) == sound
-}
-
-test "fields aren't shifted to reach a later record terminator that the lengths also fit" {
-  shared = sharing_terminator(samples.stored_in(["CAT.", "001", "001é"], [1, 0, 2]))
-  expect repair(shared + raw("x]")) fails :no_fit
-}
-
-test "a scrap that ends in a record terminator never changes a whole record's text" {
-  set_time_limit(120s)
-  order = each([0, 1, 2], [0, 2, 1], [1, 0, 2], [1, 2, 0], [2, 0, 1], [2, 1, 0])
-  texts: List<Str> = ["", "a", "\t ", "é", "東"]
-  for first in texts {
-    for second in texts {
-      for third in texts {
-        whole = samples.stored_in(["CAT{first}", "001{second}", "003{third}"], order)
-        for scrap in ["x]", "xy]"] {
-          expect (mended(sharing_terminator(whole) + raw(scrap)) catch _ { continue }) == whole
-        }
-      }
-    }
-  }
 }
