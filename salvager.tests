@@ -1,9 +1,7 @@
 import ./src/loading { accepted, loaded, only_repair, ruling_of, salvage, verdicts }
-import ./src/rebuild { Changes }
-import ./src/repair { Repair }
 import ./src/samples {
-  book, book_fields, closed_by, moby, moby_head, pairs, raw, record_of, sharing_terminator, spliced,
-  stored_in, swapped, whale, whale_mended, without_codes,
+  book, book_fields, closed_by, merimee, moby, moby_cut_short, moby_edited, moby_head, raw,
+  record_of, sharing_terminator, spliced, stored_in, swapped, whale, whale_mended, without_codes,
 }
 
 test "an empty export has no findings" { expect salvage([]).is_empty() }
@@ -98,50 +96,6 @@ test "an export longer than the lookahead gives the same findings however it's p
   expect salvage(bytes, each(13, 65_536)) == findings
 }
 
-const moby_edited = "00107nam a2200061 a 4500001000900000100002100009245001500030"
-  + "^67026020^1 $aMelville, Herman^10$aMoby Dick.^]"
-
-test "a line feed that closes a field isn't kept to make up for a lost period" {
-  stale = raw("{moby_head}^67026020^1 $aMelville, Herman^10$aMoby Dick.^]")
-  damaged = closed_by(stale, each("\n", "\u{0}"))
-  expect only_repair(damaged) == Repair {
-    record: raw(moby_edited),
-    changes: Changes {
-      record_length: true,
-      base_address: false,
-      field_lengths: 1,
-      field_positions: 1,
-      terminators: true,
-    },
-  }
-
-  expect salvage(damaged).map(finding => finding.original) == [damaged]
-}
-
-test "control fields that are closed by line feeds aren't shifted to fit their lengths" {
-  damaged = "00119nam a2200073 a 4500001000900000003000400009005001700013245001500030"
-    + "~670260~D~19990101120000.0~10$aMoby Dick.~]"
-  wanted = "00115nam a2200073 a 4500001000700000003000200007005001700009245001500026"
-    + "^670260^D^19990101120000.0^10$aMoby Dick.^]"
-  expect only_repair(raw(damaged)).record == raw(wanted)
-}
-
-test "a field that's closed by a line feed may have grown" {
-  damaged = "{moby_head}~67026020~1 $aMelville, Herman.~10$aMoby Dick..~]"
-  wanted = "00109nam a2200061 a 4500001000900000100002200009245001600031"
-    + "^67026020^1 $aMelville, Herman.^10$aMoby Dick..^]"
-  expect only_repair(raw(damaged)).record == raw(wanted)
-}
-
-test "a line feed after the last field's is padding" {
-  damaged = "{moby_head}~67026020~1 $aMelville, Herman~10$aMoby Dick.~~"
-  [:repaired(repaired), :quarantined(:padding), :sound] = verdicts(raw(damaged + moby))
-    else panic("it should be a repaired record, padding and a sound record")
-  expect repaired.record == raw(moby_edited)
-}
-
-const moby_cut_short = "{moby_head}~67026020~1 $aMelville, Herman.~10$aMoby~"
-
 test "with line feeds and no record terminator, a last field that's too short was cut short" {
   expect salvage(raw(moby_cut_short + moby)) == [
     Finding { offset: 0, original: raw(moby_cut_short), verdict: :quarantined(:cut_short) },
@@ -163,100 +117,6 @@ test "it's still a hand edit with a record terminator, with real terminators, or
   expect only_repair(raw(moby_cut_short.replace("~", "^"))).record == edited
   expect only_repair(raw(moby_cut_short.replace("Moby", "Moby éék"))).record
     == swapped(raw(moby), "Dick.", "éék")
-}
-
-test "line feeds don't hide that the directory describes other text" {
-  damaged = "{moby_head}~67026020~1 $aMelville, H.~10$aMoby Dick; or, The whale.~]"
-  expect verdicts(raw(damaged)) == [:quarantined(:different_text)]
-}
-
-test "a record with a line feed too many or too few is repaired by its lengths" {
-  more = "{moby_head}~67026020~1 $aMelville,~Herman.~10$aMoby Dick.~]"
-  fewer = "{moby_head}~67026020~1 $aMelville, Herman.10$aMoby Dick.~]"
-  expect only_repair(raw(more)).record == swapped(raw(moby), ", ", ",\n")
-  expect only_repair(raw(fewer)).record == raw(moby)
-}
-
-test "it's quarantined if a length makes text of the line feed that closes a field" {
-  damaged = "{moby_head}~67026020~1 $aMelville,~Herman~10$aMoby Dick.~]"
-  expect verdicts(raw(damaged)) == [:quarantined(:terminator_or_text)]
-}
-
-test "line feeds aren't taken for terminators if the repair would then cut elsewhere" {
-  damaged = "{moby_head}~670260201 $aMelville, Herman.~~10$aMoby Dick.~]"
-  expect only_repair(raw(damaged.replace("~", "^"))).record == raw(moby)
-  expect verdicts(raw(damaged)) == [:quarantined(:terminator_or_text)]
-}
-
-test "a line break after a record doesn't make up for a line feed that it has lost" {
-  damaged = each(
-    "~67026020~1 $aMelville, Herman.10$aMoby Dick.~]~",
-    "~67026020~1 $aMelville, Herman.10$aMoby Dick.~]TAPE 7~",
-    "~67026020~1 $aMelville, Herman.10$aMoby Dick.~~",
-    "~67026020~1 $aMelville, Herman.~10$aMoby Dick.]~",
-    "~67026020~1 $aMelville, Herman.~10$aMoby Dick.\r~",
-  )
-
-  [:repaired(repaired), :quarantined(_)] = verdicts(raw(moby_head + damaged))
-    else panic("it should be a repaired record, and what follows it")
-  expect repaired.record == raw(moby)
-}
-
-test "a stray record terminator doesn't make padding of the last field's line feed" {
-  damaged = "{moby_head}~67026020~1 $aMelville, Herman~{each("]10$aMoby", "10$aMo]by")} Dick.~"
-  expect only_repair(raw(damaged)).record == raw(moby_edited)
-}
-
-test "a last field may be empty or end in a tab, with no record terminator after its line feed" {
-  whole = record_of(["001a", each("500", "500  $a\t")])
-  expect verdicts(closed_by(whole[..whole.size - 1], "\n")) == verdicts(whole[..whole.size - 1])
-}
-
-test "with a line feed too many or too few, the positions alone don't vouch for a field" {
-  damaged = each(
-    "{moby_head}~67026020~1 $aMelville,~Herman.~10$aMoby Dick.~]",
-    "{moby_head}~67026020~1 $aMelville, Herman.10$aMoby Dick.~]",
-  )
-
-  expect verdicts(swapped(raw(damaged), "1000022", "1000000"))
-    == [:quarantined(:terminator_or_text)]
-}
-
-test "a record that has a field terminator may keep a line feed in a field that has lost its own" {
-  damaged = "{moby_head}~67026020^1 $aMelville,~Herman.10$aMoby Dick.^]"
-  expect only_repair(raw(damaged)).record == swapped(raw(moby), ", ", ",\n")
-}
-
-test "a record that would be sound with real terminators comes out, however odd it is" {
-  whole = each(
-    spliced(book(), 48, 1, "?"),
-    spliced(spliced(book(), 5, 7, "0000000"), 20, 4, "    "),
-    record_of(["001a", "500  $aIt was 00041nam a2200037 a 4500001000300000id"]),
-  )
-
-  changes = Changes {
-    record_length: false,
-    base_address: false,
-    field_lengths: 0,
-    field_positions: 0,
-    terminators: true,
-  }
-
-  expect verdicts(closed_by(whole, "\n") + book())
-    == [:repaired(Repair { record: whole, changes }), :sound]
-}
-
-test "an escape or a subfield delimiter in each terminator's place may be text" {
-  expect verdicts(closed_by(raw(moby), each("\u{1b}", "\u{1f}")))
-    == [:quarantined(:terminator_or_text)]
-}
-
-test "a record with some other two bytes for each terminator is left for a reviewer" {
-  damaged = raw(moby.replace("^", "\n\r"))
-  expect verdicts(damaged) == [:quarantined(:no_fit)]
-  [proposal] = propose(damaged).list else panic("it should have one proposal")
-  expect proposal.record == raw(moby)
-  expect apply_ruling(damaged, proposal.ruling).repair.record == raw(moby)
 }
 
 test "a title that comes after many blanks isn't called padding" {
@@ -342,10 +202,6 @@ test "the whole title is still repaired" {
     == record_of(["00167026020", "1001 $aТолстой, Лев.", "24510$aАнна Каренина"])
 }
 
-// The title is stored before the author, but the positions were added up in the directory's order.
-const merimee = "00118nam a2200061 a 4500001000900000100002400009245002300033"
-  + "^67026020^10$aThéâtre complet.^1 $aMérimée, Prosper.^]"
-
 test "a title and an author that have each other's lengths are left to a person" {
   plain = "00114nam a2200061 a 4500001000900000100002200009245002100031"
     + "^67026020^10$aTheatre complet.^1 $aMerimee, Prosper.^]"
@@ -410,54 +266,6 @@ test "one that isn't closed is accepted if it has just its length, padding aside
 test "an empty last field needs a terminator of its own" {
   expect loaded(raw("{moby_head}^67026020^^]")).is_empty()
   expect loaded(raw("{moby_head}^67026020^^^]")) == [record_of(["00167026020", "100", "245"])]
-}
-
-test "no part of a two-byte terminator is kept to make up for lost periods" {
-  expect loaded(
-    closed_by(raw("{moby_head}^67026020^1 $aMelville, Herman^10$aMoby Dick^]"), each(pairs))
-  ) == [record_of(["00167026020", "1001 $aMelville, Herman", "24510$aMoby Dick"])]
-}
-
-test "a record with two-byte terminators gets the verdict that it would with line feeds" {
-  record = raw(each(moby, moby_cut_short.replace("~", "^"), whale, merimee))
-  expect verdicts(closed_by(record, each(pairs))) == verdicts(closed_by(record, "\n"))
-}
-
-test "one that would be sound comes out, however odd it is, and keeps a line break that's text" {
-  whole = each(
-    spliced(book(), 48, 1, "?"),
-    record_of(["001a", "500  $aIt was 00041nam a2200037 a 4500001000300000id"]),
-    record_of(["001a", "500  $aTwo\r\nlines", "500  $aTwo\nmore"]),
-  )
-
-  expect verdicts(closed_by(whole, each(pairs)) + book())
-    == [:repaired(Repair { record: whole, changes: repair.terminators_replaced }), :sound]
-}
-
-test "it isn't accepted where a line feed would be kept in a field" {
-  damaged =
-    closed_by(raw("{moby_head}^67026020^1 $aMelville,\nHerman^10$aMoby Dick.^]"), each(pairs))
-  expect accepted(damaged, :terminator_or_text) is none
-}
-
-test "a line feed that begins each field is text, if no pair closes the last" {
-  whole = record_of(["001\nid", "003\né"])
-  expect loaded(spliced(whole, 0, 5, "00000") + raw(each("", "x^\n"))) == [whole]
-
-  shared = stored_in(["001\nid", "003\né"], [0, 1], in_characters: true)
-  expect loaded(sharing_terminator(shared)) == [whole]
-  expect loaded(closed_by(shared, "\r") + raw("\r\n")) == [whole]
-}
-
-test "no part of one is kept for want of a record terminator" {
-  damaged = "{moby_head}^67026020^1 $aMelville, Herman.^10$aMoby Dick.^{each("", "]")}"
-  expect loaded(closed_by(raw(damaged), each(pairs))) == [raw(moby)]
-}
-
-test "fields that are stored out of order between two-byte terminators keep their tags" {
-  damaged = "00108nam a2200061 a 4500001000900000100002200024245001500009"
-    + "^67026020^10$aMoby Dick.^1 $aMelville, Herman.^]"
-  expect loaded(closed_by(raw(damaged), each(pairs))) == [raw(damaged)]
 }
 
 const the_red = "{moby_head}^67026020^1 $aMelville, Herman.^10$aThe red"

@@ -100,3 +100,13 @@ pub const whale = "{moby_head}^67026020^1 $aMelville, H.^10$aMoby Dick; or, The 
 
 pub const whale_mended = "00118nam a2200061 a 4500001000900000100001700009245003000026"
   + "^67026020^1 $aMelville, H.^10$aMoby Dick; or, The whale.^]"
+
+// It's sound, and its author has lost a period.
+pub const moby_edited = "00107nam a2200061 a 4500001000900000100002100009245001500030"
+  + "^67026020^1 $aMelville, Herman^10$aMoby Dick.^]"
+
+pub const moby_cut_short = "{moby_head}~67026020~1 $aMelville, Herman.~10$aMoby~"
+
+// The title is stored before the author, but the positions were added up in the directory's order.
+pub const merimee = "00118nam a2200061 a 4500001000900000100002400009245002300033"
+  + "^67026020^10$aThéâtre complet.^1 $aMérimée, Prosper.^]"
