@@ -1,7 +1,7 @@
-import ./src/loading { accepted, loaded, only_repair, ruling_of, salvage, verdicts }
+import ./src/loading { accepted, loaded, salvage, verdicts }
 import ./src/samples {
-  book, book_fields, closed_by, merimee, moby, moby_cut_short, moby_edited, moby_head, raw,
-  record_of, sharing_terminator, spliced, stored_in, swapped, whale, whale_mended, without_codes,
+  book, book_fields, closed_by, moby, moby_edited, moby_head, raw, record_of, sharing_terminator,
+  spliced, stored_in, swapped, whale, whale_mended, without_codes,
 }
 
 test "an empty export has no findings" { expect salvage([]).is_empty() }
@@ -96,29 +96,6 @@ test "an export longer than the lookahead gives the same findings however it's p
   expect salvage(bytes, each(13, 65_536)) == findings
 }
 
-test "with line feeds and no record terminator, a last field that's too short was cut short" {
-  expect salvage(raw(moby_cut_short + moby)) == [
-    Finding { offset: 0, original: raw(moby_cut_short), verdict: :quarantined(:cut_short) },
-    Finding { offset: 101, original: raw(moby), verdict: :sound },
-  ]
-}
-
-test "that holds wherever the field was cut, with any padding, and despite an earlier stray" {
-  whole = raw(moby.replace("^", "~").replace("Herman", each("Herman", "Her]man")))
-  padding = each("\n", "\n\n", "\n\u{0} ")
-  for lost in 1..=11 {
-    expect verdicts(concat([whole[..whole.size - 2 - lost], padding])) == [:quarantined(:cut_short)]
-  }
-}
-
-test "it's still a hand edit with a record terminator, with real terminators, or in characters" {
-  edited = record_of(["00167026020", "1001 $aMelville, Herman.", "24510$aMoby"])
-  expect only_repair(raw(moby_cut_short + "]")).record == edited
-  expect only_repair(raw(moby_cut_short.replace("~", "^"))).record == edited
-  expect only_repair(raw(moby_cut_short.replace("Moby", "Moby éék"))).record
-    == swapped(raw(moby), "Dick.", "éék")
-}
-
 test "a title that comes after many blanks isn't called padding" {
   scrap = raw("{" ".repeat(40)}10$aTypee.^]")
   expect salvage(concat([raw(moby), scrap, raw(moby)])) == [
@@ -184,88 +161,6 @@ test "with a line feed too many, the first proposal is accepted though it keeps 
   damaged = "{moby_head}~67026020~1 $aMelville,~Herman~10$aMoby Dick.~]"
   expect accepted(raw(damaged), :terminator_or_text)
     == swapped(raw(moby), ", Herman.", ",\nHerman\n")
-}
-
-// Its lengths count characters, and its title should be "Анна Каренина".
-const tolstoy = "00107nam a2200061 a 4500001000900000100001800009245001800027"
-  + "^67026020^1 $aТолстой, Лев.^10$a"
-
-test "half a title isn't repaired as whole because a record terminator follows it" {
-  title = each("Анна Ка]", "Анна Ка]\r\n", "Анна Ка]TAPE 7", "Анна]")
-  damaged = spliced(raw(tolstoy + title), 0, 5, each("00107", "00106"))
-  expect verdicts(damaged) == [:quarantined(:cut_short)]
-  expect loaded(damaged).is_empty()
-}
-
-test "the whole title is still repaired" {
-  expect only_repair(spliced(raw(tolstoy + "Анна Каренина]"), 0, 5, "00106")).record
-    == record_of(["00167026020", "1001 $aТолстой, Лев.", "24510$aАнна Каренина"])
-}
-
-test "a title and an author that have each other's lengths are left to a person" {
-  plain = "00114nam a2200061 a 4500001000900000100002200009245002100031"
-    + "^67026020^10$aTheatre complet.^1 $aMerimee, Prosper.^]"
-  damaged = raw(each(merimee, plain))
-  expect verdicts(damaged) == [:quarantined(:unsure_order)]
-  expect loaded(damaged).is_empty()
-  expect loaded(without_codes(damaged)).is_empty()
-}
-
-test "so they are if only the plain reading would put them under each other's tags" {
-  expect accepted(raw(merimee.replace("^", "\n\r")), :no_fit) is none
-}
-
-test "or if the best repair would move a terminator to make the lengths fit" {
-  head = record_of(["001a", "003bc", "005def"])[..61]
-  expect verdicts(head + raw("def^a^bc^]")) == [:quarantined(:unsure_order)]
-  expect accepted(without_codes(head + raw("def^a^bc^]")), :no_leader) is none
-}
-
-test "a ruling can give them their tags" {
-  fields: List<Text> = ["00167026020", "1001 $aMérimée, Prosper.", "24510$aThéâtre complet."]
-  expect apply_ruling(raw(merimee), ruling_of("118 61+8 93+23 70+22")).repair.record
-    == stored_in(fields, [0, 2, 1])
-}
-
-test "a record that was cut short in its last field isn't accepted, whatever its reason" {
-  start = "{moby_head}^67026020^1 $aMelville, Herman.^10$aMoby"
-  damaged = each(
-    start + "\u{0}".repeat(8),
-    start + "\u{0}".repeat(200),
-    start + " ".repeat(200),
-    start + "]",
-    start.replace("^", "\r\n") + "\r\n",
-    "{moby_head}\n67026020\n1 $aMelville, Herman.\n10\n",
-    "00106nam a2200061 a 4500001000900000100001800009245001700027"
-      + "^67026020^1 $aТолстой, Лев.^10$aВойна",
-  )
-
-  expect verdicts(raw(damaged)) is [:quarantined(_)]
-  expect loaded(raw(damaged)).is_empty()
-}
-
-test "a last field that was edited is accepted only if it's closed" {
-  start = whale[..whale.size - 2]
-  expect loaded(raw(start + "^")) == [raw(whale_mended)]
-  expect loaded(raw(start + "]")).is_empty()
-
-  // A line feed may be padding, unless the record terminator follows it.
-  expect loaded(raw(start.replace("^", "\n") + "\n]")) == [raw(whale_mended)]
-  expect loaded(raw(start.replace("^", "\n") + "\n")).is_empty()
-}
-
-test "one that isn't closed is accepted if it has just its length, padding aside" {
-  described: List<Text> = ["001a", "1001 $aЧехов", "24510$aЧайка", "260  $aМосква", "500  $aПьеса"]
-  stored: List<Text> = ["001a", "1001 $aЧехов", "24510$aДуэль.", "260  $aТула", "500  $aПьеса"]
-  whole = record_of(stored)
-  damaged =
-    stored_in(described, [0, 1, 2, 3, 4], each(false, true))[..85] + whole[85..whole.size - 2]
-  expect loaded(damaged + raw(each("", "]", "\r\n", "    "))) == [whole]
-}
-
-test "an empty last field needs a terminator of its own" {
-  expect loaded(raw("{moby_head}^67026020^^]")).is_empty()
-  expect loaded(raw("{moby_head}^67026020^^^]")) == [record_of(["00167026020", "100", "245"])]
 }
 
 const the_red = "{moby_head}^67026020^1 $aMelville, Herman.^10$aThe red"

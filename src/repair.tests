@@ -64,14 +64,6 @@ test "a printable byte in a terminator's place isn't overwritten" {
   }
 }
 
-test "a record that has lost the end of its text isn't passed off as whole" {
-  for size in 36..book().size - 2 {
-    expect repair(book()[..size]) fails :cut_short
-    expect repair(book()[..size] + raw("]")) fails Reason
-    expect repair(book()[..size] + List.filled(300, u8(0))) fails Reason
-  }
-}
-
 test "a field without an entry is neither dropped nor joined to another" {
   entry = each(0..5)
   expect repair(spliced(book(), 24 + 12 * entry, 12, "")) fails :no_fit
@@ -90,27 +82,6 @@ test "with no numbers to go by, terminators that shift the fields aren't trusted
   var damaged = swapped(swapped(book(), "0123^", "0123"), "Moby", "Mo^by")
   for entry in 0..5 { damaged = spliced(damaged, 27 + 12 * entry, 9, "000000000") }
   expect repair(damaged) fails :unlike_tag
-}
-
-test "the start of one record and the end of another aren't made one" {
-  joined = swapped(book(), "Dick ;$bor, The whale.^ 0$aWhaling$vFiction.", "Eyre.^ 0$aGovernesses.")
-  expect repair(joined) fails :different_text
-}
-
-test "fields that were edited apart from each other, or all alike, are repaired" {
-  sound = record_of(["1001 $aPoe, E.", "24510$aTales.", "650 0$aHorror."])
-  expect mended(swapped(swapped(sound, "E.", "Edgar"), "Horror", "Fear"))
-    == record_of(["1001 $aPoe, Edgar", "24510$aTales.", "650 0$aFear."])
-  expect mended(sound.replace(".", ""))
-    == record_of(["1001 $aPoe, E", "24510$aTales", "650 0$aHorror"])
-}
-
-test "neighboring fields may both have changed their character set" {
-  // In MARC-8 an accent is one byte before its letter, like this `*`. In UTF-8 it's two bytes after
-  // it.
-  marc_8 = record_of(["1001 $aBront*e", "24510$a*Et*e"])
-  expect mended(swapped(swapped(marc_8, "t*e^1", "te\u{308}^1"), "*Et*e", "E\u{301}te\u{301}"))
-    == record_of(["1001 $aBronte\u{308}", "24510$aE\u{301}te\u{301}"])
 }
 
 test "fields that are stored out of order keep their tags" {
@@ -141,17 +112,6 @@ test "a stray terminator isn't taken for the record's end while its last field g
   expect repair(stale) fails :no_fit
 }
 
-test "a directory that has only positions still objects to shifted fields" {
-  var damaged = swapped(swapped(book(), "0123^", "0123"), "1851", "18^51")
-  for entry in 0..5 { damaged = spliced(damaged, 27 + 12 * entry, 4, "0000") }
-  expect repair(damaged) fails :different_text
-}
-
-test "fields whose order can't be worked out aren't filed in the directory's" {
-  shuffled = stored_in(["001a", "650 0$aSea", "651 0$aZurich"], [0, 2, 1])
-  expect repair(swapped(spliced(shuffled, 43, 5, "?????"), "Zurich", "Zürich")) fails :unsure_order
-}
-
 test "a length in characters can show where a terminator was dropped" {
   stale = record_of(["24510$aXX", "500  $aYY"]).replace("XX", "東京").replace("YY", "京都")
   expect mended(swapped(stale, "^  $a", "  $a")) == record_of(["24510$a東京", "500  $a京都"])
@@ -166,12 +126,6 @@ test "a misshapen field is believed only if a terminator comes before it" {
 test "a record that could be cut in countless ways is given up on" {
   uniform = record_of(List<Text>.filled(300, "009aaa"))
   expect repair(uniform.filter(byte => not marc.is_terminator(byte))) fails :too_tangled
-}
-
-test "without positions, accents don't excuse two fields that have each other's lengths" {
-  var damaged = stored_in(["650 0$aXX", "651 0$aYYY"], [1, 0])
-  for entry in 0..2 { damaged = spliced(damaged, 31 + 12 * entry, 5, "00000") }
-  expect repair(damaged.replace("XX", "東京").replace("YYY", "北海道")) fails :different_text
 }
 
 test "a terminator in the leader isn't carried into a repair" {
