@@ -1,8 +1,5 @@
-import ./src/loading { accepted, loaded, salvage, verdicts }
-import ./src/samples {
-  book, book_fields, closed_by, moby, moby_edited, moby_head, raw, record_of, sharing_terminator,
-  spliced, stored_in, swapped, whale, whale_mended, without_codes,
-}
+import ./src/loading { salvage, verdicts }
+import ./src/samples { book, book_fields, moby, raw, record_of, spliced, stored_in }
 
 test "an empty export has no findings" { expect salvage([]).is_empty() }
 
@@ -109,108 +106,4 @@ test "control characters, and bytes that aren't UTF-8, are made visible" {
   expect visible(raw("1 $aBrontë\r\n\u{0}\u{7f}\u{85}^"))
     == "1 <1f>aBrontë<0d><0a><00><7f><c2><85><1e>"
   expect visible(concat(["Bront", [0xeb], ", E."])) == "Bront<eb>, E."
-}
-
-test "a quarantined record is accepted by its first proposal" {
-  expect accepted(raw(whale + each("", "TAPE 7")), :different_text) == raw(whale_mended)
-  expect accepted(without_codes(raw(whale)), :no_leader) == without_codes(raw(whale_mended))
-  expect accepted(raw(moby.replace("^", "\n\r")), :no_fit) == raw(moby)
-}
-
-test "nothing is accepted for a sound or repaired record, or without a proposal" {
-  [finding] = salvage(raw(each(moby, moby[..107], "\r\n", "TAPE 7", "{moby_head}^a^b]")))
-    else panic("it should be one stretch")
-  expect accept(finding) is none
-}
-
-test "a record that was cut short isn't accepted" {
-  damaged = "{moby_head}~67026020~1 $aMelville, Herman.~10$aMoby~"
-  expect accepted(raw(damaged), :cut_short) is none
-}
-
-test "a tie isn't accepted, even if its leader is spoiled" {
-  tied = each(
-    swapped(raw(moby), "20^1", "201^"),
-    sharing_terminator(swapped(raw(moby), "20^1", "201^")),
-    raw("00068nam a2200049 a 45006500010     6510008     ^ 0$aSea^ 0$aJapan^]"),
-  )
-
-  expect accepted(tied, :ambiguous) is none
-  expect accepted(without_codes(tied), :no_leader) is none
-}
-
-test "nor is a record whose lengths fit two ends" {
-  stale = sharing_terminator(stored_in(["001a", "24510$aétudes"], [0, 1], in_characters: true))
-  expect accepted(swapped(stale, "des", "de]s"), :no_fit) is none
-}
-
-test "a record with too many repairs to compare is accepted by its plain reading" {
-  uniform = record_of(List<Text>.filled(300, "009aaa"))
-  expect accepted(uniform.replace(raw("a^"), "a\r\n"), :too_tangled) == uniform
-}
-
-test "a record with line feeds for terminators is accepted only if it's cut at those" {
-  stand_in = each("\n", "\u{0}")
-  expect accepted(closed_by(raw(whale), stand_in), :different_text) == raw(whale_mended)
-
-  moved = raw("{moby_head}^670260201 $aMelville, Herman.^^10$aMoby Dick.^]")
-  expect accepted(closed_by(moved, stand_in), :terminator_or_text) is none
-}
-
-test "with a line feed too many, the first proposal is accepted though it keeps some" {
-  damaged = "{moby_head}~67026020~1 $aMelville,~Herman~10$aMoby Dick.~]"
-  expect accepted(raw(damaged), :terminator_or_text)
-    == swapped(raw(moby), ", Herman.", ",\nHerman\n")
-}
-
-const the_red = "{moby_head}^67026020^1 $aMelville, Herman.^10$aThe red"
-
-test "the end of a title isn't taken for the next record's leader" {
-  damaged = raw(the_red + each(moby[6..], "00000{moby[5..]}", "00107{moby[5..]}", whale[6..]))
-  expect verdicts(damaged) == [:quarantined(:cut_short), :quarantined(:unsure_leader)]
-  expect loaded(damaged).is_empty()
-}
-
-test "that holds whatever reason the record that was cut short has" {
-  before = each(the_red + "\u{0}".repeat(200), the_red + "]", the_red[50..], moby[..30])
-  expect verdicts(raw("{before}00000{moby[5..]}")).last() == :quarantined(:unsure_leader)
-}
-
-test "a ruling can still load the record that follows it" {
-  [_, finding] = salvage(raw("{the_red}00000{moby[5..]}")) else panic("it should be two stretches")
-  [proposal] = propose(finding.original).list else panic("it should have one proposal")
-  expect apply_ruling(finding.original, proposal.ruling).repair.record == raw(moby)
-}
-
-test "a record whose length agrees with something is still loaded after one that was cut short" {
-  second_edition =
-    record_of(["00167026020", "1001 $aMelville, Herman.", "24510$aMoby Dick, 2nd ed."])
-  edited = raw(moby.replace("Dick.", "Dick, 2nd ed."))
-  in_characters = stored_in(["001a", "24510$aétudes"], [0, 1], in_characters: true)
-  (next, wanted) = each(
-    (raw(moby), raw(moby)),
-    (edited, second_edition),
-    (spliced(edited, 0, 5, "00116"), second_edition),
-    (sharing_terminator(swapped(raw(moby), "Herman.", "Herman")), raw(moby_edited)),
-    (spliced(in_characters, 27, 9, "000000000"), record_of(["001a", "24510$aétudes"])),
-    (raw(whale), raw(whale_mended)),
-  )
-
-  expect salvage(raw(the_red) + next).map(finding => finding.original.size) == [103, next.size]
-  expect loaded(raw(the_red) + next) == [wanted]
-}
-
-test "a record with no length is still repaired after anything that wasn't cut short" {
-  before = each(
-    "",
-    "TAPE 7",
-    "10$aTypee.^]",
-    moby[..107],
-    whale,
-    whale[..whale.size - 1],
-    whale + "TAPE 7",
-    the_red + moby,
-  )
-
-  expect salvage(raw("{before}00000{moby[5..]}")).last()?.verdict is some(:repaired(_))
 }

@@ -16,7 +16,7 @@ test "either the terminator or the base address can say where the directory ends
   expect entry_counts(swapped(book(), "^ocm", each("ocm", "]ocm", "\nocm"))) == [5]
 }
 
-test "where they disagree, both are tried" {
+test "where the terminator and the base address disagree on the directory's end, both are tried" {
   expect entry_counts(spliced(book(), 12, 5, "00073")) == [5, 4]
 }
 

@@ -20,7 +20,7 @@ test "the plain reading cuts at line breaks, and stops at the first record termi
     == [proposal("112 62+8 72+21 95+14", moby)]
 }
 
-test "with no record terminator it covers the stretch, and other control characters are kept" {
+test "with no record terminator, the plain reading covers the stretch and keeps other controls" {
   expect proposed("{moby_head}a\t^\n\r^\u{0}\nc") == [
     Proposal {
       ruling: ruling_of("69 60+2 66+1 68+1"),
@@ -29,11 +29,11 @@ test "with no record terminator it covers the stretch, and other control charact
   ]
 }
 
-test "there's none without one piece for each entry" {
+test "there's no plain reading without one piece for each entry" {
   expect proposed(each(moby[..80], "{moby_head}^a^b^c^d^]", "{moby_head}^a^b]c^]")).is_empty()
 }
 
-test "there's none that would be refused" {
+test "no ruling is proposed that would be refused" {
   expect proposed(each(moby, "{moby_head}^{"1".repeat(9999)}^a^b^]")).is_empty()
 }
 
@@ -53,7 +53,7 @@ test "the repair that fits best is proposed despite a doubt, and only once" {
     == Proposals { list: [proposal("118 61+8 70+16 87+29", whale_mended)], has_more: false }
 }
 
-test "so is one for a record with stand-ins that may have been cut short" {
+test "the best fit is proposed for a record with stand-ins that may have been cut short" {
   wanted = "00102nam a2200061 a 4500001000900000100002200009245000900031"
     + "^67026020^1 $aMelville, Herman.^10$aMoby^]"
   damaged = "{moby_head}^67026020^1 $aMelville, Herman.^10$aMoby^"
@@ -73,12 +73,12 @@ test "both repairs of a tie are proposed" {
   expect not found.has_more
 }
 
-test "so they are if the last terminator is shared" {
+test "both repairs of a tie are proposed if the last terminator is shared" {
   expect propose(sharing_terminator(raw(moved))).list.map(proposal => proposal.record).sorted()
     == [raw(moby), raw(moved_mended)]
 }
 
-test "so are two orders that tie" {
+test "two orders that tie are both proposed" {
   body = "^ 0$aSea^ 0$aJapan^]"
   expect proposed("00068nam a2200049 a 45006500010     6510008     {body}") == [
     proposal("68 49+7 57+9", "00068nam a2200049 a 4500650000800000651001000008{body}"),

@@ -30,7 +30,7 @@ test "a reading that would leave out text is refused" {
   expect rebuilt(body, [(0, 1, 4), (1, 5, 12)]) fails :terminator_or_text
 }
 
-test "so is one that would leave out a control character that's in no terminator's place" {
+test "a reading is refused if it leaves out a control character that's in no terminator's place" {
   expect rebuilt(each("^id\t^10$aOde^]", "^id^\t10$aOde^]", "^id\r\n10$aOde^]"), [
     (0, 1, 3),
     (1, 5, 12),

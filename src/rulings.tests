@@ -88,14 +88,14 @@ test "no covered text may be left out, be it a blank, a subfield delimiter or an
   expect ruled(whale + each(" ", "$", "\u{1b}"), "119 61+8 70+16 87+29") fails :text_left_out
 }
 
-test "a field has to fit its digits, which is asked last" {
+test "a ruled field has to fit its four digits, which is asked last" {
   long = "{moby_head}^{"1".repeat(9999)}^a^b^]"
   expect ruled(long, "10066 61+9999 10061+1 10063+1") fails :too_long
   expect ruled(long, "10066 61+9999 10061+1 10063+0") fails :text_left_out
   expect ruled(long, "10066 61+9998 10059+3 10063+1") succeeds
 }
 
-test "so does the record" {
+test "a ruled record has to fit its five digits" {
   head = "00000nam a2200157 a 4500{"500000000000".repeat(11)}^"
   ranges = List.filled_by(10, i => "{157 + 9000 * i}+9000").join(" ")
   stretch = head + "a".repeat(99_831)
