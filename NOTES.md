@@ -44,11 +44,11 @@ README.md explains the terms that are used here.
 
 ### Terminators
 - A terminator is only supplied or removed where the directory confirms the size of the fields that it touches. Spare terminators beside a real one are always removed.
-- A control character in a terminator's place is taken for a spoiled terminator and replaced. Elsewhere in a field it's kept. Text in that place is never overwritten, so an export that has `^` for each terminator has to be translated before it's pushed.
+- A control character that isn't text, in a terminator's place, is taken for a spoiled terminator and replaced. Elsewhere in a field it's kept. Text in that place is never overwritten, so an export that has `^` for each terminator has to be translated before it's pushed.
 - The record terminator is taken to close the last field if a field terminator opens that field, and an entry has its length, counting that byte, and ends where the record's length does. The record is then judged as if it had both terminators, so a control character that the length counts as text is kept. The field's length is only read as characters if the record's length is true in characters.
-- A record has stand-ins if it has no field terminator, and a control character other than the record terminator closes its directory. One that's quarantined for those alone has the reason `terminator_or_text`.
+- A record has stand-ins if it has no field terminator, and such a character closes its directory. The record terminator is never one. One that's quarantined for those alone has the reason `terminator_or_text`.
   - With just one for the directory and one for each field, it gets the repair or the reason that it would with real terminators. It's quarantined if that repair would cut anywhere else. It's only accepted if each field has just the text between two stand-ins and holds none, though other control characters may be dropped.
-  - With more or fewer, it's repaired only if each field has its entry's length, in bytes or characters, and no field that lacks its closing character holds one.
+  - With more or fewer, it's repaired only if each field has its entry's length, in bytes or characters, and no field that lacks its closing character holds one. One that shares its last terminator has too few, and nearly always ties.
   - The count leaves out padding after the last field's stand-in, and whatever follows the record terminator. With no record terminator after it, a padding character that follows another control character is padding too, unless the last entry's length says that it closes the field.
 - A record whose directory a pair closes gets the repair, the reason and the proposals that it would with a lone line feed for each pair, and is accepted if it then would be. But it's never weighed into a repair, or accepted, with a pair in a field, even where a lone line feed would be kept as text.
   - With too few pairs, that only holds if it has no other field terminator, and for CR LF no lone carriage return.
